@@ -2,3 +2,13 @@
 // limit, and which limit breaks first.
 
 pub module
+
+import ./core/duties
+
+pub type TimeOfDay = duties.TimeOfDay
+pub type Minutes = duties.Minutes
+pub type YearMinutes = duties.YearMinutes
+pub type Flight = duties.Flight
+pub type Recent = duties.Recent
+pub type Duty = duties.Duty
+pub type BadDuty = duties.BadDuty

@@ -1,0 +1,87 @@
+// A planned working day, and what its crew member did before it.
+
+must only panic explicitly
+
+pub const minutes_per_day = 24 * 60
+
+// The longest rolling window but the year's. Nothing within it can take more minutes than it has.
+pub const four_weeks = 28 * minutes_per_day
+pub const leap_year = 366 * minutes_per_day
+
+// Minutes after midnight, on the clock that the airline's tables go by.
+pub type TimeOfDay = Int where 0 <= it < minutes_per_day
+pub type Minutes = Int where 0 <= it <= four_weeks
+pub type YearMinutes = Int where 0 <= it <= leap_year
+
+// Both times are minutes after the duty's start, so midnight and time zones don't come into them.
+pub data Flight { departs: Minutes, arrives: Minutes }
+
+// What was worked before the duty, within each rolling window that ends with it.
+pub data Recent {
+  duty_7_days: Minutes,
+  duty_14_days: Minutes,
+  duty_28_days: Minutes,
+  flying_28_days: Minutes,
+  flying_365_days: YearMinutes,
+}
+
+// A case holds the position of the flight that's at fault.
+pub type BadDuty = no_flights | takes_no_time(Size) | departs_too_early(Size)
+
+BadDuty is Shown {
+  fn text(self) -> Text {
+    match self {
+      :no_flights => "a duty needs at least one flight"
+      :takes_no_time(at) => "flights[{at}] doesn't arrive after it departs"
+      :departs_too_early(at) => "flights[{at}] departs before the one ahead of it arrives"
+    }
+  }
+}
+
+// A duty keeps only the totals of its flights, since no limit asks for more.
+pub type Duty {
+  pub readonly start: TimeOfDay,
+  pub readonly flight_count: Int where 1 <= it <= four_weeks,
+  // From the start to the last arrival.
+  pub readonly period: Minutes,
+  // From each departure to its arrival, added up.
+  pub readonly flying: Minutes,
+  // The minutes of rest before the start, or none if they aren't known.
+  pub readonly rest: Size?,
+  pub readonly recent: Recent,
+} where flying <= period
+
+// The flights have to be in the order that they're flown.
+pub fn Duty.new(start: TimeOfDay, flights: [Flight], rest: Size?, recent: Recent) -> Duty
+    fails BadDuty {
+  claim succeeds == can_be_flown(flights)
+  claim if succeeds {
+    result.start == start and result.rest == rest and result.recent == recent
+  }
+
+  claim if succeeds {
+    result.flight_count == flights.size
+      and result.period == flights[flights.size - 1].arrives
+      and result.flying == flights.sum(flight => flight.arrives - flight.departs)
+  }
+
+  if flights.is_empty() { fail :no_flights }
+
+  var period: Minutes = 0, flying: Minutes = 0
+  for at, flight in flights {
+    invariant at <= flying <= period
+
+    if flight.arrives <= flight.departs { fail :takes_no_time(at) }
+    if flight.departs < period { fail :departs_too_early(at) }
+    flying += flight.arrives - flight.departs
+    period = flight.arrives
+  }
+
+  Duty { start, flight_count: flights.size, period, flying, rest, recent }
+}
+
+spec fn can_be_flown(flights: [Flight]) -> Bool {
+  flights.size > 0
+    and (every flight in flights { flight.departs < flight.arrives })
+    and (every at in 1..flights.size { flights[at - 1].arrives <= flights[at].departs })
+}

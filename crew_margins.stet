@@ -4,6 +4,7 @@
 pub module
 
 import ./core/duties
+import ./core/tables
 
 pub type TimeOfDay = duties.TimeOfDay
 pub type Minutes = duties.Minutes
@@ -12,3 +13,8 @@ pub type Flight = duties.Flight
 pub type Recent = duties.Recent
 pub type Duty = duties.Duty
 pub type BadDuty = duties.BadDuty
+
+pub type Band = tables.Band
+pub type MoreFlights = tables.MoreFlights
+pub type Table = tables.Table
+pub type BadTable = tables.BadTable

@@ -30,3 +30,5 @@ own scheme.
 ## Other rules
 - A limit may be reached exactly. It's broken a minute later.
 - Old hours don't drop out of a rolling window while a duty runs late.
+- If a duty's rest is unknown, that's reported whatever else is wrong. Next comes a number of flights
+  that a table forbids.

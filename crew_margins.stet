@@ -4,7 +4,9 @@
 pub module
 
 import ./core/duties
+import ./core/limits
 import ./core/tables
+import ./core/verdicts
 
 pub type TimeOfDay = duties.TimeOfDay
 pub type Minutes = duties.Minutes
@@ -18,3 +20,8 @@ pub type Band = tables.Band
 pub type MoreFlights = tables.MoreFlights
 pub type Table = tables.Table
 pub type BadTable = tables.BadTable
+pub type DelaySpent = limits.DelaySpent
+pub type Limits = limits.Limits
+
+pub type Rule = limits.Rule
+pub type Verdict = verdicts.Verdict

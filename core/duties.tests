@@ -1,10 +1,4 @@
-const fresh = Recent {
-  duty_7_days: 0,
-  duty_14_days: 0,
-  duty_28_days: 0,
-  flying_28_days: 0,
-  flying_365_days: 0,
-}
+import ./samples { fresh }
 
 fn duty_of(times: [(Minutes, Minutes)]) -> Duty {
   Duty(360, times.map(((departs, arrives)) => Flight { departs, arrives }), 720, fresh)

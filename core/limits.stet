@@ -1,0 +1,79 @@
+// An airline's working-time limits, and what it means for a duty to keep them.
+
+import ./duties { Duty, Minutes, YearMinutes }
+import ./tables { Table }
+
+must only panic explicitly
+
+// Where a delay is taken to be spent. Both lengthen the duty, but only `in_the_air` adds to the
+// flight time, which makes it the safer one to assume.
+pub type DelaySpent = at_the_gate | in_the_air
+
+// No field has a default, so that a limit can't be left out by accident. Write none for one that
+// the airline doesn't have.
+pub data Limits {
+  // The longest time from a duty's start to its last arrival.
+  duty_period: Table,
+  // The most flight time in one duty.
+  flight_time: Table?,
+  // No duty may follow a shorter rest than this.
+  minimum_rest: Minutes,
+  // Each minute that the rest is short of this takes a minute off the duty period's limit.
+  full_rest: Minutes,
+  // The work after the last arrival. It counts toward the rolling duty limits alone.
+  after_landing: Minutes,
+  duty_7_days: Minutes?,
+  duty_14_days: Minutes?,
+  duty_28_days: Minutes?,
+  flying_28_days: Minutes?,
+  flying_365_days: YearMinutes?,
+  delay_spent: DelaySpent,
+}
+
+// When rules tie, the one that's listed first decides.
+pub table Rule    | title: Str {
+  minimum_rest    | "minimum rest"
+  duty_period     | "duty period"
+  flight_time     | "flight time"
+  duty_7_days     | "duty in 7 days"
+  duty_14_days    | "duty in 14 days"
+  duty_28_days    | "duty in 28 days"
+  flying_28_days  | "flight time in 28 days"
+  flying_365_days | "flight time in 365 days"
+}
+
+// Whether a duty is legal if its last flight lands `delay` minutes late. Claims are stated in these
+// terms. They add up the work and compare it with each limit, and know nothing of margins.
+pub spec fn passes(duty: Duty, limits: Limits, delay: Int) -> Bool {
+  every rule: Rule { keeps(rule, duty, limits, delay) }
+}
+
+pub spec fn keeps(rule: Rule, duty: Duty, limits: Limits, delay: Int) -> Bool {
+  rest = duty.rest else return false
+  period = duty.period + delay
+  worked = period + limits.after_landing
+  flown = duty.flying + if limits.delay_spent is :in_the_air { delay } else { 0 }
+
+  match rule {
+    :minimum_rest => rest >= limits.minimum_rest
+    :duty_period => fits_table(period + max(limits.full_rest - rest, 0), limits.duty_period, duty)
+    :flight_time => if limits.flight_time is some(hours) {
+      fits_table(flown, hours, duty)
+    } else {
+      true
+    }
+    :duty_7_days => fits(duty.recent.duty_7_days + worked, limits.duty_7_days)
+    :duty_14_days => fits(duty.recent.duty_14_days + worked, limits.duty_14_days)
+    :duty_28_days => fits(duty.recent.duty_28_days + worked, limits.duty_28_days)
+    :flying_28_days => fits(duty.recent.flying_28_days + flown, limits.flying_28_days)
+    :flying_365_days => fits(duty.recent.flying_365_days + flown, limits.flying_365_days)
+  }
+}
+
+spec fn fits(minutes: Int, limit: Int?) -> Bool {
+  if limit is some(most) { minutes <= most } else { true }
+}
+
+spec fn fits_table(minutes: Int, hours: Table, duty: Duty) -> Bool {
+  hours.limit(duty.start, duty.flight_count) is some(most) and minutes <= most
+}

@@ -1,0 +1,89 @@
+// The margin of one duty, worked out a rule at a time.
+
+import ./duties { Duty }
+import ./limits { Limits, Rule, keeps, passes }
+
+must only panic explicitly
+
+// Only `spare` means that a duty is acceptable.
+pub type Verdict =
+  // It can land this many minutes late. One more would break the rule.
+  | spare(Size, Rule)
+  // As planned, it breaks the rule by this many minutes, and no other rule by more.
+  | over(Size, Rule)
+  // One of the tables forbids that many flights at that time of day.
+  | too_many_flights
+  // The rest before it wasn't supplied. This is reported whatever else is wrong.
+  | rest_unknown
+
+Verdict is Shown {
+  fn text(self) -> Text {
+    match self {
+      :spare(minutes, rule) => "{minutes} min spare ({rule.title})"
+      :over(minutes, rule) => "illegal by {minutes} min ({rule.title})"
+      :too_many_flights => "too many flights"
+      :rest_unknown => "rest unknown"
+    }
+  }
+}
+
+// Returns whether the duty is still legal if its last flight lands `delay` minutes late.
+pub fn Verdict.absorbs(self, delay: Size) -> Bool {
+  self is :spare(minutes, _) and delay <= minutes
+}
+
+// Judges a single duty.
+pub fn Verdict.of(duty: Duty, limits: Limits) -> Verdict {
+  claim every delay: Size { result.absorbs(delay) == passes(duty, limits, delay) }
+  claim if result is :spare(minutes, rule) {
+    passes(duty, limits, minutes) and not keeps(rule, duty, limits, minutes + 1)
+  }
+
+  claim if result is :over(minutes, rule) { minutes > 0 and not keeps(rule, duty, limits, 0) }
+  claim (result is :rest_unknown) == (duty.rest is none)
+
+  // Whatever the adjustments are, a margin never takes a crew past the figure in the table.
+  claim if result is :spare(minutes, _) {
+    limits.duty_period.limit(duty.start, duty.flight_count) is some(most)
+      and duty.period + minutes <= most
+  }
+
+  rest = duty.rest else return :rest_unknown
+  longest = limits.duty_period.limit(duty.start, duty.flight_count) else return :too_many_flights
+  var most_flying: Int? = none
+  if limits.flight_time is some(hours) {
+    most_flying = hours.limit(duty.start, duty.flight_count) else return :too_many_flights
+  }
+
+  recent = duty.recent
+  worked = duty.period + limits.after_landing
+  flown = duty.flying
+  in_air = limits.delay_spent is :in_the_air
+
+  var least = Tightest {
+    minutes: longest - max(limits.full_rest - rest, 0) - duty.period,
+    rule: :duty_period,
+  }
+
+  least.consider(:minimum_rest, rest, limits.minimum_rest, false)
+  least.consider(:flight_time, most_flying, flown, in_air)
+  least.consider(:duty_7_days, limits.duty_7_days, recent.duty_7_days + worked, true)
+  least.consider(:duty_14_days, limits.duty_14_days, recent.duty_14_days + worked, true)
+  least.consider(:duty_28_days, limits.duty_28_days, recent.duty_28_days + worked, true)
+  least.consider(:flying_28_days, limits.flying_28_days, recent.flying_28_days + flown, in_air)
+  least.consider(:flying_365_days, limits.flying_365_days, recent.flying_365_days + flown, in_air)
+
+  Tightest { minutes, rule } = least
+  if minutes >= 0 { :spare(minutes, rule) } else { :over(-minutes, rule) }
+}
+
+// The rule with the least room so far. The minutes are negative if it's broken.
+type Tightest { minutes: Int, rule: Rule }
+
+// A rule whose total doesn't grow with the delay can only decide by being broken already.
+fn Tightest.consider(edit self, rule: Rule, allowed: Size?, used: Size, grows: Bool) {
+  limit = allowed else return
+  minutes = limit - used
+  if minutes >= 0 and not grows { return }
+  if (minutes, Int(rule)) < (@minutes, Int(@rule)) { self = Tightest { minutes, rule } }
+}

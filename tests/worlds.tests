@@ -1,0 +1,108 @@
+// Draws schemes and plans, and turns them into the package's own types.
+
+import crew_margins { Band, DelaySpent, Duty, Flight, Limits, Minutes, MoreFlights, Recent, Table }
+import random
+import ./plain { Plan, Scheme, Sheet }
+
+// Every figure is drawn from a few multiples of the unit, give or take a minute. So any rule can
+// decide, and ties and near misses are common. With `huge`, figures reach the tops of their types.
+pub table Scale | unit: Int {
+  tiny          | 1
+  usual         | 15
+  huge          | 1008
+}
+
+pub type World { rng: random.Rng, scale: Scale }
+
+pub fn World.new(seed: u32, scale: Scale) -> World { World { rng: random.new(seed), scale } }
+
+const longest = 40  // In units. A huge world's comes to four weeks.
+
+fn World.minutes(edit self, low: Int, high: Int) -> Int {
+  (@rng.between(low, high) * @scale.unit + @rng.between(-1, 1)).clamp(0, longest * @scale.unit)
+}
+
+fn World.maybe(edit self, minutes: Int) -> Int? {
+  if @rng.chance(0.85) { minutes } else { none }
+}
+
+// Most times are at or next to one of a few hours, so that duties start on the edges of bands.
+fn World.time(edit self) -> Int {
+  if @rng.chance(0.2) { return @rng.below(1440) }
+  (@rng.below(6) * 240 + @rng.between(-1, 1)).floor_mod(1440)
+}
+
+fn World.sheet(edit self, low: Int, high: Int) -> Sheet {
+  var bands = List<Band>()
+  for _ in 0..@rng.between(1, 6) {
+    from = @time()
+    limits: List<Minutes> = List.filled_by(@rng.between(1, 7), _ => @minutes(low, high))
+    if not bands.any(band => band.from == from) { bands.push(Band { from, limits }) }
+  }
+
+  Sheet { bands, more_flights: MoreFlights.all[@rng.below(2)] }
+}
+
+// The year's figures are past what 16 bits hold in a huge world, and up to a whole leap year.
+fn World.most_of_a_year(self) -> Int {
+  if @scale is :huge { 527_040 - 40_320 } else { 0 }
+}
+
+pub fn World.scheme(edit self) -> Scheme {
+  var rolling: [Int?; 5] = [none; 5]
+  for at in 0..5 {
+    rolling[at] = @maybe(@minutes(24, longest) + if at == 4 { @most_of_a_year() } else { 0 })
+  }
+
+  Scheme {
+    duty_period: @sheet(12, longest),
+    flight_time: if @rng.chance(0.7) { @sheet(4, 30) } else { none },
+    minimum_rest: @minutes(0, 8),
+    full_rest: @minutes(0, 16),
+    after_landing: @minutes(0, 2),
+    rolling,
+    delay_spent: DelaySpent.all[@rng.below(2)],
+  }
+}
+
+pub fn World.plan(edit self) -> Plan {
+  var flights = List<Flight>(), now = 0
+  for _ in 0..min(@rng.between(1, 8), @rng.between(1, 8)) {
+    departs = now + @minutes(0, 1)
+    now = departs + 1 + @minutes(0, 3)
+    flights.push(Flight { departs, arrives: now })
+  }
+
+  most = if @rng.chance(0.9) { 20 } else { longest }
+  recent = Recent {
+    duty_7_days: @minutes(0, most),
+    duty_14_days: @minutes(0, most),
+    duty_28_days: @minutes(0, most),
+    flying_28_days: @minutes(0, most),
+    flying_365_days: @minutes(0, most) + @most_of_a_year(),
+  }
+
+  leave = if @rng.chance(0.1) { 1 << @rng.between(15, 33) } else { 0 }
+  Plan { start: @time(), flights, rest: @maybe(@minutes(0, 24) + leave), recent }
+}
+
+pub fn duty_of(plan: Plan) -> Duty { Duty(plan.start, plan.flights, plan.rest, plan.recent) }
+
+pub fn limits_of(scheme: Scheme) -> Limits {
+  var flight_time: Table? = none
+  if scheme.flight_time is some(sheet) { flight_time = Table(sheet.bands, sheet.more_flights) }
+
+  Limits {
+    duty_period: Table(scheme.duty_period.bands, scheme.duty_period.more_flights),
+    flight_time,
+    minimum_rest: scheme.minimum_rest,
+    full_rest: scheme.full_rest,
+    after_landing: scheme.after_landing,
+    duty_7_days: scheme.rolling[0],
+    duty_14_days: scheme.rolling[1],
+    duty_28_days: scheme.rolling[2],
+    flying_28_days: scheme.rolling[3],
+    flying_365_days: scheme.rolling[4],
+    delay_spent: scheme.delay_spent,
+  }
+}

@@ -1,0 +1,29 @@
+import ./duties { Minutes, TimeOfDay }
+import ./samples { usual_limits }
+import ./tables { Band }
+
+fn cell_at(grid: Grid, start: TimeOfDay, flight_count: Size) -> (u32, u32) {
+  cell = grid.cells[min(flight_count, Int(grid.last_row)) * minutes_per_day + start]
+  (cell & 0xffff, cell >> 16)
+}
+
+test "every cell holds what the two tables say" {
+  early = Band { from: 0, limits: [1, 2, 3, 4, 5] }
+  late = Band { from: 1439, limits: [four_weeks] }
+  flight_time = Table([early, late], each(:forbid, :use_last_column))
+  limits = Limits { ..usual_limits(), flight_time }
+  grid = Grid.of(limits)
+  for flight_count in 1..=8 {
+    for start in 0..minutes_per_day {
+      period = limits.duty_period.limit(start, flight_count) else forbidden
+      flying = flight_time.limit(start, flight_count) else forbidden
+      expect cell_at(grid, start, flight_count) == (u32(period), u32(flying))
+    }
+  }
+}
+
+test "with no flight time table, flight time is unlimited" {
+  grid = Grid.of(Limits { ..usual_limits(), flight_time: none })
+  expect cell_at(grid, 480, 2) == (770, unlimited)
+  expect cell_at(grid, 480, 9) == (forbidden, unlimited)
+}

@@ -5,6 +5,8 @@ pub module
 
 import ./core/duties
 import ./core/limits
+import ./core/margins
+import ./core/rosters
 import ./core/tables
 import ./core/verdicts
 
@@ -25,3 +27,6 @@ pub type Limits = limits.Limits
 
 pub type Rule = limits.Rule
 pub type Verdict = verdicts.Verdict
+
+pub type Roster = rosters.Roster
+pub type Margins = margins.Margins

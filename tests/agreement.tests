@@ -1,4 +1,4 @@
-import crew_margins { Rule, Verdict }
+import crew_margins { Duty, Limits, Roster, Rule, Verdict }
 import ./plain { plain_verdict }
 import ./worlds { Scale, World, duty_of, limits_of }
 
@@ -10,6 +10,40 @@ test "a duty's verdict is the plain version's" (seed: u32, scale: Scale) {
     plan = world.plan()
     expect Verdict.of(duty_of(plan), limits) == plain_verdict(plan, scheme)
   }
+}
+
+// With up to 50 duties, a roster has whole blocks, a part of one, or none.
+test "a roster's verdicts are the plain version's" (seed: u32, scale: Scale) {
+  var world = World(seed, scale)
+  scheme = world.scheme()
+  plans = List.filled_by(seed % 51, _ => world.plan())
+  margins = Roster.of(plans.map(plan => duty_of(plan))).check(limits_of(scheme))
+  expect margins.size() == plans.size
+  for at, plan in plans { expect margins.verdict(at) == plain_verdict(plan, scheme) }
+}
+
+test "a roster agrees with single verdicts on any values" (duties: List<Duty>, limits: Limits) {
+  margins = Roster.of(duties).check(limits)
+  expect List.filled_by(margins.size(), at => margins.verdict(at))
+    == duties.map(duty => Verdict.of(duty, limits))
+}
+
+test "replacing a duty changes its verdict and no other" (
+  seed: u32,
+  scale: Scale,
+  changes: List<u8>,
+) {
+  var world = World(seed, scale)
+  limits = limits_of(world.scheme())
+  var duties = List.filled_by(20, _ => duty_of(world.plan())), roster = Roster.of(duties)
+  for change in changes {
+    duty = duty_of(world.plan())
+    duties[change % 20] = duty
+    roster.replace(change % 20, duty)
+  }
+
+  margins = roster.check(limits)
+  for at, duty in duties { expect margins.verdict(at) == Verdict.of(duty, limits) }
 }
 
 test "the drawn duties reach every kind of verdict" {

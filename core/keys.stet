@@ -1,0 +1,36 @@
+// A verdict packed into one vector lane, as its spare minutes times eight plus its rule's position.
+// The minutes are negative if the rule is broken. So the least of several keys is the tightest
+// rule's, and of rules that tie, the first one's.
+
+import ./duties { four_weeks, leap_year }
+import ./limits { Rule }
+import ./verdicts { Verdict }
+
+must only panic explicitly
+
+const rule_bits = 3
+pub const one_minute = 1 << rule_bits
+
+expect Rule.all.size <= one_minute
+
+// No rule can be broken by more than this, so the verdicts that have no minutes come below it.
+pub const fewest_minutes = -(leap_year + four_weeks)
+pub const too_many_flights = (fewest_minutes - 1) * one_minute
+pub const rest_unknown = (fewest_minutes - 2) * one_minute
+
+pub inline fn pack(minutes: i32, rule: Rule) -> i32 {
+  require -(1 << 24) <= minutes <= 1 << 24
+
+  minutes * one_minute + i32(Int(rule))
+}
+
+pub inline fn minutes_of(key: i32) -> Int { key >> rule_bits }
+
+pub fn unpack(key: i32) -> Verdict {
+  if key == rest_unknown { return :rest_unknown }
+  if key == too_many_flights { return :too_many_flights }
+
+  minutes = minutes_of(key)
+  rule = Rule.all[Int(key & (one_minute - 1))]
+  if minutes >= 0 { :spare(minutes, rule) } else { :over(-minutes, rule) }
+}

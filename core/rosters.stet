@@ -1,0 +1,44 @@
+// Many duties, kept in the form that the vector code reads.
+
+import ./blocks { Block, lanes }
+import ./duties { Duty }
+import ./grids { Grid }
+import ./kernel { Caps, judge }
+import ./limits { Limits }
+import ./margins { Margins }
+
+// A roster knows its duties by their positions, which count from 0 in the order they were added.
+pub type Roster { blocks: List<Block>, pub readonly size: Size }
+  where blocks.size == size.ceil_div(lanes)
+
+pub fn Roster.new() -> Roster { Roster { blocks: [], size: 0 } }
+
+pub fn Roster.of(duties: [Duty]) -> Roster {
+  var roster = Roster()
+  roster.blocks.reserve(duties.size.ceil_div(lanes))
+  for duty in duties { roster.add(duty) }
+  roster
+}
+
+pub fn Roster.add(edit self, duty: Duty) {
+  if @size % lanes == 0 { @blocks.push(Block {}) }
+  @blocks[@size / lanes].put(@size % lanes, duty)
+  @size += 1
+}
+
+// Puts a changed duty in the place of the one at that position.
+pub fn Roster.replace(edit self, position: Size, duty: Duty) {
+  require position < @size
+
+  @blocks[position / lanes].put(position % lanes, duty)
+}
+
+// Gives each duty the verdict that `Verdict.of` would.
+pub fn Roster.check(self, limits: Limits) -> Margins {
+  grid = Grid.of(limits)
+  caps = Caps.of(limits)
+  var keys = List.filled(@blocks.size * lanes, i32(0))
+  judge(@blocks, grid, caps, edit keys)
+  keys.truncate(@size)
+  Margins.of_keys(keys)
+}

@@ -1,0 +1,58 @@
+import ./duties { Flight, Recent, four_weeks, leap_year }
+import ./samples { fresh, sample_duty, usual_limits }
+import ./tables { Band, Table }
+import ./verdicts { Verdict }
+
+test "a duty whose rest becomes unknown loses its margin, in any lane" {
+  var roster = Roster.of(List.filled(2 * lanes + 1, sample_duty()))
+  position = each(0..=2 * lanes)
+  before = roster.check(usual_limits())
+  roster.replace(position, sample_duty(rest: none))
+  expect roster.check(usual_limits()).verdict(position) == :rest_unknown
+  expect before.verdict(position) == :spare(170, :duty_period)
+}
+
+test "a rest is neither unknown nor short for being at the edge of 16 bits" {
+  limits = Limits { ..usual_limits(), minimum_rest: four_weeks, full_rest: four_weeks }
+  duty = sample_duty(rest: each(four_weeks, 65_534, 65_535, 65_536, 1 << 56))
+  expect Roster.of([duty]).check(limits).verdict(0) == :spare(170, :duty_period)
+}
+
+test "the ends of every range give the same verdicts as a single duty" {
+  most = each(0, four_weeks)
+  cap = each(none, some(most))
+  hours = Table([Band { from: 0, limits: [most] }], :use_last_column)
+  limits = Limits {
+    duty_period: hours,
+    flight_time: if cap is none { none } else { hours },
+    minimum_rest: each(0, four_weeks),
+    full_rest: each(0, four_weeks),
+    after_landing: each(0, four_weeks),
+    duty_7_days: cap,
+    duty_14_days: cap,
+    duty_28_days: cap,
+    flying_28_days: cap,
+    flying_365_days: cap,
+    delay_spent: each(:at_the_gate, :in_the_air),
+  }
+
+  spent = Recent {
+    duty_7_days: four_weeks,
+    duty_14_days: four_weeks,
+    duty_28_days: four_weeks,
+    flying_28_days: four_weeks,
+    flying_365_days: leap_year,
+  }
+
+  var duties = List<Duty>()
+  for arrives in [1, four_weeks] {
+    for rest in [0, four_weeks] {
+      for recent in [fresh, spent] {
+        duties.push(Duty(1439, [Flight { departs: 0, arrives }], rest, recent))
+      }
+    }
+  }
+
+  margins = Roster.of(duties).check(limits)
+  for at, duty in duties { expect margins.verdict(at) == Verdict.of(duty, limits) }
+}

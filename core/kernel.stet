@@ -5,7 +5,7 @@ import cpu/simd
 import ./blocks { Block, lanes, unknown_rest }
 import ./duties { four_weeks, leap_year, minutes_per_day }
 import ./grids { Grid, forbidden }
-import ./keys { pack }
+import ./keys { Key, pack }
 import ./limits { Limits, Rule }
 
 // More room than any duty period can have, even after a whole year's flying is taken off it.
@@ -44,7 +44,7 @@ pub fn Caps.of(limits: Limits) -> Caps {
 }
 
 // Writes a key for every lane of every block.
-pub simd fn judge(blocks: [Block], grid: Grid, caps: Caps, edit out: [i32]) {
+pub simd fn judge(blocks: [Block], grid: Grid, caps: Caps, edit out: [Key]) {
   require out.size == blocks.size * lanes
   claim never allocates
 

@@ -14,9 +14,12 @@ pub const one_minute = 1 << rule_bits
 expect Rule.all.size <= one_minute
 
 // No rule can be broken by more than this, so the verdicts that have no minutes come below it.
-pub const fewest_minutes = -(leap_year + four_weeks)
+const fewest_minutes = -(leap_year + four_weeks)
 pub const too_many_flights = (fewest_minutes - 1) * one_minute
 pub const rest_unknown = (fewest_minutes - 2) * one_minute
+
+// A duty takes at least a minute, so no margin is as long as four weeks.
+pub type Key = i32 where rest_unknown <= it < four_weeks * one_minute
 
 pub inline fn pack(minutes: i32, rule: Rule) -> i32 {
   require -(1 << 24) <= minutes <= 1 << 24
@@ -24,13 +27,13 @@ pub inline fn pack(minutes: i32, rule: Rule) -> i32 {
   minutes * one_minute + i32(Int(rule))
 }
 
-pub inline fn minutes_of(key: i32) -> Int { key >> rule_bits }
+pub inline fn minutes_of(key: Key) -> Int { key >> rule_bits }
 
-pub fn unpack(key: i32) -> Verdict {
-  if key == rest_unknown { return :rest_unknown }
-  if key == too_many_flights { return :too_many_flights }
-
+pub fn unpack(key: Key) -> Verdict {
   minutes = minutes_of(key)
+  if minutes == minutes_of(rest_unknown) { return :rest_unknown }
+  if minutes == minutes_of(too_many_flights) { return :too_many_flights }
+
   rule = Rule.all[Int(key & (one_minute - 1))]
   if minutes >= 0 { :spare(minutes, rule) } else { :over(-minutes, rule) }
 }

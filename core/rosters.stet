@@ -4,6 +4,7 @@ import ./blocks { Block, lanes }
 import ./duties { Duty }
 import ./grids { Grid }
 import ./kernel { Caps, judge }
+import ./keys { Key }
 import ./limits { Limits }
 import ./margins { Margins }
 
@@ -37,7 +38,7 @@ pub fn Roster.replace(edit self, position: Size, duty: Duty) {
 pub fn Roster.check(self, limits: Limits) -> Margins {
   grid = Grid.of(limits)
   caps = Caps.of(limits)
-  var keys = List.filled(@blocks.size * lanes, i32(0))
+  var keys = List<Key>.filled(@blocks.size * lanes, 0)
   judge(@blocks, grid, caps, edit keys)
   keys.truncate(@size)
   Margins.of_keys(keys)

@@ -1,5 +1,5 @@
 import crew_margins { Duty, Limits, Roster, Rule, Verdict }
-import ./plain { plain_verdict }
+import ./plain { plain_standby, plain_verdict }
 import ./worlds { Scale, World, duty_of, limits_of }
 
 test "a duty's verdict is the plain version's" (seed: u32, scale: Scale) {
@@ -44,6 +44,17 @@ test "replacing a duty changes its verdict and no other" (
 
   margins = roster.check(limits)
   for at, duty in duties { expect margins.verdict(at) == Verdict.of(duty, limits) }
+}
+
+test "the standby list is the plain version's" (seed: u32, scale: Scale, any_delay: Size) {
+  var world = World(seed, scale)
+  limits = limits_of(world.scheme())
+  duties = List.filled_by(seed % 200, _ => duty_of(world.plan()))
+  verdicts = duties.map(duty => Verdict.of(duty, limits))
+  margins = Roster.of(duties).check(limits)
+  for delay in [0, 1, 5 * scale.unit, 12 * scale.unit + 1, any_delay] {
+    expect margins.standby(delay) == plain_standby(verdicts, delay)
+  }
 }
 
 test "the drawn duties reach every kind of verdict" {

@@ -66,3 +66,17 @@ pub fn plain_verdict(plan: Plan, scheme: Scheme) -> Verdict {
     if scheme.delay_spent is :in_the_air { flown += 1 }
   }
 }
+
+pub fn plain_standby(verdicts: [Verdict], delay: Int) -> List<Int> {
+  var unknown = List<Int>(), forbidden = List<Int>(), short = List<(Int, Int)>()
+  for position, verdict in verdicts {
+    match verdict {
+      :rest_unknown => unknown.push(position)
+      :too_many_flights => forbidden.push(position)
+      :over(minutes, _) => short.push((-minutes, position))
+      :spare(minutes, _) => if minutes < delay { short.push((minutes, position)) }
+    }
+  }
+
+  unknown + forbidden + short.sorted().map(pair => pair.1)
+}

@@ -1,0 +1,54 @@
+import ./duties { Duty, Flight, Recent, leap_year }
+import ./limits { Limits }
+import ./rosters { Roster }
+import ./samples { fresh, sample_duty, usual_limits }
+import ./tables { Band, Table }
+
+test "the standby list is worst first, and ties keep the roster's order" {
+  margins = Roster.of([
+    sample_duty(),  // 170 spare
+    sample_duty(recent: Recent { ..fresh, duty_7_days: 2950 }),  // 20 spare
+    sample_duty(period: 775),  // 5 over
+    sample_duty(period: 750),  // 20 spare, by a rule that comes earlier
+    sample_duty(flight_count: 4),
+    sample_duty(rest: 500),  // 100 over
+    sample_duty(rest: none),
+    sample_duty(period: 770),  // 0 spare
+  ]).check(usual_limits())
+
+  expect margins.standby(0) == [6, 4, 5, 2]
+  expect margins.standby(20) == [6, 4, 5, 2, 7]
+  expect margins.standby(21) == [6, 4, 5, 2, 7, 1, 3]
+  expect margins.standby(1 << 56) == [6, 4, 5, 2, 7, 1, 3, 0]
+}
+
+test "an empty roster needs no standby" {
+  expect Roster().check(usual_limits()).standby(60).is_empty()
+}
+
+test "the longest margin and the worst breach that there can be are ranked too" {
+  limits = Limits {
+    ..usual_limits(),
+    duty_period: Table([Band { from: 0, limits: [four_weeks] }], :forbid),
+    flight_time: none,
+    duty_7_days: none,
+    duty_14_days: none,
+    duty_28_days: none,
+    flying_28_days: none,
+    flying_365_days: 0,
+    delay_spent: :at_the_gate,
+  }
+
+  spent = Recent { ..fresh, flying_365_days: leap_year }
+  worst = Duty(0, [Flight { departs: 0, arrives: four_weeks }], 720, spent)
+  best = Duty(0, [Flight { departs: 0, arrives: 1 }], 720, fresh)
+  roster = Roster.of([worst, best, sample_duty(), sample_duty(rest: none)])
+
+  strict = roster.check(limits)
+  expect strict.verdict(0) == :over(leap_year + four_weeks, :flying_365_days)
+  expect strict.standby(0) == [3, 2, 0, 1]
+
+  lax = roster.check(Limits { ..limits, flying_365_days: none })
+  expect lax.standby(four_weeks - 1) == [3, 2, 0]
+  expect lax.standby(four_weeks) == [3, 2, 0, 1]
+}

@@ -1,0 +1,66 @@
+// A made-up airline for the demo, the benchmark and the full-size test. Its limits resemble real
+// ones, but they aren't any regulator's.
+
+import crew_margins { Band, Duty, Flight, Limits, Recent, Table }
+import random
+
+pub const hour = 60
+
+pub fn limits() -> Limits {
+  // The longest duty period, for one to eight flights.
+  periods: List<Band> = [
+    Band { from: 5 * hour, limits: [720, 720, 690, 660, 630, 600, 570, 540] },
+    Band { from: 6 * hour, limits: [780, 780, 750, 720, 690, 660, 630, 600] },
+    Band { from: 13 * hour + 30, limits: [750, 750, 720, 690, 660, 630, 600, 570] },
+    Band { from: 15 * hour, limits: [705, 705, 675, 645, 615, 585, 555, 540] },
+    Band { from: 17 * hour, limits: [660, 660, 630, 600, 570] },  // Until 04:59.
+  ]
+
+  flying: List<Band> = [
+    Band { from: 5 * hour, limits: [9 * hour] },
+    Band { from: 20 * hour, limits: [8 * hour] },
+  ]
+
+  Limits {
+    duty_period: Table(periods, :forbid),
+    flight_time: Table(flying, :use_last_column),
+    minimum_rest: 10 * hour,
+    full_rest: 12 * hour,
+    after_landing: 20,
+    duty_7_days: 60 * hour,
+    duty_14_days: 110 * hour,
+    duty_28_days: 190 * hour,
+    flying_28_days: 100 * hour,
+    flying_365_days: 1000 * hour,
+    delay_spent: :in_the_air,
+  }
+}
+
+// Returns the same duties each time. Most are legal, and every rule decides some of them.
+pub fn duties(count: Size) -> List<Duty> {
+  var rng = random.new(1), drawn = List<Duty>()
+  for _ in 0..count { drawn.push(draw_duty(edit rng)) }
+  drawn
+}
+
+fn draw_duty(edit rng: random.Rng) -> Duty {
+  flight_count = rng.between(1, 6)
+  longest_flight = 520 / flight_count
+  var flights = List<Flight>(), departs = 45
+  for _ in 0..flight_count {
+    arrives = departs + rng.between(longest_flight / 3, longest_flight)
+    flights.push(Flight { departs, arrives })
+    departs = arrives + rng.between(25, 45)
+  }
+
+  recent = Recent {
+    duty_7_days: rng.below(52 * hour),
+    duty_14_days: rng.between(30 * hour, 101 * hour),
+    duty_28_days: rng.between(80 * hour, 181 * hour),
+    flying_28_days: rng.between(30 * hour, 94 * hour),
+    flying_365_days: rng.between(500 * hour, 995 * hour),
+  }
+
+  rest: Size? = if rng.chance(0.002) { none } else { rng.between(590, 48 * hour) }
+  Duty(rng.below(24 * hour), flights, rest, recent)
+}

@@ -1,0 +1,32 @@
+// Times the package on half a million duties, beside a loop that judges them one at a time.
+
+import crew_margins { Duty, Limits, Roster, Verdict }
+import extra/timing
+import ./airline
+
+const duty_count = 500_000
+
+fn main() {
+  duties = airline.duties(duty_count)
+  roster = Roster.of(duties)
+  limits = airline.limits()
+  margins = roster.check(limits)
+  for delay in [30, 120, 600] {
+    Console.print(
+      "a delay of {delay} min needs {margins.standby(delay).size.with_commas()} standby crews"
+    )
+  }
+
+  // Each case returns something from its answer, so that the work can't be optimized away.
+  picks = timing.inputs([0, duty_count / 2, duty_count - 1])
+  report = timing.run((edit bench) => {
+    bench.time("one at a time", picks, at => duties.map(duty => Verdict.of(duty, limits))[at])
+    bench.time("Roster.of", picks, at => Roster.of(duties[at % 2..]).size)
+    bench.time("Roster.check", picks, at => roster.check(limits).verdict(at))
+    for delay in [30, 120, 600] {
+      bench.time("standby({delay})", timing.inputs([delay]), minutes => margins.standby(minutes)[0])
+    }
+  })
+
+  Console.print(report.text())
+}

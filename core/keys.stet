@@ -14,7 +14,7 @@ pub const one_minute = 1 << rule_bits
 expect Rule.all.size <= one_minute
 
 // No rule can be broken by more than this, so the verdicts that have no minutes come below it.
-const fewest_minutes = -(leap_year + four_weeks)
+pub const fewest_minutes = -(leap_year + four_weeks)
 pub const too_many_flights = (fewest_minutes - 1) * one_minute
 pub const rest_unknown = (fewest_minutes - 2) * one_minute
 

@@ -1,8 +1,7 @@
 // The verdicts of a whole roster, and the standby list that follows from them.
 
-import masks
-import ./duties { four_weeks }
-import ./keys { Key, minutes_of, one_minute, unpack }
+import ./keys { Key, unpack }
+import ./ranking { rank_below }
 import ./verdicts { Verdict }
 
 // It stays as it was when the roster was checked, whatever happens to the roster afterward.
@@ -27,11 +26,7 @@ pub fn Margins.standby(self, delay: Size) -> List<Size> {
   tested claim every at in result { not @verdict(at).absorbs(delay) }
   tested claim every at in 1..result.size { @comes_before(result[at - 1], result[at]) }
 
-  // No margin is as long as four weeks, so a longer delay picks the same duties.
-  cutoff = i32(min(delay, four_weeks) * one_minute)
-  var picked = positions_below(@keys, cutoff)
-  picked.sort_by_int(at => minutes_of(@keys[at]))
-  picked
+  rank_below(@keys, delay)
 }
 
 spec fn Margins.comes_before(self, a: Size, b: Size) -> Bool {
@@ -45,23 +40,4 @@ spec fn urgency(verdict: Verdict) -> (Int, Int) {
     :over(minutes, _) => (2, -minutes)
     :spare(minutes, _) => (3, minutes)
   }
-}
-
-simd fn positions_below(keys: [Key], cutoff: i32) -> List<Size> {
-  var found = List<Size>(), at: Size = 0
-  while at + 64 <= keys.size {
-    var mask = masks.bitmask_x64(k => keys[at + k] < cutoff)
-    while mask != 0 {
-      found.push(at + masks.first_set_bit(mask))
-      mask = masks.clear_first_set_bit(mask)
-    }
-
-    at += 64
-  }
-
-  for position in at..keys.size {
-    if keys[position] < cutoff { found.push(position) }
-  }
-
-  found
 }

@@ -1,4 +1,4 @@
-import ./duties { Duty, Flight, Recent, leap_year }
+import ./duties { Duty, Flight, Recent, four_weeks, leap_year }
 import ./limits { Limits }
 import ./rosters { Roster }
 import ./samples { fresh, sample_duty, usual_limits }

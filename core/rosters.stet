@@ -8,6 +8,9 @@ import ./keys { Key }
 import ./limits { Limits }
 import ./margins { Margins }
 
+// About 50 microseconds of work, which is well over what it costs to hand it to another core.
+const blocks_per_job = 1024
+
 // A roster knows its duties by their positions, which count from 0 in the order they were added.
 pub type Roster { blocks: List<Block>, pub readonly size: Size }
   where blocks.size == size.ceil_div(lanes)
@@ -39,7 +42,11 @@ pub fn Roster.check(self, limits: Limits) -> Margins {
   grid = Grid.of(limits)
   caps = Caps.of(limits)
   var keys = List<Key>.filled(@blocks.size * lanes, 0)
-  judge(@blocks, grid, caps, edit keys)
+  keys.parallel_chunks(blocks_per_job * lanes, (start, edit part) => {
+    first = start / lanes
+    judge(@blocks[first..first + part.size / lanes], grid, caps, edit part)
+  })
+
   keys.truncate(@size)
   Margins.of_keys(keys)
 }

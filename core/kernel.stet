@@ -54,7 +54,7 @@ pub simd fn judge(blocks: [Block], grid: Grid, caps: Caps, edit out: [Key]) {
   for at, block in blocks {
     var index = [u32(0); lanes], cell = [u32(0); lanes], row = [i32(0); lanes]
     for k in 0..lanes {
-      index[k] = u32(min(block.flight_count[k], last_row)) * minutes_per_day + block.start[k]
+      index[k] = u32(min(block.flight_count[k], last_row)) * minutes_per_day + block.start(k)
     }
 
     for k in 0..lanes { cell[k] = cells[Int(index[k])] }
@@ -82,7 +82,7 @@ inline fn tightest(block: Block, k: Size, cell: u32, caps: Caps) -> i32 {
   flown =
     min(flown, pack(caps.flying_28_days - i32(block.flying_28_days[k]) - flying, :flying_28_days))
   flown =
-    min(flown, pack(caps.flying_365_days - block.flying_365_days[k] - flying, :flying_365_days))
+    min(flown, pack(caps.flying_365_days - block.flying_365_days(k) - flying, :flying_365_days))
   key = if flown < caps.flying_ignored_from { min(key, flown) } else { key }
 
   // No delay can shorten the rest, so it only decides if it's too short already.

@@ -1,4 +1,119 @@
 # crew_margins
-
 A package that works out how much delay each planned airline duty can absorb before it breaks a
-working-time limit, and which limit breaks first.
+working-time limit, and which limit breaks first. It checks a whole roster with SIMD, and ranks the
+duties that would need a standby crew under a given delay.
+
+You supply the limits, since it has no regulator's rules built in. NOTES.md says what a delay is
+taken to move, and which kinds of rule aren't modeled.
+
+## Using it
+Add it to your project with `stet add PATH/TO/THIS/FOLDER airline/crew_margins`. All times are in
+minutes.
+
+```stet
+import airline/crew_margins { Band, Duty, Flight, Limits, Recent, Roster, Table }
+
+fn main() {
+  // The longest duty period for one, two and three flights. The night's band runs until 05:59.
+  day = Band { from: 6 * 60, limits: [780, 780, 750] }
+  night = Band { from: 17 * 60, limits: [660, 660, 630] }
+  limits = Limits {
+    duty_period: Table([day, night], :forbid),  // Or :use_last_column, for "3 or more".
+    flight_time: none,
+    minimum_rest: 10 * 60,
+    full_rest: 12 * 60,  // A shorter rest takes its shortfall off the duty period.
+    after_landing: 20,
+    duty_7_days: 60 * 60,
+    duty_14_days: none,
+    duty_28_days: 190 * 60,
+    flying_28_days: 100 * 60,
+    flying_365_days: 1000 * 60,
+    delay_spent: :in_the_air,  // Or :at_the_gate, where a delay adds no flight time.
+  }
+
+  // Flights are timed from the duty's start.
+  flights = [Flight { departs: 60, arrives: 300 }, Flight { departs: 360, arrives: 620 }]
+  recent = Recent {
+    duty_7_days: 30 * 60,
+    duty_14_days: 70 * 60,
+    duty_28_days: 140 * 60,
+    flying_28_days: 70 * 60,
+    flying_365_days: 800 * 60,
+  }
+
+  var roster = Roster()
+  roster.add(Duty(start: 8 * 60, flights, rest: 14 * 60, recent))
+  roster.add(Duty(start: 18 * 60, flights, rest: 14 * 60, recent))
+  roster.add(Duty(start: 8 * 60, flights, rest: none, recent))
+
+  margins = roster.check(limits)
+  Console.print("duty 0: {margins.verdict(0)}")
+  for at in margins.standby(45) { Console.print("standby for duty {at}: {margins.verdict(at)}") }
+}
+```
+```text
+duty 0: 160 min spare (duty period)
+standby for duty 2: rest unknown
+standby for duty 1: 40 min spare (duty period)
+```
+
+| Call | What it does |
+|-|-|
+| `Duty(start, flights, rest, recent)` | Makes a duty. It fails with `BadDuty` if there are no flights, or one takes no time or overlaps the one before. |
+| `Table(bands, more_flights)` | Makes a table. It fails with `BadTable` if there are no bands, one is empty or two begin together. |
+| `Roster.of(duties)`, `add(duty)` | Stores duties. Keep the roster between checks. |
+| `roster.replace(position, duty)` | Changes one duty when the schedule changes. |
+| `roster.check(limits)` | Judges every duty, on all cores, and returns `Margins`. |
+| `margins.verdict(position)` | Returns one duty's `Verdict`. |
+| `margins.standby(delay)` | Returns the positions of the duties that can't absorb the delay, worst first. |
+| `Verdict.of(duty, limits)` | Judges a single duty, with no roster. |
+| `verdict.absorbs(delay)` | Says whether the duty is still legal with that delay. |
+
+These are the verdicts, in the order that the standby list has them. Only the last is acceptable.
+
+| Verdict | Meaning |
+|-|-|
+| `:rest_unknown` | The rest before the duty wasn't supplied. |
+| `:too_many_flights` | A table forbids that many flights at that time of day. |
+| `:over(minutes, rule)` | It's illegal as planned. This is its worst breach, and larger ones rank first. |
+| `:spare(minutes, rule)` | It can land this many minutes late, and one more breaks the rule. Fewer rank first. |
+
+Duties that tie stay in the roster's order. Of rules that tie, the first in `Rule` decides.
+
+`Minutes` go up to four weeks, `YearMinutes` up to 366 days, and a `TimeOfDay` up to 23:59. A number
+outside its range panics, so convert those from a file with `Minutes.of(n)` and the like, which
+return none instead.
+
+## The demo and the benchmark
+    stet build demo/main.stet -o tmp/demo && tmp/demo
+    stet build demo/benchmark.stet -o tmp/benchmark && tmp/benchmark
+
+For 500,000 duties, on a four-core x86-64 virtual machine:
+
+| Job | Time |
+|-|-|
+| `Verdict.of` on each duty | 22 ms |
+| `Roster.of`, which is needed once | 9 ms |
+| `roster.check` | 1 ms, or 2.5 ms on one core |
+| `margins.standby`, with 100,000 duties on the list | 1.3 ms |
+
+A roster takes 20 bytes for each duty, and its margins take 4.
+
+## What's proved, and what's tested
+These are proved of `Verdict.of`, for every duty and all limits. `passes`, in core/limits.stet, says
+what it means for a duty to pass.
+- A duty passes with any delay up to its margin, and fails with any longer one. The extra minute
+  breaks the rule that's reported.
+- A duty that's illegal as planned gets no margin, and every other duty with known rest gets one.
+- A duty with missing rest data is always `:rest_unknown`.
+- A margin never takes a crew past the figure in the duty period's table.
+
+It's also proved that a duty's totals are those of its flights, that exactly the flights that one
+crew couldn't fly are refused, that a table's limit comes from the band that began most recently,
+and that the vector loop doesn't allocate.
+
+**`Roster` and `Margins`, which are the vector code, are only tested.** Their verdicts and standby
+lists are compared with a plain version (tests/plain.tests) that delays a duty a minute at a time,
+and with `Verdict.of` at the ends of every range and on 900,001 duties in a built program. Which
+rule wins a tie, the size of a breach, and which tables are refused are also only tested. The vector
+code's table lookups, and the range of each of its answers, are checked at run time.

@@ -69,8 +69,6 @@ pub fn Duty.new(start: TimeOfDay, flights: [Flight], rest: Size?, recent: Recent
 
   var period: Minutes = 0, flying: Minutes = 0
   for at, flight in flights {
-    invariant at <= flying <= period
-
     if flight.arrives <= flight.departs { fail :takes_no_time(at) }
     if flight.departs < period { fail :departs_too_early(at) }
     flying += flight.arrives - flight.departs

@@ -1,7 +1,7 @@
-// A made-up airline for the demo, the benchmark and the full-size test. Its limits resemble real
+// A made-up airline for the demo, the benchmarks and the full-size test. Its limits resemble real
 // ones, but they aren't any regulator's.
 
-import crew_margins { Band, Duty, Flight, Limits, Recent, Table }
+import crew_margins { Band, Duty, Flight, Limits, Recent, Table, TimeOfDay }
 import random
 
 pub const hour = 60
@@ -39,13 +39,20 @@ pub fn limits() -> Limits {
 // Returns the same duties each time. Most are legal, and every rule decides some of them.
 pub fn duties(count: Size) -> List<Duty> {
   var rng = random.new(1), drawn = List<Duty>()
-  for _ in 0..count { drawn.push(draw_duty(edit rng)) }
+  for _ in 0..count {
+    flight_count = rng.between(1, 6)
+    plan = draw_plan(edit rng, flight_count, 520)
+    drawn.push(Duty(plan.start, plan.flights, plan.rest, plan.recent))
+  }
+
   drawn
 }
 
-fn draw_duty(edit rng: random.Rng) -> Duty {
-  flight_count = rng.between(1, 6)
-  longest_flight = 520 / flight_count
+// A duty as the airline's own records have it.
+pub data Plan { start: TimeOfDay, flights: List<Flight>, rest: Size?, recent: Recent }
+
+pub fn draw_plan(edit rng: random.Rng, flight_count: Size, most_flying: Size) -> Plan {
+  longest_flight = most_flying / flight_count
   var flights = List<Flight>(), departs = 45
   for _ in 0..flight_count {
     arrives = departs + rng.between(longest_flight / 3, longest_flight)
@@ -62,5 +69,5 @@ fn draw_duty(edit rng: random.Rng) -> Duty {
   }
 
   rest: Size? = if rng.chance(0.002) { none } else { rng.between(590, 48 * hour) }
-  Duty(rng.below(24 * hour), flights, rest, recent)
+  Plan { start: rng.below(24 * hour), flights, rest, recent }
 }

@@ -3,7 +3,7 @@
 
 import cpu/simd
 import ./blocks { Block, lanes, unknown_rest }
-import ./duties { four_weeks, leap_year, minutes_per_day }
+import ./duties { four_weeks, leap_year }
 import ./grids { Grid, forbidden }
 import ./keys { Key, pack }
 import ./limits { Limits, Rule }
@@ -50,11 +50,11 @@ pub simd fn judge(blocks: [Block], grid: Grid, caps: Caps, edit out: [Key]) {
 
   simd.enable_gathers()
   cells = grid.cells[..]
-  last_row = grid.last_row
+  layout = copy grid.layout
   for at, block in blocks {
     var index = [u32(0); lanes], cell = [u32(0); lanes], row = [i32(0); lanes]
     for k in 0..lanes {
-      index[k] = u32(min(block.flight_count[k], last_row)) * minutes_per_day + block.start(k)
+      index[k] = layout.index(block.start(k), block.flight_count[k])
     }
 
     for k in 0..lanes { cell[k] = cells[Int(index[k])] }

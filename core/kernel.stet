@@ -4,9 +4,10 @@
 import cpu/simd
 import ./blocks { Block, lanes, unknown_rest }
 import ./duties { four_weeks, leap_year }
-import ./grids { Grid, forbidden }
+import ./grids { Grid, Layout, forbidden }
 import ./keys { Key, pack }
 import ./limits { Limits, Rule }
+import ./sheets { Sheet }
 
 // More room than any duty period can have, even after a whole year's flying is taken off it.
 const never_decides = 2 * leap_year
@@ -43,24 +44,27 @@ pub fn Caps.of(limits: Limits) -> Caps {
   }
 }
 
-// Writes a key for every lane of every block.
-pub simd fn judge(blocks: [Block], grid: Grid, caps: Caps, edit out: [Key]) {
-  require out.size == blocks.size * lanes
-  claim never allocates
+// Judges the first `size` duties of a page.
+pub simd fn judge(blocks: [Block], size: Size, grid: Grid, caps: Caps) -> Sheet {
+  require blocks.size == size.ceil_div(lanes)
 
   simd.enable_gathers()
   cells = grid.cells[..]
   layout = copy grid.layout
-  for at, block in blocks {
-    var index = [u32(0); lanes], cell = [u32(0); lanes], row = [i32(0); lanes]
-    for k in 0..lanes {
-      index[k] = layout.index(block.start(k), block.flight_count[k])
-    }
+  Sheet.of(size, at => judge_block(blocks[at], cells, layout, caps))
+}
 
-    for k in 0..lanes { cell[k] = cells[Int(index[k])] }
-    for k in 0..lanes { row[k] = tightest(block, k, cell[k], caps) }
-    for k in 0..lanes { out[at * lanes + k] = row[k] }
+inline fn judge_block(block: Block, cells: [u32], layout: Layout, caps: Caps) -> [Key; lanes] {
+  claim never allocates
+
+  var index = [u32(0); lanes], cell = [u32(0); lanes], row: [Key; lanes] = [0; lanes]
+  for k in 0..lanes {
+    index[k] = layout.index(block.start(k), block.flight_count[k])
   }
+
+  for k in 0..lanes { cell[k] = cells[Int(index[k])] }
+  for k in 0..lanes { row[k] = tightest(block, k, cell[k], caps) }
+  row
 }
 
 // One lane's work. Each `if` here only chooses between values, so that it becomes a blend.

@@ -8,7 +8,7 @@ import ./verdicts { Verdict }
 
 must only panic explicitly
 
-const rule_bits = 3
+pub const rule_bits = 3
 pub const one_minute = 1 << rule_bits
 
 expect Rule.all.size <= one_minute
@@ -34,6 +34,13 @@ pub fn unpack(key: Key) -> Verdict {
   if minutes == minutes_of(rest_unknown) { return :rest_unknown }
   if minutes == minutes_of(too_many_flights) { return :too_many_flights }
 
-  rule = Rule.all[Int(key & (one_minute - 1))]
+  verdict_of(minutes, key)
+}
+
+// The rule's position is in the lowest of `bits`.
+pub inline fn verdict_of(minutes: Int, bits: i32) -> Verdict {
+  require -(1 << 24) <= minutes <= 1 << 24
+
+  rule = Rule.all[Int(bits & (one_minute - 1))]
   if minutes >= 0 { :spare(minutes, rule) } else { :over(-minutes, rule) }
 }

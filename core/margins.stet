@@ -1,21 +1,30 @@
 // The verdicts of a whole roster, and the standby list that follows from them.
 
-import ./keys { Key, unpack }
-import ./ranking { rank_below }
+import ./ranking { Ranking }
+import ./sheets { Sheet, page_size }
 import ./verdicts { Verdict }
 
 // It stays as it was when the roster was checked, whatever happens to the roster afterward.
-pub type Margins { keys: List<Key> }
+pub type Margins { sheets: List<Sheet>, count: Size } where fills_pages(sheets, count)
 
-internal fn Margins.of_keys(take keys: List<Key>) -> Margins { Margins { keys } }
+fn fills_pages(sheets: [Sheet], count: Size) -> Bool {
+  sheets.size == count.ceil_div(page_size)
+    and every page, sheet in sheets { sheet.codes.size == min(count - page * page_size, page_size) }
+}
 
-pub fn Margins.size(self) -> Size { @keys.size }
+internal fn Margins.of(take sheets: List<Sheet>, count: Size) -> Margins {
+  require fills_pages(sheets, count)
+
+  Margins { sheets, count }
+}
+
+pub fn Margins.size(self) -> Size { @count }
 
 // Returns the verdict of the duty at that position in the roster.
 pub fn Margins.verdict(self, position: Size) -> Verdict {
   require position < @size()
 
-  unpack(@keys[position])
+  @sheets[position / page_size].verdict(position % page_size)
 }
 
 // Returns the positions of the duties that can't absorb the delay, worst first. That's those with
@@ -26,7 +35,7 @@ pub fn Margins.standby(self, delay: Size) -> List<Size> {
   tested claim every at in result { not @verdict(at).absorbs(delay) }
   tested claim every at in 1..result.size { @comes_before(result[at - 1], result[at]) }
 
-  rank_below(@keys, delay)
+  Ranking.of(@sheets, delay).below(delay)
 }
 
 spec fn Margins.comes_before(self, a: Size, b: Size) -> Bool {

@@ -1,4 +1,6 @@
+import ./blocks { lanes }
 import ./duties { Duty, Flight, Recent, four_weeks, leap_year }
+import ./keys { Key, unpack }
 import ./limits { Limits }
 import ./rosters { Roster }
 import ./samples { fresh, sample_duty, usual_limits }
@@ -51,4 +53,50 @@ test "the longest margin and the worst breach that there can be are ranked too" 
   lax = roster.check(Limits { ..limits, flying_365_days: none })
   expect lax.standby(four_weeks - 1) == [3, 2, 0]
   expect lax.standby(four_weeks) == [3, 2, 0, 1]
+}
+
+// With this as the only limit, a duty that's a minute long has `spare` minutes to spare.
+fn year_only() -> Limits {
+  Limits {
+    ..usual_limits(),
+    duty_period: Table([Band { from: 0, limits: [four_weeks] }], :forbid),
+    flight_time: none,
+    duty_7_days: none,
+    duty_14_days: none,
+    duty_28_days: none,
+    flying_28_days: none,
+    flying_365_days: 100_001,
+  }
+}
+
+fn with_spare(spare: Int) -> Duty {
+  recent = Recent { ..fresh, flying_365_days: 100_000 - spare }
+  Duty(0, [Flight { departs: 0, arrives: 1 }], 720, recent)
+}
+
+test "minutes are exact and in order on both sides of what fits in 16 bits" {
+  edge = each(-6142, 2047)
+  spares = List.filled_by(40, at => edge + (at * 7) % 9 - 4)
+  margins = Roster.of(spares.map(spare => with_spare(spare))).check(year_only())
+  for at, spare in spares {
+    expect margins.verdict(at)
+      == if spare < 0 { :over(-spare, :flying_365_days) } else { :spare(spare, :flying_365_days) }
+  }
+
+  ranked = List.filled_by(spares.size, at => at).sorted_by(at => spares[at])
+  delay = each(2042..2053)
+  expect margins.standby(delay) == ranked.filter(at => spares[at] < delay)
+}
+
+// The claims on `standby` are checked at each call.
+test "any keys are read back and ranked" (keys: List<Key>, delay: Size) {
+  sheet = Sheet.of(keys.size, block => {
+    var row: [Key; lanes] = [0; lanes]
+    for k, key in keys.chunk_up_to(block, lanes) { row[k] = key }
+    row
+  })
+
+  margins = Margins.of(if keys.is_empty() { [] } else { [sheet] }, keys.size)
+  for at, key in keys { expect margins.verdict(at) == unpack(key) }
+  expect margins.standby(delay).size == keys.count(key => not unpack(key).absorbs(delay))
 }

@@ -1,68 +1,160 @@
-// Ranks a roster's keys by a counting sort, since many duties share few values of minutes.
+// Ranks duties by their minutes. Each page is put in order by a counting sort, on any core, and
+// then only the runs of duties that tie have to be merged.
 
 import masks
-import ./duties { four_weeks }
-import ./keys { Key, fewest_minutes, minutes_of, one_minute, rest_unknown }
+import parallel
+import ./codes { Code, bucket_count, bucket_for, bucket_of, decode }
+import ./keys { Key, minutes_of, one_minute }
+import ./sheets { Sheet, page_size }
 
-// Returns the positions of the keys with fewer minutes than `delay`, fewest first. Those with the
-// same minutes stay in order.
-pub simd fn rank_below(keys: [Key], delay: Size) -> List<Size> {
-  // No margin is as long as four weeks, so a longer delay picks the same duties.
-  end = min(delay, four_weeks)
-  cutoff = i32(end * one_minute)
-  lowest = lowest_minutes(keys)
+// Duties of one page that have the same minutes, as a range of that page's order.
+data Run { minutes: i32, first: u16, last: u16, page: Size }
 
-  // Each bucket holds its count at first, and then the place where its next position goes.
-  var buckets = List.filled(special_buckets + end - lowest, 0)
-  each_below(keys, cutoff, at => { buckets[bucket_of(keys[at], lowest)] += 1 })
-
-  var total = 0
-  for edit bucket in buckets { (bucket, total) = (total, total + bucket) }
-
-  var ranked = List<Size>.filled(total, 0)
-  each_below(keys, cutoff, at => {
-    edit place = buckets[bucket_of(keys[at], lowest)]
-    ranked[place] = at
-    place += 1
-  })
-
-  ranked
+fn Run.of(key: Key, page: Size, start: Size, end: Size) -> Run {
+  Run { minutes: i32(minutes_of(key)), first: u16(start), last: u16(end - 1), page }
 }
 
-// The two verdicts without minutes get the first buckets, which skips the wide gap above their
-// keys.
-const special_buckets = 2
+fn Run.size(self) -> Size { Int(@last) + 1 - Int(@first) }
 
-inline fn bucket_of(key: Key, lowest: Int) -> Int {
-  minutes = minutes_of(key)
-  if minutes < fewest_minutes { return minutes - minutes_of(rest_unknown) }
-  special_buckets + minutes - lowest
+// Runs are copied this many duties at a time, so each order has that much padding at its end.
+const stride = 32
+
+pub type Ranking {
+  // For each page, the offsets of its duties, worst first.
+  orders: List<List<u16>>,
+  // Worst first, and in the order of their pages where they tie.
+  runs: List<Run>,
 }
 
-// Returns the minutes of the worst breach, or 0 if there's none.
-inline fn lowest_minutes(keys: [Key]) -> Int {
-  var lowest: Key = 0
-  for key in keys {
-    lowest = min(lowest, if key < fewest_minutes * one_minute { 0 } else { key })
+// Ranks at least the duties that have fewer minutes than `delay`.
+pub fn Ranking.of(sheets: [Sheet], delay: Size) -> Ranking {
+  last_bucket = bucket_for(max(delay, 1) - 1)
+  var orders = List<List<u16>>(), runs = List<Run>()
+  sorted = parallel.filled_by(sheets.size, page => sort_page(sheets[page], page, last_bucket))
+  for (order, more) in take sorted {
+    orders.push(order)
+    runs.extend(more)
   }
 
-  minutes_of(lowest)
+  runs.sort_by_int(run => run.minutes)
+  Ranking { orders, runs }
 }
 
-// Compares 64 keys at a time, which avoids a branch on each that couldn't be predicted.
-inline fn each_below(keys: [Key], cutoff: i32, visit: fn(Size)) {
-  var at: Size = 0
-  while at + 64 <= keys.size {
-    var mask = masks.bitmask_x64(k => keys[at + k] < cutoff)
-    while mask != 0 {
-      visit(at + masks.first_set_bit(mask))
-      mask = masks.clear_first_set_bit(mask)
+// Returns the positions of the ranked duties that have fewer minutes than `delay`, fewest first.
+// Those with the same minutes stay in order.
+pub simd fn Ranking.below(self, delay: Size) -> List<Size> {
+  runs = @runs[..@runs.partition_point(run => run.minutes < delay)]
+  var positions = List<Size>()
+  positions.reserve_exact(runs.sum(run => run.size()) + stride)
+  for run in runs {
+    order = @orders[run.page][..]
+    base = run.page * page_size
+    end = positions.size + run.size()
+    for at in Int(run.first)..=Int(run.last) by stride {
+      offsets = order[at..at + stride]
+      var row: [Size; stride] = [0; stride]
+      for k in 0..stride { row[k] = base + offsets[k] }
+      for line in 0..stride / 8 { positions.prefetch(positions.size + 256 + 8 * line) }
+      positions.extend(row)
+    }
+
+    positions.truncate(end)
+  }
+
+  positions
+}
+
+// Returns the order and the runs of the duties in buckets up to `last_bucket`.
+simd fn sort_page(sheet: Sheet, page: Size, last_bucket: Size) -> (List<u16>, List<Run>) {
+  codes = sheet.codes[..]
+  picked = offsets_up_to(codes, Code((last_bucket + 1) * one_minute - 1))
+
+  // Each bucket holds its count at first, and then the place where its next duty goes.
+  var buckets = [u32(0); bucket_count]
+  for offset in picked { buckets[bucket_of(codes[Int(offset)])] +%= 1 }
+
+  var total: u32 = 0, runs = List<Run>(), far = List<(Size, Size)>()
+  each_used(last_bucket, edit buckets, (bucket, edit count) => {
+    end = total + count
+    if decode(Code(bucket * one_minute)) is some(key) {
+      runs.push(Run.of(key, page, Int(total), Int(end)))
+    } else {
+      far.push((Int(total), Int(end)))
+    }
+
+    (count, total) = (total, end)
+  })
+
+  var order = List.filled(picked.size + stride, u16(0))
+  for offset in picked {
+    edit place = buckets[bucket_of(codes[Int(offset)])]
+    order.prefetch(Int(place) + 4)
+    order[Int(place)] = offset
+    place +%= 1
+  }
+
+  for (start, end) in far { sort_far(sheet, page, start, edit order[..end], edit runs) }
+  (order, runs)
+}
+
+// Visits the buckets that aren't empty. Most are, so it looks at 64 at a time.
+inline fn each_used(last: Size, edit buckets: [u32; bucket_count], visit: fn(Size, edit u32)) {
+  require last < bucket_count
+
+  for group in 0..=last / 64 {
+    var used = masks.bitmask_x64(k => buckets[64 * group + k] != 0)
+    while used != 0 {
+      bucket = 64 * group + masks.first_set_bit(used)
+      visit(bucket, edit buckets[bucket])
+      used = masks.clear_first_set_bit(used)
+    }
+  }
+}
+
+// Sorts the end of `order`, from `start` on, by the duties' whole keys, and adds its runs.
+fn sort_far(sheet: Sheet, page: Size, start: Size, edit order: [u16], edit runs: List<Run>) {
+  order[start..].sort_by_int(offset => minutes_of(sheet.key(offset)))
+  var first = start
+  for tied in order[start..].chunks_by(offset => minutes_of(sheet.key(offset))) {
+    runs.push(Run.of(sheet.key(tied[0]), page, first, first + tied.size))
+    first += tied.size
+  }
+}
+
+// For each mask of eight bits, the positions of those that are set.
+const set_bits: List<[u16; 8]> = List.filled_by(256, mask => {
+  var row = [u16(0); 8], count = 0
+  for bit in 0..8 {
+    if (mask >> bit) & 1 == 1 {
+      row[count] = u16(bit)
+      count += 1
+    }
+  }
+
+  row
+})
+
+// It has no branch on each code, since that couldn't be predicted.
+inline fn offsets_up_to(codes: [Code], highest: Code) -> List<u16> {
+  var picked = List.filled(codes.size + 8, u16(0)), count: Size = 0, at: Size = 0
+  while at + 64 <= codes.size {
+    mask = masks.bitmask_x64(k => codes[at + k] <= highest)
+    for byte in 0..8 {
+      bits = u8.wrap(mask >> (8 * byte))
+      for k in 0..8 {
+        picked[count + k] = u16.wrap(at + 8 * byte) +% set_bits[Int(bits)][k]
+      }
+
+      count += bits.count_ones()
     }
 
     at += 64
   }
 
-  for position in at..keys.size {
-    if keys[position] < cutoff { visit(position) }
+  picked.truncate(count)
+  for offset in at..codes.size {
+    if codes[offset] <= highest { picked.push(u16(offset)) }
   }
+
+  picked
 }

@@ -1,15 +1,13 @@
 // Many duties, kept in the form that the vector code reads.
 
+import parallel
 import ./blocks { Block, lanes }
 import ./duties { Duty }
 import ./grids { Grid }
 import ./kernel { Caps, judge }
-import ./keys { Key }
 import ./limits { Limits }
 import ./margins { Margins }
-
-// About 50 microseconds of work, which is well over what it costs to hand it to another core.
-const blocks_per_job = 1024
+import ./sheets { page_size }
 
 // A roster knows its duties by their positions, which count from 0 in the order they were added.
 pub type Roster { blocks: List<Block>, pub readonly size: Size }
@@ -41,12 +39,10 @@ pub fn Roster.replace(edit self, position: Size, duty: Duty) {
 pub fn Roster.check(self, limits: Limits) -> Margins {
   grid = Grid.of(limits)
   caps = Caps.of(limits)
-  var keys = List<Key>.filled(@blocks.size * lanes, 0)
-  keys.parallel_chunks(blocks_per_job * lanes, (start, edit part) => {
-    first = start / lanes
-    judge(@blocks[first..first + part.size / lanes], grid, caps, edit part)
+  sheets = parallel.filled_by(@size.ceil_div(page_size), page => {
+    blocks = @blocks.chunk_up_to(page, page_size / lanes)
+    judge(blocks, min(@size - page * page_size, page_size), grid, caps)
   })
 
-  keys.truncate(@size)
-  Margins.of_keys(keys)
+  Margins.of(sheets, @size)
 }

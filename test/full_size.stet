@@ -1,8 +1,8 @@
 // Checks a roster of the size that planners have, in a built program, where the vector instructions
 // are real.
 
-import crew_margins { DelaySpent, Limits, Roster, Verdict }
-import ../demo/airline
+import crew_margins { Band, DelaySpent, Duty, Limits, Roster, Table, Verdict }
+import ../demo/airline { hour }
 
 // This leaves the last block part full.
 const duty_count = 900_001
@@ -16,25 +16,44 @@ fn place_in_line(verdict: Verdict) -> (Int, Int) {
   }
 }
 
+fn compare(duties: [Duty], roster: Roster, limits: Limits) {
+  verdicts = duties.map(duty => Verdict.of(duty, limits))
+  margins = roster.check(limits)
+  if margins.size() != duties.size { panic("there are {margins.size()} verdicts") }
+  for at, verdict in verdicts {
+    if margins.verdict(at) != verdict { panic("duty {at} is {margins.verdict(at)}, not {verdict}") }
+  }
+
+  ranked = List.filled_by(duties.size, at => at).sorted_by(at => place_in_line(verdicts[at]))
+  for delay in [0, 45, 10_000] {
+    if margins.standby(delay) != ranked.filter(at => not verdicts[at].absorbs(delay)) {
+      panic("the standby list for {delay} minutes is wrong")
+    }
+  }
+}
+
 fn main() {
+  // The year's hours alone put most duties days away from their limit, on either side.
+  year_only = Limits {
+    ..airline.limits(),
+    duty_period: Table([Band { from: 0, limits: [28 * 24 * hour] }], :use_last_column),
+    flight_time: none,
+    duty_7_days: none,
+    duty_14_days: none,
+    duty_28_days: none,
+    flying_28_days: none,
+    flying_365_days: 750 * hour,
+  }
+
   duties = airline.duties(duty_count)
   roster = Roster.of(duties)
   for delay_spent in DelaySpent.all {
-    limits = Limits { ..airline.limits(), delay_spent }
-    verdicts = duties.map(duty => Verdict.of(duty, limits))
-    margins = roster.check(limits)
-    if margins.size() != duty_count { panic("there are {margins.size()} verdicts") }
-    for at, verdict in verdicts {
-      if margins.verdict(at) != verdict {
-        panic("duty {at} is {margins.verdict(at)}, not {verdict}")
-      }
-    }
-
-    ranked = List.filled_by(duty_count, at => at).sorted_by(at => place_in_line(verdicts[at]))
-    for delay in [0, 45, 10_000] {
-      if margins.standby(delay) != ranked.filter(at => not verdicts[at].absorbs(delay)) {
-        panic("the standby list for {delay} minutes is wrong")
-      }
-    }
+    compare(duties, roster, Limits { ..airline.limits(), delay_spent })
+    compare(duties, roster, Limits { ..year_only, delay_spent })
   }
+
+  // Whole pages of duties that all tie.
+  alike = List.filled(2 << 16, duties[0])
+  compare(alike, Roster.of(alike), airline.limits())
+  compare(alike, Roster.of(alike), Limits { ..year_only, flying_365_days: 0 })
 }

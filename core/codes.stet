@@ -1,0 +1,39 @@
+// A key cut down to 16 bits, which halves the memory that a check writes and its readers visit. A
+// code still ends in its rule's position, and above that is its bucket, which ranks as the minutes
+// do. Keys that are days away from zero don't fit, so their codes only say which way they lie.
+
+import ./keys { Key, one_minute, rest_unknown, rule_bits, too_many_flights }
+
+pub type Code = u16
+
+pub const bucket_count = 1 << (16 - rule_bits)
+
+// Buckets 0 and 1 are for an unknown rest and too many flights.
+pub const far_below = 2
+pub const far_above = bucket_count - 1
+
+// The bucket of a duty with no minutes to spare. That leaves room for a margin of 34 hours, and a
+// breach of 102.
+pub const zero_bucket = bucket_count * 3 / 4
+
+pub inline fn encode(key: Key) -> u32 {
+  shifted = key + zero_bucket * one_minute
+  near = min(max(shifted, far_below * one_minute), far_above * one_minute)
+  u32(if key <= too_many_flights { key - rest_unknown } else { near })
+}
+
+pub inline fn bucket_of(code: Code) -> Size { Int(code >> rule_bits) }
+
+// Whether the bucket stands for one number of minutes.
+pub inline fn is_near(bucket: Size) -> Bool { far_below < bucket < far_above }
+
+pub inline fn is_far(bucket: u32) -> Bool { (bucket == far_below) | (bucket == far_above) }
+
+// Returns the bucket of a duty with that many minutes to spare.
+pub fn bucket_for(spare: Size) -> Size { min(spare + zero_bucket, far_above) }
+
+// Returns the key that a code stands for, or none if it's far.
+pub inline fn decode(code: Code) -> Key? {
+  if is_near(bucket_of(code)) { return i32(code) - zero_bucket * one_minute }
+  if bucket_of(code) < far_below { i32(code) + rest_unknown } else { none }
+}

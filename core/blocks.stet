@@ -1,65 +1,83 @@
-// Sixteen duties side by side, so that one load fills a vector with the same figure of each.
+// Duties packed into 16 bytes each. Checking a roster is limited by memory, and replacing a duty by
+// the cache lines that it touches, so a duty's figures are narrow and lie together.
 
-import ./duties { Duty, four_weeks, leap_year, minutes_per_day }
+import ./duties { Duty, four_weeks }
 
 must only panic explicitly
 
 pub const lanes = 16
+pub const words_per_duty = 4
 
 // Zero means unknown, so a lane that was never filled in can't be found acceptable.
-pub const unknown_rest: u16 = 0
+pub const unknown_rest = 0
 
-// A time of day takes this many bits, which leaves room above it for the top of the year's total.
-const start_bits = 11
-
-expect minutes_per_day <= 1 << start_bits and leap_year >> 16 < 1 << (16 - start_bits)
-
-// Checking a roster is limited by memory and not by arithmetic, so each figure is as narrow as its
-// range allows. A block fills exactly five cache lines.
-pub data Block {
-  start_and_year_top: [u16; lanes] = [0; lanes],
-  flight_count: [u16; lanes] = [0; lanes],
-  period: [u16; lanes] = [0; lanes],
-  flying: [u16; lanes] = [0; lanes],
-  rest_plus_one: [u16; lanes] = [unknown_rest; lanes],
-  duty_7_days: [u16; lanes] = [0; lanes],
-  duty_14_days: [u16; lanes] = [0; lanes],
-  duty_28_days: [u16; lanes] = [0; lanes],
-  flying_28_days: [u16; lanes] = [0; lanes],
-  year_bottom: [u16; lanes] = [0; lanes],
+// A figure has `width` bits at `shift` in one of the duty's four words, which is enough for any
+// duty that a person could work. The rest of its range is at `top_shift` in a fifth word, the
+// duty's top, which is only stored if it's needed.
+pub table Figure  | word: Size | shift: Size | width: Size | top_shift: Size | top_width: Size {
+  start           | 0          | 0           | 11          | 0               | 0
+  flying          | 0          | 11          | 11          | 0               | 5
+  on_the_ground   | 0          | 22          | 10          | 5               | 6
+  flight_count    | 1          | 0           | 4           | 11              | 12
+  duty_7_days     | 1          | 4           | 14          | 23              | 2
+  duty_14_days    | 1          | 18          | 14          | 25              | 2
+  rest_plus_one   | 2          | 0           | 16          | 0               | 0
+  duty_28_days    | 2          | 16          | 16          | 0               | 0
+  flying_28_days  | 3          | 0           | 14          | 27              | 2
+  flying_365_days | 3          | 14          | 18          | 29              | 2
 }
 
-pub fn Block.put(edit self, lane: Size, duty: Duty) {
-  require lane < lanes
+pub data Packed { words: [u32; words_per_duty] = [0; words_per_duty], top: u32 = 0 }
 
-  year = duty.recent.flying_365_days
-  @start_and_year_top[lane] = u16(duty.start | ((year >> 16) << start_bits))
-  @flight_count[lane] = u16(duty.flight_count)
-  @period[lane] = u16(duty.period)
-  @flying[lane] = u16(duty.flying)
+pub inline fn Packed.of(duty: Duty) -> Packed {
+  var packed = Packed {}
+  packed.put(:start, duty.start)
+  packed.put(:flying, duty.flying)
+  packed.put(:on_the_ground, duty.period - duty.flying)
+  packed.put(:flight_count, duty.flight_count)
+  packed.put(:duty_7_days, duty.recent.duty_7_days)
+  packed.put(:duty_14_days, duty.recent.duty_14_days)
+  packed.put(:duty_28_days, duty.recent.duty_28_days)
+  packed.put(:flying_28_days, duty.recent.flying_28_days)
+  packed.put(:flying_365_days, duty.recent.flying_365_days)
 
   // No limit can ask for more than four weeks' rest, so any longer one has the same verdict.
-  @rest_plus_one[lane] = if duty.rest is some(rest) {
-    u16(min(rest, four_weeks) + 1)
-  } else {
-    unknown_rest
+  packed.put(:rest_plus_one, duty.rest.map(rest => min(rest, four_weeks) + 1) else unknown_rest)
+  packed
+}
+
+inline fn Packed.put(edit self, figure: Figure, value: Int) {
+  require 0 <= value < 1 << (figure.width + figure.top_width)
+
+  @words[figure.word] |= u32((value & ((1 << figure.width) - 1)) << figure.shift)
+  @top |= u32((value >> figure.width) << figure.top_shift)
+}
+
+pub data Block { words: [u32; lanes * words_per_duty] = [0; lanes * words_per_duty] }
+
+pub type Row = [u32; lanes]
+
+// A block turned on its side, so that a vector holds the same word of each duty.
+pub data Rows { words: [Row; words_per_duty], tops: Row }
+
+pub inline fn Rows.of(block: Block, tops: Row) -> Rows {
+  var words = [[u32(0); lanes]; words_per_duty]
+  for word in 0..words_per_duty {
+    for k in 0..lanes { words[word][k] = block.words[words_per_duty * k + word] }
   }
 
-  @duty_7_days[lane] = u16(duty.recent.duty_7_days)
-  @duty_14_days[lane] = u16(duty.recent.duty_14_days)
-  @duty_28_days[lane] = u16(duty.recent.duty_28_days)
-  @flying_28_days[lane] = u16(duty.recent.flying_28_days)
-  @year_bottom[lane] = u16(year & 0xffff)
+  Rows { words, tops }
 }
 
-pub inline fn Block.start(self, lane: Size) -> u16 {
+pub inline fn Rows.get(self, figure: Figure, lane: Size) -> i32 {
   require lane < lanes
 
-  @start_and_year_top[lane] & ((1 << start_bits) - 1)
+  low = bits(@words[figure.word][lane], figure.shift, figure.width)
+  i32(low | (bits(@tops[lane], figure.top_shift, figure.top_width) << figure.width))
 }
 
-pub inline fn Block.flying_365_days(self, lane: Size) -> i32 {
-  require lane < lanes
+inline fn bits(word: u32, shift: Size, width: Size) -> u32 {
+  require shift < 32, width < 32
 
-  i32(@start_and_year_top[lane] >> start_bits) * (1 << 16) + i32(@year_bottom[lane])
+  (word >> shift) & ((1 << width) - 1)
 }

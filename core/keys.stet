@@ -2,7 +2,6 @@
 // The minutes are negative if the rule is broken. So the least of several keys is the tightest
 // rule's, and of rules that tie, the first one's.
 
-import ./duties { four_weeks, leap_year }
 import ./limits { Rule }
 import ./verdicts { Verdict }
 
@@ -13,13 +12,14 @@ pub const one_minute = 1 << rule_bits
 
 expect Rule.all.size <= one_minute
 
-// No rule can be broken by more than this, so the verdicts that have no minutes come below it.
-pub const fewest_minutes = -(leap_year + four_weeks)
+// No rule can be broken by more than this, so the verdicts that have no minutes come below it. It
+// allows for any bits in a packed duty, so the vector code needs no test of a key's range.
+pub const fewest_minutes = -(1 << 21)
 pub const too_many_flights = (fewest_minutes - 1) * one_minute
 pub const rest_unknown = (fewest_minutes - 2) * one_minute
 
-// A duty takes at least a minute, so no margin is as long as four weeks.
-pub type Key = i32 where rest_unknown <= it < four_weeks * one_minute
+// No margin is longer than the duty period's limit, which has 16 bits.
+pub type Key = i32 where rest_unknown <= it < (1 << 16) * one_minute
 
 pub inline fn pack(minutes: i32, rule: Rule) -> i32 {
   require -(1 << 24) <= minutes <= 1 << 24

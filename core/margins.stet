@@ -1,7 +1,8 @@
 // The verdicts of a whole roster, and the standby list that follows from them.
 
+import ./pages { page_size }
 import ./ranking { Ranking }
-import ./sheets { Sheet, page_size }
+import ./sheets { Sheet }
 import ./verdicts { Verdict }
 
 // It stays as it was when the roster was checked, whatever happens to the roster afterward.

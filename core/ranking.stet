@@ -5,7 +5,8 @@ import masks
 import parallel
 import ./codes { Code, bucket_count, bucket_for, bucket_of, decode }
 import ./keys { Key, minutes_of, one_minute }
-import ./sheets { Sheet, page_size }
+import ./pages { page_size }
+import ./sheets { Sheet }
 
 // Duties of one page that have the same minutes, as a range of that page's order.
 data Run { minutes: i32, first: u16, last: u16, page: Size }

@@ -12,6 +12,33 @@ test "a duty whose rest becomes unknown loses its margin, in any lane" {
   expect before.verdict(position) == :spare(170, :duty_period)
 }
 
+test "a figure that needs its top bits can come and go, in any lane" {
+  var duties = List.filled(3 * lanes, sample_duty()), roster = Roster.of(duties)
+  position = each(0..3 * lanes)
+  tired = sample_duty(recent: Recent { ..fresh, duty_7_days: 1 << 14 })
+  for duty in [tired, sample_duty()] {
+    duties[position] = duty
+    roster.replace(position, duty)
+    margins = roster.check(usual_limits())
+    for at, other in duties {
+      expect margins.verdict(at) == Verdict.of(other, usual_limits())
+    }
+  }
+}
+
+test "duties are added and replaced on both sides of a page's end" {
+  var roster = Roster()
+  for _ in 0..page_size - 1 { roster.add(sample_duty()) }
+  for period in [701, 702, 703] { roster.add(sample_duty(period: period)) }
+  roster.replace(page_size, sample_duty(rest: none))
+  margins = roster.check(usual_limits())
+  expect margins.size() == page_size + 2
+  expect margins.verdict(0) == :spare(170, :duty_period)
+  expect margins.verdict(page_size - 1) == :spare(69, :duty_period)
+  expect margins.verdict(page_size) == :rest_unknown
+  expect margins.verdict(page_size + 1) == :spare(67, :duty_period)
+}
+
 test "a rest is neither unknown nor short for being at the edge of 16 bits" {
   limits = Limits { ..usual_limits(), minimum_rest: four_weeks, full_rest: four_weeks }
   duty = sample_duty(rest: each(four_weeks, 65_534, 65_535, 65_536, 1 << 56))

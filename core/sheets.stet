@@ -7,9 +7,6 @@ import ./codes { Code, bucket_of, decode, encode, is_far, is_near, zero_bucket }
 import ./keys { Key, rule_bits, unpack, verdict_of }
 import ./verdicts { Verdict }
 
-// A duty's offset within its page fits in 16 bits.
-pub const page_size = 1 << 16
-
 pub type Sheet {
   pub readonly codes: List<Code>,
   // The keys of the duties whose codes are far, at their offsets. It's empty if there are none.

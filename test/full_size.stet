@@ -1,7 +1,7 @@
 // Checks a roster of the size that planners have, in a built program, where the vector instructions
 // are real.
 
-import crew_margins { Band, DelaySpent, Duty, Limits, Roster, Table, Verdict }
+import crew_margins { Band, DelaySpent, Duty, Flight, Limits, Recent, Roster, Table, Verdict }
 import ../demo/airline { hour }
 
 // This leaves the last block part full.
@@ -51,6 +51,17 @@ fn main() {
     compare(duties, roster, Limits { ..airline.limits(), delay_spent })
     compare(duties, roster, Limits { ..year_only, delay_spent })
   }
+
+  // The same duties, added one at a time, and then some of them changed.
+  var changed = copy duties, grown = Roster()
+  for duty in duties { grown.add(duty) }
+  for at in 0..duty_count by 997 {
+    recent = Recent { ..duties[at].recent, flying_365_days: at / 2 }
+    changed[at] = Duty(at % 1440, [Flight { departs: 0, arrives: 1 + at % 3000 }], 720, recent)
+    grown.replace(at, changed[at])
+  }
+
+  compare(changed, grown, airline.limits())
 
   // Whole pages of duties that all tie.
   alike = List.filled(2 << 16, duties[0])

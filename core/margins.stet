@@ -1,22 +1,41 @@
 // The verdicts of a whole roster, and the standby list that follows from them.
 
+import parallel
+import ./orders { Order }
 import ./pages { page_size }
 import ./ranking { Ranking }
 import ./sheets { Sheet }
 import ./verdicts { Verdict }
 
+// A planner asks about several delays, and each list is the start of any longer one's. So a check
+// ranks the duties once for delays of up to this many minutes. Longer ones are ranked on demand.
+const ranked_delay = 4 * 60
+
 // It stays as it was when the roster was checked, whatever happens to the roster afterward.
-pub type Margins { sheets: List<Sheet>, count: Size } where fills_pages(sheets, count)
+pub type Margins { sheets: List<Sheet>, count: Size, ranking: Ranking }
+  where fills_pages(sheets, count)
+  tested claim @ranking.ranks(@sheets, ranked_delay)
 
 fn fills_pages(sheets: [Sheet], count: Size) -> Bool {
   sheets.size == count.ceil_div(page_size)
     and every page, sheet in sheets { sheet.codes.size == min(count - page * page_size, page_size) }
 }
 
-internal fn Margins.of(take sheets: List<Sheet>, count: Size) -> Margins {
-  require fills_pages(sheets, count)
+// Each page is sorted by the core that judged it, while it's still in that core's cache.
+internal inline fn Margins.of(count: Size, judge: pure fn(Size) -> Sheet) -> Margins {
+  done = parallel.filled_by(count.ceil_div(page_size), page => {
+    sheet = judge(page)
+    order = Order.of(sheet, page, ranked_delay)
+    (sheet, order)
+  })
 
-  Margins { sheets, count }
+  var sheets = List<Sheet>(), orders = List<Order>()
+  for (sheet, order) in take done {
+    sheets.push(sheet)
+    orders.push(order)
+  }
+
+  Margins { sheets, count, ranking: Ranking.merge(orders) }
 }
 
 pub fn Margins.size(self) -> Size { @count }
@@ -36,6 +55,7 @@ pub fn Margins.standby(self, delay: Size) -> List<Size> {
   tested claim every at in result { not @verdict(at).absorbs(delay) }
   tested claim every at in 1..result.size { @comes_before(result[at - 1], result[at]) }
 
+  if delay <= ranked_delay { return @ranking.below(delay) }
   Ranking.of(@sheets, delay).below(delay)
 }
 

@@ -74,8 +74,8 @@ fn with_spare(spare: Int) -> Duty {
   Duty(0, [Flight { departs: 0, arrives: 1 }], 720, recent)
 }
 
-test "minutes are exact and in order on both sides of what fits in 16 bits" {
-  edge = each(-6142, 2047)
+test "minutes are exact and in order at the ends of what a code holds and of what a check ranks" {
+  edge = each(-6142, ranked_delay, 2047)
   spares = List.filled_by(40, at => edge + (at * 7) % 9 - 4)
   margins = Roster.of(spares.map(spare => with_spare(spare))).check(year_only())
   for at, spare in spares {
@@ -84,7 +84,7 @@ test "minutes are exact and in order on both sides of what fits in 16 bits" {
   }
 
   ranked = List.filled_by(spares.size, at => at).sorted_by(at => spares[at])
-  delay = each(2042..2053)
+  delay = max(edge, 5) + each(-5..=5)
   expect margins.standby(delay) == ranked.filter(at => spares[at] < delay)
 }
 
@@ -96,7 +96,7 @@ test "any keys are read back and ranked" (keys: List<Key>, delay: Size) {
     row
   })
 
-  margins = Margins.of(if keys.is_empty() { [] } else { [sheet] }, keys.size)
+  margins = Margins.of(keys.size, _ => sheet)
   for at, key in keys { expect margins.verdict(at) == unpack(key) }
   expect margins.standby(delay).size == keys.count(key => not unpack(key).absorbs(delay))
 }

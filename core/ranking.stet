@@ -1,44 +1,73 @@
-// Ranks duties by their minutes. Each page is put in order by a counting sort, on any core, and
-// then only the runs of duties that tie have to be merged.
+// Ranks a whole roster. Each page is sorted by itself, so only their runs have to be merged.
 
-import masks
 import parallel
-import ./codes { Code, bucket_count, bucket_for, bucket_of, decode }
-import ./keys { Key, minutes_of, one_minute }
+import ./keys { minutes_of }
+import ./orders { Order, Run, stride }
 import ./pages { page_size }
 import ./sheets { Sheet }
 
-// Duties of one page that have the same minutes, as a range of that page's order.
-data Run { minutes: i32, first: u16, last: u16, page: Size }
-
-fn Run.of(key: Key, page: Size, start: Size, end: Size) -> Run {
-  Run { minutes: i32(minutes_of(key)), first: u16(start), last: u16(end - 1), page }
-}
-
-fn Run.size(self) -> Size { Int(@last) + 1 - Int(@first) }
-
-// Runs are copied this many duties at a time, so each order has that much padding at its end.
-const stride = 32
-
 pub type Ranking {
   // For each page, the offsets of its duties, worst first.
-  orders: List<List<u16>>,
+  offsets: List<List<u16>>,
   // Worst first, and in the order of their pages where they tie.
   runs: List<Run>,
 }
 
-// Ranks at least the duties that have fewer minutes than `delay`.
-pub fn Ranking.of(sheets: [Sheet], delay: Size) -> Ranking {
-  last_bucket = bucket_for(max(delay, 1) - 1)
-  var orders = List<List<u16>>(), runs = List<Run>()
-  sorted = parallel.filled_by(sheets.size, page => sort_page(sheets[page], page, last_bucket))
-  for (order, more) in take sorted {
-    orders.push(order)
-    runs.extend(more)
+// Whether the runs hold exactly the duties with fewer minutes than `delay`, in order.
+pub spec fn Ranking.ranks(self, sheets: [Sheet], delay: Size) -> Bool {
+  var listed = List<(Int, Int, Int)>(), wanted = List<(Int, Int, Int)>()
+  for run in @runs {
+    offsets = @offsets.get(run.page) else return false
+    if not run.first <= run.last < offsets.size - stride { return false }
+    for at in Int(run.first)..=Int(run.last) { listed.push((run.minutes, run.page, offsets[at])) }
   }
 
-  runs.sort_by_int(run => run.minutes)
-  Ranking { orders, runs }
+  for page, sheet in sheets {
+    for offset in 0..sheet.codes.size {
+      minutes = minutes_of(sheet.key(offset))
+      if minutes < delay { wanted.push((minutes, page, offset)) }
+    }
+  }
+
+  listed == wanted.sorted()
+}
+
+// Ranks at least the duties that have fewer minutes than `delay`.
+pub fn Ranking.of(sheets: [Sheet], delay: Size) -> Ranking {
+  Ranking.merge(parallel.filled_by(sheets.size, page => Order.of(sheets[page], page, delay)))
+}
+
+pub fn Ranking.merge(take orders: List<Order>) -> Ranking {
+  runs = merge_runs(orders)
+  var offsets = List<List<u16>>()
+  for order in take orders { offsets.push(order.offsets) }
+  Ranking { offsets, runs }
+}
+
+// Most pages have a run for most minutes, so it takes the minutes in turn and asks every page.
+fn merge_runs(orders: [Order]) -> List<Run> {
+  total = orders.sum(order => order.runs.size)
+  var merged = List<Run>(), left: List<[Run]> = orders.map(order => order.runs[..])
+  merged.reserve_exact(total)
+
+  // The first pass only finds the fewest minutes, and each later one takes at least one run.
+  var minutes = i32.min_value()
+  for _ in 0..=total {
+    var next = i32.max_value()
+    for edit runs in left {
+      if runs.size > 0 and runs[0].minutes == minutes {
+        merged.push(runs[0])
+        runs = runs[1..]
+      }
+
+      if runs.size > 0 { next = min(next, runs[0].minutes) }
+    }
+
+    if merged.size == total { break }
+    minutes = next
+  }
+
+  merged
 }
 
 // Returns the positions of the ranked duties that have fewer minutes than `delay`, fewest first.
@@ -48,7 +77,7 @@ pub simd fn Ranking.below(self, delay: Size) -> List<Size> {
   var positions = List<Size>()
   positions.reserve_exact(runs.sum(run => run.size()) + stride)
   for run in runs {
-    order = @orders[run.page][..]
+    order = @offsets[run.page][..]
     base = run.page * page_size
     end = positions.size + run.size()
     for at in Int(run.first)..=Int(run.last) by stride {
@@ -63,99 +92,4 @@ pub simd fn Ranking.below(self, delay: Size) -> List<Size> {
   }
 
   positions
-}
-
-// Returns the order and the runs of the duties in buckets up to `last_bucket`.
-simd fn sort_page(sheet: Sheet, page: Size, last_bucket: Size) -> (List<u16>, List<Run>) {
-  codes = sheet.codes[..]
-  picked = offsets_up_to(codes, Code((last_bucket + 1) * one_minute - 1))
-
-  // Each bucket holds its count at first, and then the place where its next duty goes.
-  var buckets = [u32(0); bucket_count]
-  for offset in picked { buckets[bucket_of(codes[Int(offset)])] +%= 1 }
-
-  var total: u32 = 0, runs = List<Run>(), far = List<(Size, Size)>()
-  each_used(last_bucket, edit buckets, (bucket, edit count) => {
-    end = total + count
-    if decode(Code(bucket * one_minute)) is some(key) {
-      runs.push(Run.of(key, page, Int(total), Int(end)))
-    } else {
-      far.push((Int(total), Int(end)))
-    }
-
-    (count, total) = (total, end)
-  })
-
-  var order = List.filled(picked.size + stride, u16(0))
-  for offset in picked {
-    edit place = buckets[bucket_of(codes[Int(offset)])]
-    order.prefetch(Int(place) + 4)
-    order[Int(place)] = offset
-    place +%= 1
-  }
-
-  for (start, end) in far { sort_far(sheet, page, start, edit order[..end], edit runs) }
-  (order, runs)
-}
-
-// Visits the buckets that aren't empty. Most are, so it looks at 64 at a time.
-inline fn each_used(last: Size, edit buckets: [u32; bucket_count], visit: fn(Size, edit u32)) {
-  require last < bucket_count
-
-  for group in 0..=last / 64 {
-    var used = masks.bitmask_x64(k => buckets[64 * group + k] != 0)
-    while used != 0 {
-      bucket = 64 * group + masks.first_set_bit(used)
-      visit(bucket, edit buckets[bucket])
-      used = masks.clear_first_set_bit(used)
-    }
-  }
-}
-
-// Sorts the end of `order`, from `start` on, by the duties' whole keys, and adds its runs.
-fn sort_far(sheet: Sheet, page: Size, start: Size, edit order: [u16], edit runs: List<Run>) {
-  order[start..].sort_by_int(offset => minutes_of(sheet.key(offset)))
-  var first = start
-  for tied in order[start..].chunks_by(offset => minutes_of(sheet.key(offset))) {
-    runs.push(Run.of(sheet.key(tied[0]), page, first, first + tied.size))
-    first += tied.size
-  }
-}
-
-// For each mask of eight bits, the positions of those that are set.
-const set_bits: List<[u16; 8]> = List.filled_by(256, mask => {
-  var row = [u16(0); 8], count = 0
-  for bit in 0..8 {
-    if (mask >> bit) & 1 == 1 {
-      row[count] = u16(bit)
-      count += 1
-    }
-  }
-
-  row
-})
-
-// It has no branch on each code, since that couldn't be predicted.
-inline fn offsets_up_to(codes: [Code], highest: Code) -> List<u16> {
-  var picked = List.filled(codes.size + 8, u16(0)), count: Size = 0, at: Size = 0
-  while at + 64 <= codes.size {
-    mask = masks.bitmask_x64(k => codes[at + k] <= highest)
-    for byte in 0..8 {
-      bits = u8.wrap(mask >> (8 * byte))
-      for k in 0..8 {
-        picked[count + k] = u16.wrap(at + 8 * byte) +% set_bits[Int(bits)][k]
-      }
-
-      count += bits.count_ones()
-    }
-
-    at += 64
-  }
-
-  picked.truncate(count)
-  for offset in at..codes.size {
-    if codes[offset] <= highest { picked.push(u16(offset)) }
-  }
-
-  picked
 }

@@ -41,9 +41,8 @@ pub inline fn Roster.replace(edit self, position: Size, duty: Duty) {
 pub fn Roster.check(self, limits: Limits) -> Margins {
   grid = Grid.of(limits)
   caps = Caps.of(limits)
-  sheets = parallel.filled_by(@pages.size, page => {
-    judge(@pages[page], min(@size - page * page_size, page_size), grid, caps)
-  })
-
-  Margins.of(sheets, @size)
+  Margins.of(
+    @size,
+    page => judge(@pages[page], min(@size - page * page_size, page_size), grid, caps),
+  )
 }

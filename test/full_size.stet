@@ -25,7 +25,7 @@ fn compare(duties: [Duty], roster: Roster, limits: Limits) {
   }
 
   ranked = List.filled_by(duties.size, at => at).sorted_by(at => place_in_line(verdicts[at]))
-  for delay in [0, 45, 10_000] {
+  for delay in [0, 45, 240, 241, 10_000] {
     if margins.standby(delay) != ranked.filter(at => not verdicts[at].absorbs(delay)) {
       panic("the standby list for {delay} minutes is wrong")
     }

@@ -1,6 +1,7 @@
 // Duties packed into 16 bytes each. Checking a roster is limited by memory, and replacing a duty by
 // the cache lines that it touches, so a duty's figures are narrow and lie together.
 
+import hint
 import ./duties { Duty, four_weeks }
 
 must only panic explicitly
@@ -49,6 +50,12 @@ pub inline fn Packed.of(duty: Duty) -> Packed {
 inline fn Packed.put(edit self, figure: Figure, value: Int) {
   require 0 <= value < 1 << (figure.width + figure.top_width)
 
+  if value < 1 << figure.width {
+    @words[figure.word] |= u32(value << figure.shift)
+    return
+  }
+
+  hint.cold_path()
   @words[figure.word] |= u32((value & ((1 << figure.width) - 1)) << figure.shift)
   @top |= u32((value >> figure.width) << figure.top_shift)
 }

@@ -8,6 +8,9 @@ pub type Code = u16
 
 pub const bucket_count = 1 << (16 - rule_bits)
 
+// How many duties each bucket has.
+pub type Counts = [u32; bucket_count]
+
 // Buckets 0 and 1 are for an unknown rest and too many flights.
 pub const far_below = 2
 pub const far_above = bucket_count - 1
@@ -23,6 +26,10 @@ pub inline fn encode(key: Key) -> u32 {
 }
 
 pub inline fn bucket_of(code: Code) -> Size { Int(code >> rule_bits) }
+
+pub inline fn count_codes(codes: [Code], edit counts: Counts) {
+  for code in codes { counts[bucket_of(code)] += 1 }
+}
 
 // Whether the bucket stands for one number of minutes.
 pub inline fn is_near(bucket: Size) -> Bool { far_below < bucket < far_above }

@@ -67,6 +67,9 @@ pub fn Duty.new(start: TimeOfDay, flights: [Flight], rest: Size?, recent: Recent
 
   if flights.is_empty() { fail :no_flights }
 
+  // Duties are made in bulk, and later ones' flights usually lie just past these in memory.
+  flights.prefetch(64)
+
   var period: Minutes = 0, flying: Minutes = 0
   for at, flight in flights {
     if flight.arrives <= flight.departs { fail :takes_no_time(at) }

@@ -3,9 +3,10 @@
 
 import cpu/simd
 import ./blocks { Block, Row, Rows, lanes, unknown_rest }
+import ./codes { Counts }
 import ./duties { four_weeks, leap_year }
 import ./grids { Grid, Layout, forbidden }
-import ./keys { Key, pack }
+import ./keys { Key, one_minute, pack }
 import ./limits { Limits, Rule }
 import ./pages { Page }
 import ./sheets { Sheet }
@@ -16,18 +17,21 @@ const never_decides = 2 * leap_year
 // The processor doesn't fetch a page's blocks early enough by itself.
 const blocks_ahead = 16
 
-type Cap = i32 where -four_weeks <= it <= never_decides
+type Rest = i32 where 0 <= it <= four_weeks
+
+// A rolling limit, as the key of a duty that uses none of it.
+type Allowance = i32 where -four_weeks * one_minute <= it < (never_decides + 1) * one_minute
 
 // The limits that are the same for every duty, with nothing optional left to branch on.
 pub type Caps {
-  minimum_rest: Cap,
-  full_rest: Cap,
+  minimum_rest: Rest,
+  full_rest: Rest,
   // These three are net of the work after landing.
-  duty_7_days: Cap,
-  duty_14_days: Cap,
-  duty_28_days: Cap,
-  flying_28_days: Cap,
-  flying_365_days: Cap,
+  duty_7_days: Allowance,
+  duty_14_days: Allowance,
+  duty_28_days: Allowance,
+  flying_28_days: Allowance,
+  flying_365_days: Allowance,
   // The least key that a flying rule can't decide with. At the gate, that's any that isn't broken.
   flying_ignored_from: i32,
 }
@@ -36,11 +40,20 @@ pub fn Caps.of(limits: Limits) -> Caps {
   Caps {
     minimum_rest: i32(limits.minimum_rest),
     full_rest: i32(limits.full_rest),
-    duty_7_days: i32((limits.duty_7_days else never_decides) - limits.after_landing),
-    duty_14_days: i32((limits.duty_14_days else never_decides) - limits.after_landing),
-    duty_28_days: i32((limits.duty_28_days else never_decides) - limits.after_landing),
-    flying_28_days: i32(limits.flying_28_days else never_decides),
-    flying_365_days: i32(limits.flying_365_days else never_decides),
+    duty_7_days: pack(
+      i32((limits.duty_7_days else never_decides) - limits.after_landing),
+      :duty_7_days,
+    ),
+    duty_14_days: pack(
+      i32((limits.duty_14_days else never_decides) - limits.after_landing),
+      :duty_14_days,
+    ),
+    duty_28_days: pack(
+      i32((limits.duty_28_days else never_decides) - limits.after_landing),
+      :duty_28_days,
+    ),
+    flying_28_days: pack(i32(limits.flying_28_days else never_decides), :flying_28_days),
+    flying_365_days: pack(i32(limits.flying_365_days else never_decides), :flying_365_days),
     flying_ignored_from: match limits.delay_spent {
       :at_the_gate => 0
       :in_the_air => i32.max_value()
@@ -48,38 +61,62 @@ pub fn Caps.of(limits: Limits) -> Caps {
   }
 }
 
-// Judges the first `size` duties of a page.
-pub simd fn judge(page: Page, size: Size, grid: Grid, caps: Caps) -> Sheet {
+// Judges a page of `size` duties, and counts those in each bucket.
+pub simd fn judge(page: Page, size: Size, grid: Grid, caps: Caps, edit counts: Counts) -> Sheet {
   require page.blocks.size == size.ceil_div(lanes)
 
   simd.enable_gathers()
-  (blocks, tops, cells) = (page.blocks[..], page.tops[..], grid.cells[..])
-  layout = copy grid.layout
-  own_caps = copy caps
 
-  // Each call of `Sheet.of` has its own copy of the code, and the usual one has no work for tops.
-  if tops.is_empty() {
-    return Sheet.of(size, at => judge_block(rows_at(blocks, [], at), cells, layout, own_caps))
+  // Each call has its own copy of the code, and the usual one has no work for tops.
+  if page.tops.is_empty() {
+    return judge_blocks(page.blocks, [], size, grid, caps, edit counts)
   }
 
-  Sheet.of(size, at => judge_block(rows_at(blocks, tops, at), cells, layout, own_caps))
+  judge_blocks(page.blocks, page.tops, size, grid, caps, edit counts)
+}
+
+inline fn judge_blocks(
+  blocks: [Block],
+  tops: [Row],
+  size: Size,
+  grid: Grid,
+  caps: Caps,
+  edit counts: Counts,
+) -> Sheet {
+  // Copies can stay in registers.
+  (cells, layout, own_caps) = (grid.cells[..], copy grid.layout, copy caps)
+
+  // A gather takes a long time to answer, so each is begun a block early.
+  var rows = rows_at(blocks, tops, 0), found = look_up(rows, cells, layout)
+  Sheet.of(size, edit counts, at => {
+    blocks.prefetch(at + blocks_ahead)
+    next_rows = rows_at(blocks, tops, min(at + 1, blocks.size - 1))
+    next_found = look_up(next_rows, cells, layout)
+    row = judge_block(rows, found, own_caps)
+    (rows, found) = (next_rows, next_found)
+    row
+  })
 }
 
 inline fn rows_at(blocks: [Block], tops: [Row], at: Size) -> Rows {
-  blocks.prefetch(at + blocks_ahead)
   Rows.of(blocks[at], tops.get(at) else [0; lanes])
 }
 
-inline fn judge_block(rows: Rows, cells: [u32], layout: Layout, caps: Caps) -> [Key; lanes] {
-  claim never allocates
-
-  var index = [u32(0); lanes], cell = [u32(0); lanes], row: [Key; lanes] = [0; lanes]
+inline fn look_up(rows: Rows, cells: [u32], layout: Layout) -> Row {
+  var index: Row = [0; lanes], found: Row = [0; lanes]
   for k in 0..lanes {
     index[k] = layout.index(u32(rows.get(:start, k)), u32(rows.get(:flight_count, k)))
   }
 
-  for k in 0..lanes { cell[k] = cells[Int(index[k])] }
-  for k in 0..lanes { row[k] = tightest(rows, k, cell[k], caps) }
+  for k in 0..lanes { found[k] = cells[Int(index[k])] }
+  found
+}
+
+inline fn judge_block(rows: Rows, found: Row, caps: Caps) -> [Key; lanes] {
+  claim never allocates
+
+  var row: [Key; lanes] = [0; lanes]
+  for k in 0..lanes { row[k] = tightest(rows, k, found[k], caps) }
   row
 }
 
@@ -96,15 +133,15 @@ inline fn tightest(rows: Rows, k: Size, cell: u32, caps: Caps) -> i32 {
 
   // The duty's own minutes come off all of a group's limits, so they're taken off just the least.
   var worked = pack(longest - max(caps.full_rest - rest, 0), :duty_period)
-  worked = min(worked, pack(caps.duty_7_days - rows.get(:duty_7_days, k), :duty_7_days))
-  worked = min(worked, pack(caps.duty_14_days - rows.get(:duty_14_days, k), :duty_14_days))
-  worked = min(worked, pack(caps.duty_28_days - rows.get(:duty_28_days, k), :duty_28_days))
-  worked -= period * keys.one_minute
+  worked = min(worked, caps.duty_7_days - rows.get(:duty_7_days, k) * one_minute)
+  worked = min(worked, caps.duty_14_days - rows.get(:duty_14_days, k) * one_minute)
+  worked = min(worked, caps.duty_28_days - rows.get(:duty_28_days, k) * one_minute)
+  worked -= period * one_minute
 
   var flown = pack(most_flying, :flight_time)
-  flown = min(flown, pack(caps.flying_28_days - rows.get(:flying_28_days, k), :flying_28_days))
-  flown = min(flown, pack(caps.flying_365_days - rows.get(:flying_365_days, k), :flying_365_days))
-  flown -= flying * keys.one_minute
+  flown = min(flown, caps.flying_28_days - rows.get(:flying_28_days, k) * one_minute)
+  flown = min(flown, caps.flying_365_days - rows.get(:flying_365_days, k) * one_minute)
+  flown -= flying * one_minute
   var key = if flown < caps.flying_ignored_from { min(worked, flown) } else { worked }
 
   // No delay can shorten the rest, so it only decides if it's too short already.

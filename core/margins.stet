@@ -1,6 +1,7 @@
 // The verdicts of a whole roster, and the standby list that follows from them.
 
 import parallel
+import ./codes { Counts, bucket_count }
 import ./orders { Order }
 import ./pages { page_size }
 import ./ranking { Ranking }
@@ -22,10 +23,11 @@ fn fills_pages(sheets: [Sheet], count: Size) -> Bool {
 }
 
 // Each page is sorted by the core that judged it, while it's still in that core's cache.
-internal inline fn Margins.of(count: Size, judge: pure fn(Size) -> Sheet) -> Margins {
+internal inline fn Margins.of(count: Size, judge: pure fn(Size, edit Counts) -> Sheet) -> Margins {
   done = parallel.filled_by(count.ceil_div(page_size), page => {
-    sheet = judge(page)
-    order = Order.of(sheet, page, ranked_delay)
+    var counts: Counts = [0; bucket_count]
+    sheet = judge(page, edit counts)
+    order = Order.of(sheet, page, ranked_delay, edit counts)
     (sheet, order)
   })
 

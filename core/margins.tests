@@ -90,13 +90,12 @@ test "minutes are exact and in order at the ends of what a code holds and of wha
 
 // The claims on `standby` are checked at each call.
 test "any keys are read back and ranked" (keys: List<Key>, delay: Size) {
-  sheet = Sheet.of(keys.size, block => {
+  margins = Margins.of(keys.size, (_, edit counts) => Sheet.of(keys.size, edit counts, block => {
     var row: [Key; lanes] = [0; lanes]
     for k, key in keys.chunk_up_to(block, lanes) { row[k] = key }
     row
-  })
+  }))
 
-  margins = Margins.of(keys.size, _ => sheet)
   for at, key in keys { expect margins.verdict(at) == unpack(key) }
   expect margins.standby(delay).size == keys.count(key => not unpack(key).absorbs(delay))
 }

@@ -2,7 +2,7 @@
 // share few values.
 
 import masks
-import ./codes { Code, bucket_count, bucket_for, bucket_of, decode }
+import ./codes { Code, Counts, bucket_count, bucket_for, bucket_of, decode }
 import ./keys { Key, minutes_of, one_minute }
 import ./pages { page_size }
 import ./sheets { Sheet }
@@ -24,16 +24,10 @@ pub const stride = 32
 // Both lists are worst first. Duties that tie are in the page's order.
 pub data Order { offsets: List<u16>, runs: List<Run> }
 
-// Has at least the duties with fewer minutes than `delay`.
-pub simd fn Order.of(sheet: Sheet, page: Size, delay: Size) -> Order {
+// Has at least the duties with fewer minutes than `delay`. Each bucket holds its count at first,
+// and is then used for the place where its next duty goes.
+pub simd fn Order.of(sheet: Sheet, page: Size, delay: Size, edit buckets: Counts) -> Order {
   last_bucket = bucket_for(max(delay, 1) - 1)
-  codes = sheet.codes[..]
-  picked = offsets_up_to(codes, Code((last_bucket + 1) * one_minute - 1))
-
-  // Each bucket holds its count at first, and then the place where its next duty goes.
-  var buckets = [u32(0); bucket_count]
-  for offset in picked { buckets[bucket_of(codes[Int(offset)])] +%= 1 }
-
   var total: u32 = 0, runs = List<Run>(), far = List<(Size, Size)>()
   each_used(last_bucket, edit buckets, (bucket, edit count) => {
     end = total + count
@@ -46,29 +40,43 @@ pub simd fn Order.of(sheet: Sheet, page: Size, delay: Size) -> Order {
     (count, total) = (total, end)
   })
 
-  var order = List.filled(picked.size + stride, u16(0))
-  for offset in picked {
-    edit place = buckets[bucket_of(codes[Int(offset)])]
-    order.prefetch(Int(place) + 4)
-    order[Int(place)] = offset
-    place +%= 1
-  }
-
-  for (start, end) in far { sort_far(sheet, page, start, edit order[..end], edit runs) }
+  var offsets = List.filled(Int(total) + stride, u16(0))
+  scatter(sheet.codes, Code((last_bucket + 1) * one_minute - 1), edit buckets, edit offsets)
+  for (start, end) in far { sort_far(sheet, page, start, edit offsets[..end], edit runs) }
   if not far.is_empty() { runs.sort_by_int(run => run.minutes) }
-  Order { offsets: order, runs }
+  Order { offsets, runs }
 }
 
-// Visits the buckets that have duties. Few are used, so it looks at 64 at a time.
-inline fn each_used(last: Size, edit buckets: [u32; bucket_count], visit: fn(Size, edit u32)) {
+// Visits the buckets up to `last` that have duties. Few do, so it looks at 64 at a time.
+inline fn each_used(last: Size, edit buckets: Counts, visit: fn(Size, edit u32)) {
   require last < bucket_count
 
   for group in 0..=last / 64 {
     var used = masks.bitmask_x64(k => buckets[64 * group + k] != 0)
     while used != 0 {
       bucket = 64 * group + masks.first_set_bit(used)
+      if bucket > last { return }
       visit(bucket, edit buckets[bucket])
       used = masks.clear_first_set_bit(used)
+    }
+  }
+}
+
+// Duties are picked this many at a time, into a buffer that stays in the fastest cache.
+const batch_size = 1024
+
+// Writes the offset of each code up to `highest` at its bucket's next place.
+inline fn scatter(codes: [Code], highest: Code, edit places: Counts, edit offsets: [u16]) {
+  require codes.size <= page_size
+
+  var picked = [u16(0); batch_size + 8]
+  for start in 0..codes.size by batch_size {
+    count = pick(codes.first_items(start + batch_size), start, highest, edit picked)
+    for offset in picked[..count] {
+      edit place = places[bucket_of(codes[Int(offset)])]
+      offsets.prefetch(Int(place) + 4)
+      offsets[Int(place)] = offset
+      place += 1
     }
   }
 }
@@ -83,9 +91,11 @@ fn sort_far(sheet: Sheet, page: Size, start: Size, edit order: [u16], edit runs:
   }
 }
 
+type Bit = u16 where it < 8
+
 // For each mask of eight bits, the positions of those that are set.
-const set_bits: List<[u16; 8]> = List.filled_by(256, mask => {
-  var row = [u16(0); 8], count = 0
+const set_bits: List<[Bit; 8]> = List.filled_by(256, mask => {
+  var row: [Bit; 8] = [0; 8], count = 0
   for bit in 0..8 {
     if (mask >> bit) & 1 == 1 {
       row[count] = u16(bit)
@@ -96,27 +106,30 @@ const set_bits: List<[u16; 8]> = List.filled_by(256, mask => {
   row
 })
 
+// Writes the offsets of the codes up to `highest`, from `start` on, and returns how many there are.
 // It has no branch on each code, since that couldn't be predicted.
-inline fn offsets_up_to(codes: [Code], highest: Code) -> List<u16> {
-  var picked = List.filled(codes.size + 8, u16(0)), count: Size = 0, at: Size = 0
+inline fn pick(codes: [Code], start: Size, highest: Code, edit picked: [u16]) -> Size {
+  require codes.size <= page_size
+
+  var count: Size = 0, at = start
   while at + 64 <= codes.size {
     mask = masks.bitmask_x64(k => codes[at + k] <= highest)
+    edit room = picked[count..count + 72]
+    var used: Size = 0
     for byte in 0..8 {
-      bits = u8.wrap(mask >> (8 * byte))
-      for k in 0..8 {
-        picked[count + k] = u16.wrap(at + 8 * byte) +% set_bits[Int(bits)][k]
-      }
-
-      count += bits.count_ones()
+      bits = (mask >> (8 * byte)) & 0xff
+      for k in 0..8 { room[used + k] = u16(at + 8 * byte) + set_bits[Int(bits)][k] }
+      used += bits.count_ones()
     }
 
+    count += used
     at += 64
   }
 
-  picked.truncate(count)
   for offset in at..codes.size {
-    if codes[offset] <= highest { picked.push(u16(offset)) }
+    picked[count] = u16(offset)
+    count += Int(codes[offset] <= highest)
   }
 
-  picked
+  count
 }

@@ -1,10 +1,14 @@
 // Ranks a whole roster. Each page is sorted by itself, so only their runs have to be merged.
 
 import parallel
+import ./codes { Counts, bucket_count, count_codes }
 import ./keys { minutes_of }
 import ./orders { Order, Run, stride }
 import ./pages { page_size }
 import ./sheets { Sheet }
+
+// Making a list is all waiting for memory, so it's asked for this many duties early.
+const look_ahead = 256
 
 pub type Ranking {
   // For each page, the offsets of its duties, worst first.
@@ -34,7 +38,11 @@ pub spec fn Ranking.ranks(self, sheets: [Sheet], delay: Size) -> Bool {
 
 // Ranks at least the duties that have fewer minutes than `delay`.
 pub fn Ranking.of(sheets: [Sheet], delay: Size) -> Ranking {
-  Ranking.merge(parallel.filled_by(sheets.size, page => Order.of(sheets[page], page, delay)))
+  Ranking.merge(parallel.filled_by(sheets.size, page => {
+    var counts: Counts = [0; bucket_count]
+    count_codes(sheets[page].codes, edit counts)
+    Order.of(sheets[page], page, delay, edit counts)
+  }))
 }
 
 pub fn Ranking.merge(take orders: List<Order>) -> Ranking {
@@ -81,10 +89,11 @@ pub simd fn Ranking.below(self, delay: Size) -> List<Size> {
     base = run.page * page_size
     end = positions.size + run.size()
     for at in Int(run.first)..=Int(run.last) by stride {
+      order.prefetch(at + look_ahead)
       offsets = order[at..at + stride]
       var row: [Size; stride] = [0; stride]
       for k in 0..stride { row[k] = base + offsets[k] }
-      for line in 0..stride / 8 { positions.prefetch(positions.size + 256 + 8 * line) }
+      for line in 0..stride / 8 { positions.prefetch(positions.size + look_ahead + 8 * line) }
       positions.extend(row)
     }
 

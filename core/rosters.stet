@@ -41,8 +41,7 @@ pub inline fn Roster.replace(edit self, position: Size, duty: Duty) {
 pub fn Roster.check(self, limits: Limits) -> Margins {
   grid = Grid.of(limits)
   caps = Caps.of(limits)
-  Margins.of(
-    @size,
-    page => judge(@pages[page], min(@size - page * page_size, page_size), grid, caps),
-  )
+  Margins.of(@size, (page, edit counts) => {
+    judge(@pages[page], min(@size - page * page_size, page_size), grid, caps, edit counts)
+  })
 }

@@ -3,7 +3,9 @@
 
 import hint
 import ./blocks { lanes }
-import ./codes { Code, bucket_of, decode, encode, is_far, is_near, zero_bucket }
+import ./codes {
+  Code, Counts, bucket_of, count_codes, decode, encode, is_far, is_near, zero_bucket,
+}
 import ./keys { Key, rule_bits, unpack, verdict_of }
 import ./verdicts { Verdict }
 
@@ -16,12 +18,18 @@ pub type Sheet {
     decode(code) is not none or (@far_keys.get(offset) is some(key) and encode(key) == code)
   }
 
+// This many codes fill a cache line.
+const line = 32
+
 // `judge` supplies the keys for each block of duties in turn. The last block may have spare lanes.
-pub inline fn Sheet.of(size: Size, judge: fn(Size) -> [Key; lanes]) -> Sheet {
+// The codes are counted here, a block late, since the loop would otherwise be waiting for memory.
+pub inline fn Sheet.of(size: Size, edit counts: Counts, judge: fn(Size) -> [Key; lanes]) -> Sheet {
   var codes = List<Code>(), far_keys = List<Key>()
   codes.reserve_exact(size.round_up(lanes))
   for block in 0..size.ceil_div(lanes) {
     keys = judge(block)
+    if codes.size >= lanes { count_codes(codes[codes.size - lanes..], edit counts) }
+    codes.prefetch(codes.size + 8 * line)
     var wide = [u32(0); lanes], row = [Code(0); lanes], far: u16 = 0
     for k in 0..lanes { wide[k] = encode(keys[k]) }
     for k in 0..lanes { row[k] = u16(wide[k]) }
@@ -38,6 +46,7 @@ pub inline fn Sheet.of(size: Size, judge: fn(Size) -> [Key; lanes]) -> Sheet {
   }
 
   codes.truncate(size)
+  count_codes(codes[max(size - 1, 0).round_down(lanes)..], edit counts)
   Sheet { codes, far_keys }
 }
 
@@ -48,6 +57,10 @@ pub fn Sheet.key(self, offset: Size) -> Key {
 }
 
 pub inline fn Sheet.verdict(self, offset: Size) -> Verdict {
+  // A caller who reads down a standby list visits most of these lines, in no useful order, and each
+  // is in another core's cache. Asking for several at a time halves the wait.
+  for ahead in 1..=4 { @codes.prefetch(offset + ahead * line) }
+
   code = @codes[offset]
   if is_near(bucket_of(code)) { return verdict_of(bucket_of(code) - zero_bucket, code) }
   hint.cold_path()

@@ -31,9 +31,6 @@ pub inline fn count_codes(codes: [Code], edit counts: Counts) {
   for code in codes { counts[bucket_of(code)] += 1 }
 }
 
-// Whether the bucket stands for one number of minutes.
-pub inline fn is_near(bucket: Size) -> Bool { far_below < bucket < far_above }
-
 pub inline fn is_far(bucket: u32) -> Bool { (bucket == far_below) | (bucket == far_above) }
 
 // Returns the bucket of a duty with that many minutes to spare.
@@ -41,6 +38,6 @@ pub fn bucket_for(spare: Size) -> Size { min(spare + zero_bucket, far_above) }
 
 // Returns the key that a code stands for, or none if it's far.
 pub inline fn decode(code: Code) -> Key? {
-  if is_near(bucket_of(code)) { return i32(code) - zero_bucket * one_minute }
+  if far_below < bucket_of(code) < far_above { return i32(code) - zero_bucket * one_minute }
   if bucket_of(code) < far_below { i32(code) + rest_unknown } else { none }
 }

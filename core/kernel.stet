@@ -61,18 +61,26 @@ pub fn Caps.of(limits: Limits) -> Caps {
   }
 }
 
-// Judges a page of `size` duties, and counts those in each bucket.
-pub simd fn judge(page: Page, size: Size, grid: Grid, caps: Caps, edit counts: Counts) -> Sheet {
+// Writes the verdicts of a page of `size` duties on an empty sheet, and counts those in each
+// bucket.
+pub simd fn judge(
+  page: Page,
+  size: Size,
+  grid: Grid,
+  caps: Caps,
+  edit sheet: Sheet,
+  edit counts: Counts,
+) {
   require page.blocks.size == size.ceil_div(lanes)
 
   simd.enable_gathers()
 
   // Each call has its own copy of the code, and the usual one has no work for tops.
   if page.tops.is_empty() {
-    return judge_blocks(page.blocks, [], size, grid, caps, edit counts)
+    judge_blocks(page.blocks, [], size, grid, caps, edit sheet, edit counts)
+  } else {
+    judge_blocks(page.blocks, page.tops, size, grid, caps, edit sheet, edit counts)
   }
-
-  judge_blocks(page.blocks, page.tops, size, grid, caps, edit counts)
 }
 
 inline fn judge_blocks(
@@ -81,14 +89,15 @@ inline fn judge_blocks(
   size: Size,
   grid: Grid,
   caps: Caps,
+  edit sheet: Sheet,
   edit counts: Counts,
-) -> Sheet {
+) {
   // Copies can stay in registers.
   (cells, layout, own_caps) = (grid.cells[..], copy grid.layout, copy caps)
 
   // A gather takes a long time to answer, so each is begun a block early.
   var rows = rows_at(blocks, tops, 0), found = look_up(rows, cells, layout)
-  Sheet.of(size, edit counts, at => {
+  sheet.fill(size, edit counts, at => {
     blocks.prefetch(at + blocks_ahead)
     next_rows = rows_at(blocks, tops, min(at + 1, blocks.size - 1))
     next_found = look_up(next_rows, cells, layout)

@@ -34,13 +34,8 @@ pub fn unpack(key: Key) -> Verdict {
   if minutes == minutes_of(rest_unknown) { return :rest_unknown }
   if minutes == minutes_of(too_many_flights) { return :too_many_flights }
 
-  verdict_of(minutes, key)
+  if minutes >= 0 { :spare(minutes, rule_of(key)) } else { :over(-minutes, rule_of(key)) }
 }
 
-// The rule's position is in the lowest of `bits`.
-pub inline fn verdict_of(minutes: Int, bits: i32) -> Verdict {
-  require -(1 << 24) <= minutes <= 1 << 24
-
-  rule = Rule.all[Int(bits & (one_minute - 1))]
-  if minutes >= 0 { :spare(minutes, rule) } else { :over(-minutes, rule) }
-}
+// A key or a code has its rule's position in its lowest bits.
+pub inline fn rule_of(bits: i32) -> Rule { Rule.all[Int(bits & (one_minute - 1))] }

@@ -3,7 +3,7 @@
 import parallel
 import ./codes { Counts, bucket_count }
 import ./orders { Order }
-import ./pages { page_size }
+import ./pages { PageFill, page_size }
 import ./ranking { Ranking }
 import ./sheets { Sheet }
 import ./verdicts { Verdict }
@@ -14,30 +14,29 @@ const ranked_delay = 4 * 60
 
 // It stays as it was when the roster was checked, whatever happens to the roster afterward.
 pub type Margins { sheets: List<Sheet>, count: Size, ranking: Ranking }
-  where fills_pages(sheets, count)
+  where sheets.size == count.ceil_div(page_size) and fills_pages(sheets, count)
   tested claim @ranking.ranks(@sheets, ranked_delay)
 
 fn fills_pages(sheets: [Sheet], count: Size) -> Bool {
-  sheets.size == count.ceil_div(page_size)
-    and every page, sheet in sheets { sheet.codes.size == min(count - page * page_size, page_size) }
+  every page, sheet in sheets { sheet.codes.size == min(count - page * page_size, page_size) }
 }
 
-// Each page is sorted by the core that judged it, while it's still in that core's cache.
-internal inline fn Margins.of(count: Size, judge: pure fn(Size, edit Counts) -> Sheet) -> Margins {
-  done = parallel.filled_by(count.ceil_div(page_size), page => {
+// `judge` fills in one page's sheet and its counts. The page is then sorted by the same core, while
+// it's still in that core's cache.
+internal inline fn Margins.of(
+  fills: [PageFill],
+  judge: pure fn(Size, edit Sheet, edit Counts),
+) -> Margins {
+  // The caller's core allocates, since it's the one that will free. Otherwise each core's heap
+  // holds on to megabytes.
+  var sheets = fills.map(fill => Sheet(room: fill)), orders = fills.map(fill => Order(room: fill))
+  parallel.each_index(fills.size, page => {
     var counts: Counts = [0; bucket_count]
-    sheet = judge(page, edit counts)
-    order = Order.of(sheet, page, ranked_delay, edit counts)
-    (sheet, order)
+    judge(page, edit sheets[page], edit counts)
+    orders[page].fill(sheets[page], page, ranked_delay, edit counts)
   })
 
-  var sheets = List<Sheet>(), orders = List<Order>()
-  for (sheet, order) in take done {
-    sheets.push(sheet)
-    orders.push(order)
-  }
-
-  Margins { sheets, count, ranking: Ranking.merge(orders) }
+  Margins { sheets, count: fills.sum(), ranking: Ranking.merge(orders) }
 }
 
 pub fn Margins.size(self) -> Size { @count }

@@ -2,6 +2,7 @@ import ./blocks { lanes }
 import ./duties { Duty, Flight, Recent, four_weeks, leap_year }
 import ./keys { Key, unpack }
 import ./limits { Limits }
+import ./pages { page_fills }
 import ./rosters { Roster }
 import ./samples { fresh, sample_duty, usual_limits }
 import ./tables { Band, Table }
@@ -90,11 +91,13 @@ test "minutes are exact and in order at the ends of what a code holds and of wha
 
 // The claims on `standby` are checked at each call.
 test "any keys are read back and ranked" (keys: List<Key>, delay: Size) {
-  margins = Margins.of(keys.size, (_, edit counts) => Sheet.of(keys.size, edit counts, block => {
-    var row: [Key; lanes] = [0; lanes]
-    for k, key in keys.chunk_up_to(block, lanes) { row[k] = key }
-    row
-  }))
+  margins = Margins.of(page_fills(keys.size), (_, edit sheet, edit counts) => {
+    sheet.fill(keys.size, edit counts, block => {
+      var row: [Key; lanes] = [0; lanes]
+      for k, key in keys.chunk_up_to(block, lanes) { row[k] = key }
+      row
+    })
+  })
 
   for at, key in keys { expect margins.verdict(at) == unpack(key) }
   expect margins.standby(delay).size == keys.count(key => not unpack(key).absorbs(delay))

@@ -24,9 +24,18 @@ pub const stride = 32
 // Both lists are worst first. Duties that tie are in the page's order.
 pub data Order { offsets: List<u16>, runs: List<Run> }
 
-// Has at least the duties with fewer minutes than `delay`. Each bucket holds its count at first,
-// and is then used for the place where its next duty goes.
-pub simd fn Order.of(sheet: Sheet, page: Size, delay: Size, edit buckets: Counts) -> Order {
+// Makes an empty order, with room for that many duties.
+pub fn Order.new(room: Size) -> Order {
+  var offsets = List<u16>()
+  offsets.reserve_exact(room + stride)
+  Order { offsets, runs: [] }
+}
+
+// Fills it with at least the duties that have fewer minutes than `delay`. Each bucket holds its
+// count at first, and is then used for the place where its next duty goes.
+pub simd fn Order.fill(edit self, sheet: Sheet, page: Size, delay: Size, edit buckets: Counts) {
+  require @offsets.is_empty()
+
   last_bucket = bucket_for(max(delay, 1) - 1)
   var total: u32 = 0, runs = List<Run>(), far = List<(Size, Size)>()
   each_used(last_bucket, edit buckets, (bucket, edit count) => {
@@ -40,11 +49,12 @@ pub simd fn Order.of(sheet: Sheet, page: Size, delay: Size, edit buckets: Counts
     (count, total) = (total, end)
   })
 
-  var offsets = List.filled(Int(total) + stride, u16(0))
+  var offsets = @offsets.take()
+  offsets.grow_by(Int(total) + stride, 0)
   scatter(sheet.codes, Code((last_bucket + 1) * one_minute - 1), edit buckets, edit offsets)
   for (start, end) in far { sort_far(sheet, page, start, edit offsets[..end], edit runs) }
   if not far.is_empty() { runs.sort_by_int(run => run.minutes) }
-  Order { offsets, runs }
+  self = Order { offsets, runs }
 }
 
 // Visits the buckets up to `last` that have duties. Few do, so it looks at 64 at a time.

@@ -8,6 +8,16 @@ import ./duties { Duty }
 // A duty's offset within its page fits in 16 bits.
 pub const page_size = 1 << 16
 
+pub type PageFill = Int where 1 <= it <= page_size
+
+// Returns how many of a roster's duties are on each of its pages.
+pub fn page_fills(roster_size: Size) -> List<PageFill> {
+  List.filled_by(
+    roster_size.ceil_div(page_size),
+    page => min(roster_size - page * page_size, page_size),
+  )
+}
+
 pub type Page {
   pub readonly blocks: List<Block>,
   // This ends at the last block that has ever needed its tops, so it's usually empty.
@@ -19,12 +29,6 @@ pub fn Page.new(room: Size) -> Page {
   var blocks = List<Block>()
   blocks.reserve_exact(room.ceil_div(lanes))
   Page { blocks, tops: [] }
-}
-
-pub fn Page.of(duties: [Duty]) -> Page {
-  var page = Page(room: duties.size)
-  for offset, duty in duties { page.add(offset, duty) }
-  page
 }
 
 // `offset` is the number of duties that the page has so far.

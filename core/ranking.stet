@@ -1,6 +1,5 @@
 // Ranks a whole roster. Each page is sorted by itself, so only their runs have to be merged.
 
-import parallel
 import ./codes { Counts, bucket_count, count_codes }
 import ./keys { minutes_of }
 import ./orders { Order, Run, stride }
@@ -38,11 +37,14 @@ pub spec fn Ranking.ranks(self, sheets: [Sheet], delay: Size) -> Bool {
 
 // Ranks at least the duties that have fewer minutes than `delay`.
 pub fn Ranking.of(sheets: [Sheet], delay: Size) -> Ranking {
-  Ranking.merge(parallel.filled_by(sheets.size, page => {
+  var orders = sheets.map(sheet => Order(room: sheet.codes.size))
+  orders.parallel_each((page, edit order) => {
     var counts: Counts = [0; bucket_count]
     count_codes(sheets[page].codes, edit counts)
-    Order.of(sheets[page], page, delay, edit counts)
-  }))
+    order.fill(sheets[page], page, delay, edit counts)
+  })
+
+  Ranking.merge(orders)
 }
 
 pub fn Ranking.merge(take orders: List<Order>) -> Ranking {

@@ -1,13 +1,12 @@
 // Many duties, kept in the form that the vector code reads.
 
-import parallel
 import ./blocks { lanes }
 import ./duties { Duty }
 import ./grids { Grid }
 import ./kernel { Caps, judge }
 import ./limits { Limits }
 import ./margins { Margins }
-import ./pages { Page, page_size }
+import ./pages { Page, page_fills, page_size }
 
 // A roster knows its duties by their positions, which count from 0 in the order they were added.
 pub type Roster { pages: List<Page>, pub readonly size: Size }
@@ -16,8 +15,9 @@ pub type Roster { pages: List<Page>, pub readonly size: Size }
 pub fn Roster.new() -> Roster { Roster { pages: [], size: 0 } }
 
 pub fn Roster.of(duties: [Duty]) -> Roster {
-  pages = parallel.filled_by(duties.size.ceil_div(page_size), page => {
-    Page.of(duties.chunk_up_to(page, page_size))
+  var pages = page_fills(duties.size).map(fill => Page(room: fill))
+  pages.parallel_each((number, edit page) => {
+    for offset, duty in duties.chunk_up_to(number, page_size) { page.add(offset, duty) }
   })
 
   Roster { pages, size: duties.size }
@@ -41,7 +41,8 @@ pub inline fn Roster.replace(edit self, position: Size, duty: Duty) {
 pub fn Roster.check(self, limits: Limits) -> Margins {
   grid = Grid.of(limits)
   caps = Caps.of(limits)
-  Margins.of(@size, (page, edit counts) => {
-    judge(@pages[page], min(@size - page * page_size, page_size), grid, caps, edit counts)
+  fills = page_fills(@size)
+  Margins.of(fills, (page, edit sheet, edit counts) => {
+    judge(@pages[page], fills[page], grid, caps, edit sheet, edit counts)
   })
 }

@@ -1,12 +1,11 @@
-// The verdicts of one page of a roster. A core makes a whole sheet by itself, so the memory stays
-// in that core's cache.
+// The verdicts of one page of a roster. A core fills a whole sheet by itself.
 
 import hint
 import ./blocks { lanes }
 import ./codes {
-  Code, Counts, bucket_of, count_codes, decode, encode, is_far, is_near, zero_bucket,
+  Code, Counts, bucket_of, count_codes, decode, encode, far_above, far_below, is_far, zero_bucket,
 }
-import ./keys { Key, rule_bits, unpack, verdict_of }
+import ./keys { Key, rule_bits, unpack, rule_of }
 import ./verdicts { Verdict }
 
 pub type Sheet {
@@ -21,11 +20,24 @@ pub type Sheet {
 // This many codes fill a cache line.
 const line = 32
 
+// Makes an empty sheet, with room for that many duties.
+pub fn Sheet.new(room: Size) -> Sheet {
+  var codes = List<Code>()
+  codes.reserve_exact(room.round_up(lanes))
+  Sheet { codes, far_keys: [] }
+}
+
 // `judge` supplies the keys for each block of duties in turn. The last block may have spare lanes.
 // The codes are counted here, a block late, since the loop would otherwise be waiting for memory.
-pub inline fn Sheet.of(size: Size, edit counts: Counts, judge: fn(Size) -> [Key; lanes]) -> Sheet {
-  var codes = List<Code>(), far_keys = List<Key>()
-  codes.reserve_exact(size.round_up(lanes))
+pub inline fn Sheet.fill(
+  edit self,
+  size: Size,
+  edit counts: Counts,
+  judge: fn(Size) -> [Key; lanes],
+) {
+  require @codes.is_empty()
+
+  var codes = @codes.take(), far_keys = List<Key>()
   for block in 0..size.ceil_div(lanes) {
     keys = judge(block)
     if codes.size >= lanes { count_codes(codes[codes.size - lanes..], edit counts) }
@@ -47,7 +59,7 @@ pub inline fn Sheet.of(size: Size, edit counts: Counts, judge: fn(Size) -> [Key;
 
   codes.truncate(size)
   count_codes(codes[max(size - 1, 0).round_down(lanes)..], edit counts)
-  Sheet { codes, far_keys }
+  self = Sheet { codes, far_keys }
 }
 
 pub fn Sheet.key(self, offset: Size) -> Key {
@@ -59,10 +71,12 @@ pub fn Sheet.key(self, offset: Size) -> Key {
 pub inline fn Sheet.verdict(self, offset: Size) -> Verdict {
   // A caller who reads down a standby list visits most of these lines, in no useful order, and each
   // is in another core's cache. Asking for several at a time halves the wait.
-  for ahead in 1..=4 { @codes.prefetch(offset + ahead * line) }
+  for ahead in 1..=3 { @codes.prefetch(offset + ahead * line) }
 
   code = @codes[offset]
-  if is_near(bucket_of(code)) { return verdict_of(bucket_of(code) - zero_bucket, code) }
+  bucket = bucket_of(code)
+  if zero_bucket <= bucket < far_above { return :spare(bucket - zero_bucket, rule_of(code)) }
+  if far_below < bucket < zero_bucket { return :over(zero_bucket - bucket, rule_of(code)) }
   hint.cold_path()
   unpack(@key(offset))
 }

@@ -1,7 +1,6 @@
 // Duties packed into 16 bytes each. Checking a roster is limited by memory, and replacing a duty by
 // the cache lines that it touches, so a duty's figures are narrow and lie together.
 
-import hint
 import ./duties { Duty, four_weeks }
 
 must only panic explicitly
@@ -55,7 +54,6 @@ inline fn Packed.put(edit self, figure: Figure, value: Int) {
     return
   }
 
-  hint.cold_path()
   @words[figure.word] |= u32((value & ((1 << figure.width) - 1)) << figure.shift)
   @top |= u32((value >> figure.width) << figure.top_shift)
 }

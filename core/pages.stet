@@ -1,7 +1,6 @@
 // A stretch of a roster that one core checks by itself. Pages also let a roster grow without being
 // copied.
 
-import hint
 import ./blocks { Block, Packed, Row, lanes, words_per_duty }
 import ./duties { Duty }
 
@@ -49,7 +48,6 @@ pub inline fn Page.put(edit self, offset: Size, duty: Duty) {
 }
 
 fn Page.put_top(edit self, at: Size, lane: Size, top: u32) {
-  hint.no_inline()
   @tops.grow_to(at + 1, [0; lanes])
   @tops[at][lane] = top
 }

@@ -1,11 +1,10 @@
 // The verdicts of one page of a roster. A core fills a whole sheet by itself.
 
-import hint
 import ./blocks { lanes }
 import ./codes {
   Code, Counts, bucket_of, count_codes, decode, encode, far_above, far_below, is_far, zero_bucket,
 }
-import ./keys { Key, rule_bits, unpack, rule_of }
+import ./keys { Key, rule_bits, rule_of, unpack }
 import ./verdicts { Verdict }
 
 pub type Sheet {
@@ -51,7 +50,6 @@ pub inline fn Sheet.fill(
 
     codes.extend(row)
     if far != 0 {
-      hint.cold_path()
       far_keys.grow_to(block * lanes, 0)
       far_keys.extend(keys)
     }
@@ -77,6 +75,5 @@ pub inline fn Sheet.verdict(self, offset: Size) -> Verdict {
   bucket = bucket_of(code)
   if zero_bucket <= bucket < far_above { return :spare(bucket - zero_bucket, rule_of(code)) }
   if far_below < bucket < zero_bucket { return :over(zero_bucket - bucket, rule_of(code)) }
-  hint.cold_path()
   unpack(@key(offset))
 }

@@ -63,9 +63,9 @@ standby for duty 1: 40 min spare (duty period)
 | `Table(bands, more_flights)` | Makes a table. It fails with `BadTable` if there are no bands, one is empty or two begin together. |
 | `Roster.of(duties)`, `add(duty)` | Stores duties. Keep the roster between checks. |
 | `roster.replace(position, duty)` | Changes one duty when the schedule changes. |
-| `roster.check(limits)` | Judges every duty, on all cores, and returns `Margins`. |
+| `roster.check(limits)` | Judges every duty, on all cores, and returns `Margins`. It also ranks them for delays of up to four hours. |
 | `margins.verdict(position)` | Returns one duty's `Verdict`. |
-| `margins.standby(delay)` | Returns the positions of the duties that can't absorb the delay, worst first. |
+| `margins.standby(delay)` | Returns the positions of the duties that can't absorb the delay, worst first. A delay of over four hours takes longer, as it's ranked in the call. |
 | `Verdict.of(duty, limits)` | Judges a single duty, with no roster. |
 | `verdict.absorbs(delay)` | Says whether the duty is still legal with that delay. |
 
@@ -84,20 +84,29 @@ Duties that tie stay in the roster's order. Of rules that tie, the first in `Rul
 outside its range panics, so convert those from a file with `Minutes.of(n)` and the like, which
 return none instead.
 
-## The demo and the benchmark
+## The demo and the benchmarks
     stet build demo/main.stet -o tmp/demo && tmp/demo
     stet build demo/benchmark.stet -o tmp/benchmark && tmp/benchmark
+    stet build demo/disruption.stet -o tmp/disruption && tmp/disruption
 
-For 500,000 duties, on a four-core x86-64 virtual machine:
+For 500,000 duties, on a shared four-core x86-64 virtual machine with AVX-512:
 
 | Job | Time |
 |-|-|
 | `Verdict.of` on each duty | 22 ms |
-| `Roster.of`, which is needed once | 9 ms |
-| `roster.check` | 1 ms, or 2.5 ms on one core |
-| `margins.standby`, with 100,000 duties on the list | 1.3 ms |
+| `Roster.of`, which is needed once | 4 ms |
+| `roster.check` | 0.9 ms, or 2.2 ms on one core |
+| `margins.standby(30)`, with 100,000 duties on the list | 0.04 ms |
+| `margins.standby(600)`, with every duty on the list | 1.4 ms |
+| A day of disruption: loading, and then 100 slips | 220 ms |
 
-A roster takes 20 bytes for each duty, and its margins take 4.
+At each slip, demo/disruption.stet replaces 2,000 duties, checks the roster, draws up three standby
+lists and reads the verdicts on the shortest.
+
+A roster takes 16 bytes for each duty, and its margins take 4. A roster takes up to 4 more if some
+duty has a figure beyond what people work, such as 16 flights or 274 hours in a fortnight. Margins
+take more, and a check is slower, if some duties have over 34 hours to spare or break a limit by
+over 102 hours.
 
 ## What's proved, and what's tested
 These are proved of `Verdict.of`, for every duty and all limits. `passes`, in core/limits.stet, says
@@ -110,10 +119,12 @@ what it means for a duty to pass.
 
 It's also proved that a duty's totals are those of its flights, that exactly the flights that one
 crew couldn't fly are refused, that a table's limit comes from the band that began most recently,
-and that the vector loop doesn't allocate.
+and that looking up a block's limits and keeping the tightest don't allocate.
 
 **`Roster` and `Margins`, which are the vector code, are only tested.** Their verdicts and standby
 lists are compared with a plain version (tests/plain.tests) that delays a duty a minute at a time,
-and with `Verdict.of` at the ends of every range and on 900,001 duties in a built program. Which
-rule wins a tie, the size of a breach, and which tables are refused are also only tested. The vector
-code's table lookups, and the range of each of its answers, are checked at run time.
+and with `Verdict.of` at the ends of every range and on 900,001 duties in a built program. Five
+`tested claim`s say what a standby list has, and that the stored verdicts and ranking are
+consistent. Which rule wins a tie, the size of a breach, and which tables are refused are also only
+tested. The vector code's table lookups, and the ranking's counts and places, are checked at run
+time.

@@ -112,6 +112,8 @@ inline fn rows_at(blocks: [Block], tops: [Row], at: Size) -> Rows {
 }
 
 inline fn look_up(rows: Rows, cells: [u32], layout: Layout) -> Row {
+  claim never allocates
+
   var index: Row = [0; lanes], found: Row = [0; lanes]
   for k in 0..lanes {
     index[k] = layout.index(u32(rows.get(:start, k)), u32(rows.get(:flight_count, k)))

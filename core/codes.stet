@@ -2,7 +2,7 @@
 // code still ends in its rule's position, and above that is its bucket, which ranks as the minutes
 // do. Keys that are days away from zero don't fit, so their codes only say which way they lie.
 
-import ./keys { Key, one_minute, rest_unknown, rule_bits, too_many_flights }
+import ./keys { Key, fewest_minutes, one_minute, rest_unknown, rule_bits }
 
 pub type Code = u16
 
@@ -22,7 +22,7 @@ pub const zero_bucket = bucket_count * 3 / 4
 pub inline fn encode(key: Key) -> u32 {
   shifted = key + zero_bucket * one_minute
   near = min(max(shifted, far_below * one_minute), far_above * one_minute)
-  u32(if key <= too_many_flights { key - rest_unknown } else { near })
+  u32(if key < fewest_minutes * one_minute { key - rest_unknown } else { near })
 }
 
 pub inline fn bucket_of(code: Code) -> Size { Int(code >> rule_bits) }

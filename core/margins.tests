@@ -1,6 +1,6 @@
 import ./blocks { lanes }
 import ./duties { Duty, Flight, Recent, four_weeks, leap_year }
-import ./keys { Key, unpack }
+import ./keys { Key, rest_unknown, too_many_flights, unpack }
 import ./limits { Limits }
 import ./pages { page_fills }
 import ./rosters { Roster }
@@ -89,16 +89,24 @@ test "minutes are exact and in order at the ends of what a code holds and of wha
   expect margins.standby(delay) == ranked.filter(at => spares[at] < delay)
 }
 
-// The claims on `standby` are checked at each call.
-test "any keys are read back and ranked" (keys: List<Key>, delay: Size) {
-  margins = Margins.of(page_fills(keys.size), (_, edit sheet, edit counts) => {
+fn margins_of(keys: [Key]) -> Margins {
+  Margins.of(page_fills(keys.size), (_, edit sheet, edit counts) => {
     sheet.fill(keys.size, edit counts, block => {
       var row: [Key; lanes] = [0; lanes]
       for k, key in keys.chunk_up_to(block, lanes) { row[k] = key }
       row
     })
   })
+}
 
+test "verdicts without minutes tie, whatever rule their keys end in" {
+  key = each(i32(rest_unknown), i32(too_many_flights))
+  expect margins_of([key + 7, key]).standby(0) == [0, 1]
+}
+
+// The claims on `standby` are checked at each call.
+test "any keys are read back and ranked" (keys: List<Key>, delay: Size) {
+  margins = margins_of(keys)
   for at, key in keys { expect margins.verdict(at) == unpack(key) }
   expect margins.standby(delay).size == keys.count(key => not unpack(key).absorbs(delay))
 }

@@ -32,6 +32,17 @@ fn compare(duties: [Duty], roster: Roster, limits: Limits) {
   }
 }
 
+// The widest table that a duty can reach the end of, in which each column has its own limit.
+fn compare_widest_table(limits: Limits, recent: Recent) {
+  columns = 28 * 24 * hour
+  flights = List.filled_by(columns, at => Flight { departs: at, arrives: at + 1 })
+  counts = [1, 15, 16, 17, 255, 256, 4095, 4096, 32_767, 32_768, columns - 1, columns]
+  duties = counts.map(count => Duty(count % 1440, flights[..count], 720, recent))
+  day = Band { from: 6 * hour, limits: List.filled_by(columns, at => columns - at) }
+  night = Band { from: 18 * hour, limits: List.filled_by(columns - 1, at => at / 2) }
+  compare(duties, Roster.of(duties), Limits { ..limits, duty_period: Table([day, night], :forbid) })
+}
+
 fn main() {
   // The year's hours alone put most duties days away from their limit, on either side.
   year_only = Limits {
@@ -62,6 +73,8 @@ fn main() {
   }
 
   compare(changed, grown, airline.limits())
+
+  compare_widest_table(Limits { ..year_only, flying_365_days: none }, duties[0].recent)
 
   // Whole pages of duties that all tie.
   alike = List.filled(2 << 16, duties[0])

@@ -1,5 +1,5 @@
-import crew_margins { Duty, Limits, Roster, Rule, Verdict }
-import ./plain { plain_standby, plain_verdict }
+import crew_margins { Band, Duty, Flight, Limits, MoreFlights, Recent, Roster, Rule, Verdict }
+import ./plain { Plan, Scheme, Sheet, plain_standby, plain_verdict }
 import ./worlds { Scale, World, duty_of, limits_of }
 
 test "a duty's verdict is the plain version's" (seed: u32, scale: Scale) {
@@ -26,6 +26,51 @@ test "a roster agrees with single verdicts on any values" (duties: List<Duty>, l
   margins = Roster.of(duties).check(limits)
   expect List.filled_by(margins.size(), at => margins.verdict(at))
     == duties.map(duty => Verdict.of(duty, limits))
+}
+
+// With flights of a minute each, a duty's margin tells which column and band its limit came from.
+fn wide_sheet(columns: Size, more_flights: MoreFlights) -> Sheet {
+  day = Band { from: 360, limits: List.filled_by(columns, at => 2 * at + 4) }
+  night = Band { from: 1020, limits: List.filled_by(columns - 1, at => 2 * at + 9) }
+  Sheet { bands: [day, night], more_flights }
+}
+
+fn hops(start: Int, flight_count: Size) -> Plan {
+  flights = List.filled_by(flight_count, at => Flight { departs: at, arrives: at + 1 })
+  recent = Recent {
+    duty_7_days: 0,
+    duty_14_days: 0,
+    duty_28_days: 0,
+    flying_28_days: 0,
+    flying_365_days: 0,
+  }
+
+  Plan { start, flights, rest: 720, recent }
+}
+
+// A duty's 16th flight is the first that needs its top bits.
+test "a roster reads the right column of a wide table" {
+  columns = each(14, 15, 16, 17, 32, 256)
+  wide = wide_sheet(columns, each(MoreFlights.all))
+  narrow = Sheet { bands: [Band { from: 0, limits: [1000] }], more_flights: :use_last_column }
+  (duty_period, flight_time) = each((wide, narrow), (narrow, wide))
+  scheme = Scheme {
+    duty_period,
+    flight_time,
+    minimum_rest: 0,
+    full_rest: 0,
+    after_landing: 0,
+    rolling: [none; 5],
+    delay_spent: :in_the_air,
+  }
+
+  var plans = List<Plan>()
+  for flight_count in [1, 15, 16, 17, columns - 1, columns, columns + 1, columns + 16] {
+    for start in [0, 360, 1439] { plans.push(hops(start, flight_count)) }
+  }
+
+  margins = Roster.of(plans.map(plan => duty_of(plan))).check(limits_of(scheme))
+  for at, plan in plans { expect margins.verdict(at) == plain_verdict(plan, scheme) }
 }
 
 test "replacing a duty changes its verdict and no other" (

@@ -70,6 +70,45 @@ pub spec fn keeps(rule: Rule, duty: Duty, limits: Limits, delay: Int) -> Bool {
   }
 }
 
+// Whether either table forbids the duty's number of flights, at its time of day.
+pub spec fn is_forbidden(duty: Duty, limits: Limits) -> Bool {
+  limits.duty_period.limit(duty.start, duty.flight_count) is none
+    or (limits.flight_time is some(hours) and hours.limit(duty.start, duty.flight_count) is none)
+}
+
+// The minutes by which a duty breaks a rule as planned. It's 0 if the duty keeps the rule, or if
+// there's nothing to measure because its rest is unknown or a table has no limit for it.
+pub spec fn breach(rule: Rule, duty: Duty, limits: Limits) -> Int {
+  claim if duty.rest is not none and not is_forbidden(duty, limits) {
+    (result == 0) == keeps(rule, duty, limits, 0)
+  }
+
+  rest = duty.rest else return 0
+  worked = duty.period + limits.after_landing
+
+  match rule {
+    :minimum_rest => max(limits.minimum_rest - rest, 0)
+    :duty_period => excess(
+      duty.period + max(limits.full_rest - rest, 0),
+      limits.duty_period.limit(duty.start, duty.flight_count),
+    )
+    :flight_time => if limits.flight_time is some(hours) {
+      excess(duty.flying, hours.limit(duty.start, duty.flight_count))
+    } else {
+      0
+    }
+    :duty_7_days => excess(duty.recent.duty_7_days + worked, limits.duty_7_days)
+    :duty_14_days => excess(duty.recent.duty_14_days + worked, limits.duty_14_days)
+    :duty_28_days => excess(duty.recent.duty_28_days + worked, limits.duty_28_days)
+    :flying_28_days => excess(duty.recent.flying_28_days + duty.flying, limits.flying_28_days)
+    :flying_365_days => excess(duty.recent.flying_365_days + duty.flying, limits.flying_365_days)
+  }
+}
+
+spec fn excess(minutes: Int, limit: Int?) -> Int {
+  if limit is some(most) { max(minutes - most, 0) } else { 0 }
+}
+
 spec fn fits(minutes: Int, limit: Int?) -> Bool {
   if limit is some(most) { minutes <= most } else { true }
 }

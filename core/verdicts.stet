@@ -1,7 +1,7 @@
 // The margin of one duty, worked out a rule at a time.
 
 import ./duties { Duty }
-import ./limits { Limits, Rule, keeps, passes }
+import ./limits { Limits, Rule, breach, is_forbidden, keeps, passes }
 
 must only panic explicitly
 
@@ -41,6 +41,22 @@ pub fn Verdict.of(duty: Duty, limits: Limits) -> Verdict {
 
   claim if result is :over(minutes, rule) { minutes > 0 and not keeps(rule, duty, limits, 0) }
   claim (result is :rest_unknown) == (duty.rest is none)
+  claim (result is :too_many_flights) == (duty.rest is not none and is_forbidden(duty, limits))
+
+  // A breach has its true size, and it's the worst one.
+  claim if result is :over(minutes, rule) {
+    minutes == breach(rule, duty, limits)
+      and every other: Rule { breach(other, duty, limits) <= minutes }
+  }
+
+  // Of rules that tie, the first decides.
+  claim every earlier: Rule {
+    match result {
+      :spare(minutes, rule) if Int(earlier) < Int(rule) => keeps(earlier, duty, limits, minutes + 1)
+      :over(minutes, rule) if Int(earlier) < Int(rule) => breach(earlier, duty, limits) < minutes
+      else => true
+    }
+  }
 
   // Whatever the adjustments are, a margin never takes a crew past the figure in the table.
   claim if result is :spare(minutes, _) {

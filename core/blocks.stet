@@ -29,8 +29,33 @@ pub table Figure  | word: Size | shift: Size | width: Size | top_shift: Size | t
 
 pub data Packed { words: [u32; words_per_duty] = [0; words_per_duty], top: u32 = 0 }
 
+// Whether each of the duty's figures can be read back.
+pub spec fn Packed.holds(self, duty: Duty) -> Bool {
+  @figure(:start) == duty.start
+    and @figure(:flying) == duty.flying
+    and @figure(:on_the_ground) == duty.period - duty.flying
+    and @figure(:flight_count) == duty.flight_count
+    and @figure(:duty_7_days) == duty.recent.duty_7_days
+    and @figure(:duty_14_days) == duty.recent.duty_14_days
+    and @figure(:duty_28_days) == duty.recent.duty_28_days
+    and @figure(:flying_28_days) == duty.recent.flying_28_days
+    and @figure(:flying_365_days) == duty.recent.flying_365_days
+    and @figure(:rest_plus_one)
+      == if duty.rest is some(rest) { min(rest, four_weeks) + 1 } else { 0 }
+}
+
+pub spec fn Packed.figure(self, figure: Figure) -> Int {
+  opaque
+
+  low = bits(@words[figure.word], figure.shift, figure.width)
+  Int(low | (bits(@top, figure.top_shift, figure.top_width) << figure.width))
+}
+
 pub inline fn Packed.of(duty: Duty) -> Packed {
+  claim result.holds(duty)
+
   var packed = Packed {}
+  prove every figure: Figure { packed.figure(figure) == 0 }
   packed.put(:start, duty.start)
   packed.put(:flying, duty.flying)
   packed.put(:on_the_ground, duty.period - duty.flying)
@@ -48,6 +73,12 @@ pub inline fn Packed.of(duty: Duty) -> Packed {
 
 inline fn Packed.put(edit self, figure: Figure, value: Int) {
   require 0 <= value < 1 << (figure.width + figure.top_width)
+  claim if (old self).figure(figure) == 0 { @figure(figure) == value } by { cases figure }
+  claim every other: Figure {
+    other == figure or @figure(other) == (old self).figure(other)
+  } by {
+    cases figure
+  }
 
   if value < 1 << figure.width {
     @words[figure.word] |= u32(value << figure.shift)

@@ -31,6 +31,8 @@ pub data Packed { words: [u32; words_per_duty] = [0; words_per_duty], top: u32 =
 
 // Whether each of the duty's figures can be read back.
 pub spec fn Packed.holds(self, duty: Duty) -> Bool {
+  opaque
+
   @figure(:start) == duty.start
     and @figure(:flying) == duty.flying
     and @figure(:on_the_ground) == duty.period - duty.flying
@@ -43,6 +45,9 @@ pub spec fn Packed.holds(self, duty: Duty) -> Bool {
     and @figure(:rest_plus_one)
       == if duty.rest is some(rest) { min(rest, four_weeks) + 1 } else { 0 }
 }
+
+// A lane that was never filled in.
+pub spec fn Packed.is_blank(self) -> Bool { self == Packed {} }
 
 pub spec fn Packed.figure(self, figure: Figure) -> Int {
   opaque
@@ -90,6 +95,13 @@ inline fn Packed.put(edit self, figure: Figure, value: Int) {
 }
 
 pub data Block { words: [u32; lanes * words_per_duty] = [0; lanes * words_per_duty] }
+
+pub spec fn Block.packed(self, lane: Int, top: u32) -> Packed {
+  require 0 <= lane < lanes
+
+  at = lane * words_per_duty
+  Packed { words: [@words[at], @words[at + 1], @words[at + 2], @words[at + 3]], top }
+}
 
 pub type Row = [u32; lanes]
 

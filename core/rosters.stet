@@ -6,24 +6,51 @@ import ./grids { Grid }
 import ./kernel { Caps, judge }
 import ./limits { Limits }
 import ./margins { Margins }
-import ./pages { Page, page_fills, page_size }
+import ./pages { Page, fill_of, page_fills, page_size }
 
 // A roster knows its duties by their positions, which count from 0 in the order they were added.
 pub type Roster { pages: List<Page>, pub readonly size: Size }
   where pages.size == size.ceil_div(page_size)
+  claim every number, page in @pages { page.duties.size == fill_of(number, @size) }
 
-pub fn Roster.new() -> Roster { Roster { pages: [], size: 0 } }
+// The duty that's stored at a position.
+pub spec fn Roster.duty(self, position: Int) -> Duty {
+  require 0 <= position < @size
+
+  @pages[position / page_size].duties[position % page_size]
+}
+
+pub fn Roster.new() -> Roster {
+  claim result.size == 0
+
+  Roster { pages: [], size: 0 }
+}
 
 pub fn Roster.of(duties: [Duty]) -> Roster {
+  claim result.size == duties.size
+  claim every at, duty in duties { result.duty(at) == duty }
+
   var pages = page_fills(duties.size).map(fill => Page(room: fill))
   pages.parallel_each((number, edit page) => {
-    for offset, duty in duties.chunk_up_to(number, page_size) { page.add(offset, duty) }
+    invariant pages.size == duties.size.ceil_div(page_size)
+    invariant every done in 0..number { pages[done].duties == duties.chunk_up_to(done, page_size) }
+    invariant every left in number..pages.size { pages[left].duties.is_empty() }
+
+    chunk = duties.chunk_up_to(number, page_size)
+    for offset, duty in chunk {
+      invariant page.duties == chunk[..offset]
+
+      page.add(offset, duty)
+    }
   })
 
   Roster { pages, size: duties.size }
 }
 
 pub inline fn Roster.add(edit self, duty: Duty) {
+  claim @size == old @size + 1 and @duty(old @size) == duty
+  claim every at in 0..old @size { @duty(at) == (old self).duty(at) }
+
   // The first page grows as it's filled, so that a small roster stays small.
   if @size % page_size == 0 { @pages.push(Page(room: min(@size, page_size))) }
   @pages[@size / page_size].add(@size % page_size, duty)
@@ -33,6 +60,8 @@ pub inline fn Roster.add(edit self, duty: Duty) {
 // Puts a changed duty in the place of the one at that position.
 pub inline fn Roster.replace(edit self, position: Size, duty: Duty) {
   require position < @size
+  claim @size == old @size and @duty(position) == duty
+  claim every at in 0..@size { at == position or @duty(at) == (old self).duty(at) }
 
   @pages[position / page_size].put(position % page_size, duty)
 }

@@ -108,7 +108,16 @@ pub type Row = [u32; lanes]
 // A block turned on its side, so that a vector holds the same word of each duty.
 pub data Rows { words: [Row; words_per_duty], tops: Row }
 
+pub spec fn Rows.packed(self, lane: Int) -> Packed {
+  require 0 <= lane < lanes
+
+  words = [@words[0][lane], @words[1][lane], @words[2][lane], @words[3][lane]]
+  Packed { words, top: @tops[lane] }
+}
+
 pub inline fn Rows.of(block: Block, tops: Row) -> Rows {
+  claim every lane in 0..lanes { result.packed(lane) == block.packed(lane, tops[lane]) }
+
   var words = [[u32(0); lanes]; words_per_duty]
   for word in 0..words_per_duty {
     for k in 0..lanes { words[word][k] = block.words[words_per_duty * k + word] }
@@ -119,6 +128,7 @@ pub inline fn Rows.of(block: Block, tops: Row) -> Rows {
 
 pub inline fn Rows.get(self, figure: Figure, lane: Size) -> i32 {
   require lane < lanes
+  claim result == @packed(lane).figure(figure)
 
   low = bits(@words[figure.word][lane], figure.shift, figure.width)
   i32(low | (bits(@tops[lane], figure.top_shift, figure.top_width) << figure.width))

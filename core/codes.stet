@@ -2,7 +2,7 @@
 // code still ends in its rule's position, and above that is its bucket, which ranks as the minutes
 // do. Keys that are days away from zero don't fit, so their codes only say which way they lie.
 
-import ./keys { Key, fewest_minutes, one_minute, rest_unknown, rule_bits }
+import ./keys { Key, LaneKey, fewest_minutes, one_minute, rest_unknown, rule_bits }
 
 pub type Code = u16
 
@@ -19,7 +19,7 @@ pub const far_above = bucket_count - 1
 // breach of 102.
 pub const zero_bucket = bucket_count * 3 / 4
 
-pub inline fn encode(key: Key) -> u32 {
+pub inline fn encode(key: LaneKey) -> u32 {
   shifted = key + zero_bucket * one_minute
   near = min(max(shifted, far_below * one_minute), far_above * one_minute)
   u32(if key < fewest_minutes * one_minute { key - rest_unknown } else { near })

@@ -50,6 +50,7 @@ pub type Duty {
   pub readonly rest: Size?,
   pub readonly recent: Recent,
 } where flying <= period
+  claim @flying > 0
 
 // The flights have to be in the order that they're flown.
 pub fn Duty.new(start: TimeOfDay, flights: [Flight], rest: Size?, recent: Recent) -> Duty

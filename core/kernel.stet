@@ -4,9 +4,9 @@
 import cpu/simd
 import ./blocks { Block, Row, Rows, lanes, unknown_rest }
 import ./codes { Counts }
-import ./duties { four_weeks, leap_year }
-import ./grids { Grid, Layout, forbidden }
-import ./keys { Key, one_minute, pack }
+import ./duties { Duty, four_weeks, leap_year }
+import ./grids { Grid, Layout, forbidden, is_cell_for }
+import ./keys { LaneKey, key_for, one_minute, pack }
 import ./limits { Limits, Rule }
 import ./pages { Page }
 import ./sheets { Sheet }
@@ -123,10 +123,10 @@ inline fn look_up(rows: Rows, cells: [u32], layout: Layout) -> Row {
   found
 }
 
-inline fn judge_block(rows: Rows, found: Row, caps: Caps) -> [Key; lanes] {
+inline fn judge_block(rows: Rows, found: Row, caps: Caps) -> [LaneKey; lanes] {
   claim never allocates
 
-  var row: [Key; lanes] = [0; lanes]
+  var row: [LaneKey; lanes] = [0; lanes]
   for k in 0..lanes { row[k] = tightest(rows, k, found[k], caps) }
   row
 }
@@ -161,4 +161,13 @@ inline fn tightest(rows: Rows, k: Size, cell: u32, caps: Caps) -> i32 {
 
   key = if max(longest, most_flying) == forbidden { keys.too_many_flights } else { key }
   if rest_plus_one == unknown_rest { keys.rest_unknown } else { key }
+}
+
+pub proof fn lane_is_right(rows: Rows, k: Size, cell: u32, duty: Duty, limits: Limits) {
+  require k < lanes, rows.packed(k).holds(duty)
+  require is_cell_for(cell, limits, duty.start, duty.flight_count)
+  claim tightest(rows, k, cell, Caps.of(limits)) == key_for(duty, limits)
+
+  unfold key_for(duty, limits)
+  unfold rows.packed(k).holds(duty)
 }

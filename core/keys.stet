@@ -2,7 +2,8 @@
 // The minutes are negative if the rule is broken. So the least of several keys is the tightest
 // rule's, and of rules that tie, the first one's.
 
-import ./limits { Rule }
+import ./duties { Duty, four_weeks, leap_year }
+import ./limits { Limits, Rule }
 import ./verdicts { Verdict }
 
 must only panic explicitly
@@ -12,14 +13,34 @@ pub const one_minute = 1 << rule_bits
 
 expect Rule.all.size <= one_minute
 
-// No rule can be broken by more than this, so the verdicts that have no minutes come below it. It
-// allows for any bits in a packed duty, so the vector code needs no test of a key's range.
+// No bits in a lane can give fewer minutes than this, so the verdicts that have none come below it.
 pub const fewest_minutes = -(1 << 21)
 pub const too_many_flights = (fewest_minutes - 1) * one_minute
 pub const rest_unknown = (fewest_minutes - 2) * one_minute
 
-// No margin is longer than the duty period's limit, which has 16 bits.
-pub type Key = i32 where rest_unknown <= it < (1 << 16) * one_minute
+// What a lane can come to, whatever its bits are, so the vector code needs no test of its range.
+pub type LaneKey = i32 where rest_unknown <= it < (1 << 16) * one_minute
+
+const worst_breach = leap_year + four_weeks
+
+// What a real duty can come to. It takes at least a minute, so no margin is as long as four weeks.
+pub type Key = i32
+  where rest_unknown <= it < fewest_minutes * one_minute
+    or -worst_breach * one_minute <= it < four_weeks * one_minute
+
+// The key that the vector code has to give a duty.
+pub spec fn key_for(duty: Duty, limits: Limits) -> Key {
+  opaque
+
+  claim unpack(result) == Verdict.of(duty, limits)
+
+  match Verdict.of(duty, limits) {
+    :spare(minutes, rule) => i32(minutes * one_minute + Int(rule))
+    :over(minutes, rule) => i32(-minutes * one_minute + Int(rule))
+    :too_many_flights => too_many_flights
+    :rest_unknown => rest_unknown
+  }
+}
 
 pub inline fn pack(minutes: i32, rule: Rule) -> i32 {
   require -(1 << 24) <= minutes <= 1 << 24

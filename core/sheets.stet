@@ -4,7 +4,7 @@ import ./blocks { lanes }
 import ./codes {
   Code, Counts, bucket_of, count_codes, decode, encode, far_above, far_below, is_far, zero_bucket,
 }
-import ./keys { Key, rule_bits, rule_of, unpack }
+import ./keys { Key, LaneKey, rule_bits, rule_of, unpack }
 import ./verdicts { Verdict }
 
 pub type Sheet {
@@ -32,7 +32,7 @@ pub inline fn Sheet.fill(
   edit self,
   size: Size,
   edit counts: Counts,
-  judge: fn(Size) -> [Key; lanes],
+  judge: fn(Size) -> [LaneKey; lanes],
 ) {
   require @codes.is_empty()
 
@@ -51,7 +51,7 @@ pub inline fn Sheet.fill(
     codes.extend(row)
     if far != 0 {
       far_keys.grow_to(block * lanes, 0)
-      far_keys.extend(keys)
+      for key in keys { far_keys.push(key) }
     }
   }
 

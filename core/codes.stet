@@ -31,7 +31,10 @@ pub inline fn count_codes(codes: [Code], edit counts: Counts) {
   for code in codes { counts[bucket_of(code)] += 1 }
 }
 
-pub inline fn is_far(bucket: u32) -> Bool { (bucket == far_below) | (bucket == far_above) }
+pub inline fn is_far(code: Code) -> Bool {
+  bucket = code >> rule_bits
+  (bucket == far_below) | (bucket == far_above)
+}
 
 // Returns the bucket of a duty with that many minutes to spare.
 pub fn bucket_for(spare: Size) -> Size { min(spare + zero_bucket, far_above) }

@@ -1,12 +1,13 @@
 // The vector code. It looks up and adjusts every limit for sixteen duties at once, and keeps each
 // duty's tightest.
 
+import masks
 import cpu/simd
 import ./blocks { Block, Row, Rows, lanes, unknown_rest }
-import ./codes { Counts }
+import ./codes { Code, Counts, count_codes, encode, far_above, far_below, is_far }
 import ./duties { Duty, four_weeks, leap_year }
 import ./grids { Grid, Layout, forbidden, is_cell_for }
-import ./keys { LaneKey, key_for, one_minute, pack }
+import ./keys { Key, LaneKey, key_for, one_minute, pack }
 import ./limits { Limits, Rule }
 import ./pages { Page }
 import ./sheets { Sheet }
@@ -62,8 +63,8 @@ pub fn Caps.of(limits: Limits) -> Caps {
 }
 
 // Writes the verdicts of a page of `size` duties on an empty sheet, and counts those in each
-// bucket.
-pub simd fn judge(
+// bucket. The lists get their sizes here, so that the loops over the blocks can't allocate.
+pub fn judge(
   page: Page,
   size: Size,
   grid: Grid,
@@ -71,25 +72,51 @@ pub simd fn judge(
   edit sheet: Sheet,
   edit counts: Counts,
 ) {
-  require page.blocks.size == size.ceil_div(lanes)
+  var codes = sheet.take_codes(), far_keys = List<Key>()
+  codes.grow_by(page.blocks.size * lanes, 0)
+  write_codes(page, size, grid, caps, edit codes, edit counts)
+  if counts[far_below] > 0 or counts[far_above] > 0 {
+    far_keys.grow_by(codes.size, 0)
+    write_far_keys(page, grid, caps, codes, edit far_keys)
+  }
+
+  codes.truncate(size)
+  sheet = Sheet.of(codes, far_keys)
+}
+
+// Writes a code for every lane of every block, and counts the first `size` of them.
+simd fn write_codes(
+  page: Page,
+  size: Size,
+  grid: Grid,
+  caps: Caps,
+  edit codes: [Code],
+  edit counts: Counts,
+) {
+  require size >= 1,
+    page.blocks.size == size.ceil_div(lanes),
+    codes.size == page.blocks.size * lanes
+  claim never allocates
 
   simd.enable_gathers()
 
   // Each call has its own copy of the code, and the usual one has no work for tops.
   if page.tops.is_empty() {
-    judge_blocks(page.blocks, [], size, grid, caps, edit sheet, edit counts)
+    judge_blocks(page.blocks, [], grid, caps, edit codes, edit counts)
   } else {
-    judge_blocks(page.blocks, page.tops, size, grid, caps, edit sheet, edit counts)
+    judge_blocks(page.blocks, page.tops, grid, caps, edit codes, edit counts)
   }
+
+  count_codes(codes[codes.size - lanes..size], edit counts)
 }
 
+// This counts the codes of every block but the last, whose spare lanes don't count.
 inline fn judge_blocks(
   blocks: [Block],
   tops: [Row],
-  size: Size,
   grid: Grid,
   caps: Caps,
-  edit sheet: Sheet,
+  edit codes: [Code],
   edit counts: Counts,
 ) {
   // Copies can stay in registers.
@@ -97,14 +124,37 @@ inline fn judge_blocks(
 
   // A gather takes a long time to answer, so each is begun a block early.
   var rows = rows_at(blocks, tops, 0), found = look_up(rows, cells, layout)
-  sheet.fill(size, edit counts, at => {
+  for at in 0..blocks.size {
     blocks.prefetch(at + blocks_ahead)
     next_rows = rows_at(blocks, tops, min(at + 1, blocks.size - 1))
     next_found = look_up(next_rows, cells, layout)
     row = judge_block(rows, found, own_caps)
     (rows, found) = (next_rows, next_found)
-    row
-  })
+
+    // Codes are counted a block late, since the loop would otherwise be waiting for memory.
+    if at > 0 { count_codes(codes.chunk(at - 1, lanes), edit counts) }
+    write_row(row, at, edit codes)
+  }
+}
+
+inline fn write_row(row: [LaneKey; lanes], at: Size, edit codes: [Code]) {
+  var wide = [u32(0); lanes]
+  for k in 0..lanes { wide[k] = encode(row[k]) }
+  for k in 0..lanes { codes[at * lanes + k] = u16(wide[k]) }
+}
+
+// Judges the blocks that have a far code again, to keep their whole keys. There are seldom any.
+simd fn write_far_keys(page: Page, grid: Grid, caps: Caps, codes: [Code], edit far_keys: [Key]) {
+  require codes.size == page.blocks.size * lanes, far_keys.size == codes.size
+  claim never allocates
+
+  simd.enable_gathers()
+  for at in 0..page.blocks.size {
+    if masks.bitmask_x16(k => is_far(codes[at * lanes + k])) == 0 { continue }
+    rows = rows_at(page.blocks, page.tops, at)
+    row = judge_block(rows, look_up(rows, grid.cells, grid.layout), caps)
+    for k in 0..lanes { far_keys[at * lanes + k] = row[k] }
+  }
 }
 
 inline fn rows_at(blocks: [Block], tops: [Row], at: Size) -> Rows {
@@ -112,8 +162,6 @@ inline fn rows_at(blocks: [Block], tops: [Row], at: Size) -> Rows {
 }
 
 inline fn look_up(rows: Rows, cells: [u32], layout: Layout) -> Row {
-  claim never allocates
-
   var index: Row = [0; lanes], found: Row = [0; lanes]
   for k in 0..lanes {
     index[k] = layout.index(u32(rows.get(:start, k)), u32(rows.get(:flight_count, k)))
@@ -124,8 +172,6 @@ inline fn look_up(rows: Rows, cells: [u32], layout: Layout) -> Row {
 }
 
 inline fn judge_block(rows: Rows, found: Row, caps: Caps) -> [LaneKey; lanes] {
-  claim never allocates
-
   var row: [LaneKey; lanes] = [0; lanes]
   for k in 0..lanes { row[k] = tightest(rows, k, found[k], caps) }
   row

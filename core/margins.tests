@@ -1,6 +1,6 @@
-import ./blocks { lanes }
+import ./codes { count_codes, encode }
 import ./duties { Duty, Flight, Recent, four_weeks, leap_year }
-import ./keys { Key, LaneKey, rest_unknown, too_many_flights, unpack }
+import ./keys { Key, rest_unknown, too_many_flights, unpack }
 import ./limits { Limits }
 import ./pages { page_fills }
 import ./rosters { Roster }
@@ -91,11 +91,8 @@ test "minutes are exact and in order at the ends of what a code holds and of wha
 
 fn margins_of(keys: [Key]) -> Margins {
   Margins.of(page_fills(keys.size), (_, edit sheet, edit counts) => {
-    sheet.fill(keys.size, edit counts, block => {
-      var row: [LaneKey; lanes] = [0; lanes]
-      for k, key in keys.chunk_up_to(block, lanes) { row[k] = key }
-      row
-    })
+    sheet = Sheet.of(keys.map(key => u16(encode(key))), copy keys)
+    count_codes(sheet.codes, edit counts)
   })
 }
 

@@ -12,9 +12,13 @@ pub type Sheet {
   // The keys of the duties whose codes are far, at their offsets. It's empty if there are none.
   far_keys: List<Key>,
 }
-  tested claim every offset, code in @codes {
-    decode(code) is not none or (@far_keys.get(offset) is some(key) and encode(key) == code)
+  tested claim has_far_keys(@codes, @far_keys)
+
+spec fn has_far_keys(codes: [Code], far_keys: [Key]) -> Bool {
+  every offset, code in codes {
+    decode(code) is not none or (far_keys.get(offset) is some(key) and encode(key) == code)
   }
+}
 
 // This many codes fill a cache line.
 const line = 32
@@ -26,39 +30,14 @@ pub fn Sheet.new(room: Size) -> Sheet {
   Sheet { codes, far_keys: [] }
 }
 
-// `judge` supplies the keys for each block of duties in turn. The last block may have spare lanes.
-// The codes are counted here, a block late, since the loop would otherwise be waiting for memory.
-pub inline fn Sheet.fill(
-  edit self,
-  size: Size,
-  edit counts: Counts,
-  judge: fn(Size) -> [LaneKey; lanes],
-) {
-  require @codes.is_empty()
+pub fn Sheet.of(take codes: List<Code>, take far_keys: List<Key>) -> Sheet {
+  proved require has_far_keys(codes, far_keys)
 
-  var codes = @codes.take(), far_keys = List<Key>()
-  for block in 0..size.ceil_div(lanes) {
-    keys = judge(block)
-    if codes.size >= lanes { count_codes(codes[codes.size - lanes..], edit counts) }
-    codes.prefetch(codes.size + 8 * line)
-    var wide = [u32(0); lanes], row = [Code(0); lanes], far: u16 = 0
-    for k in 0..lanes { wide[k] = encode(keys[k]) }
-    for k in 0..lanes { row[k] = u16(wide[k]) }
-    for k in 0..lanes {
-      far |= if is_far(wide[k] >> rule_bits) { u16(1) << k } else { 0 }
-    }
-
-    codes.extend(row)
-    if far != 0 {
-      far_keys.grow_to(block * lanes, 0)
-      for key in keys { far_keys.push(key) }
-    }
-  }
-
-  codes.truncate(size)
-  count_codes(codes[max(size - 1, 0).round_down(lanes)..], edit counts)
-  self = Sheet { codes, far_keys }
+  Sheet { codes, far_keys }
 }
+
+// Hands over the list of codes, for the sake of its room.
+pub fn Sheet.take_codes(edit self) -> List<Code> { @codes.take() }
 
 pub fn Sheet.key(self, offset: Size) -> Key {
   require offset < @codes.size

@@ -4,6 +4,8 @@
 
 import ./keys { Key, LaneKey, fewest_minutes, one_minute, rest_unknown, rule_bits }
 
+must only panic explicitly
+
 pub type Code = u16
 
 pub const bucket_count = 1 << (16 - rule_bits)
@@ -27,7 +29,20 @@ pub inline fn encode(key: LaneKey) -> u32 {
 
 pub inline fn bucket_of(code: Code) -> Size { Int(code >> rule_bits) }
 
+pub spec fn tally(codes: [Code], bucket: Int) -> Int {
+  claim 0 <= result <= codes.size
+
+  codes.count(code => bucket_of(code) == bucket)
+}
+
+pub spec fn are_counts_of(counts: Counts, codes: [Code]) -> Bool {
+  every bucket, count in counts { count == tally(codes, bucket) }
+}
+
 pub inline fn count_codes(codes: [Code], edit counts: Counts) {
+  proved require every count in counts { count + codes.size <= u32.max_value() }
+  claim every bucket, count in counts { count == (old counts)[bucket] + tally(codes, bucket) }
+
   for code in codes { counts[bucket_of(code)] += 1 }
 }
 

@@ -4,13 +4,15 @@
 import masks
 import cpu/simd
 import ./blocks { Block, Row, Rows, lanes, unknown_rest }
-import ./codes { Code, Counts, count_codes, encode, far_above, far_below, is_far }
+import ./codes { Code, Counts, are_counts_of, count_codes, encode, far_above, far_below, is_far }
 import ./duties { Duty, four_weeks, leap_year }
 import ./grids { Grid, Layout, forbidden, is_cell_for }
 import ./keys { Key, LaneKey, key_for, one_minute, pack }
 import ./limits { Limits, Rule }
-import ./pages { Page }
+import ./pages { Page, PageFill, packed_at }
 import ./sheets { Sheet }
+
+must only panic explicitly
 
 // More room than any duty period can have, even after a whole year's flying is taken off it.
 const never_decides = 2 * leap_year
@@ -24,7 +26,7 @@ type Rest = i32 where 0 <= it <= four_weeks
 type Allowance = i32 where -four_weeks * one_minute <= it < (never_decides + 1) * one_minute
 
 // The limits that are the same for every duty, with nothing optional left to branch on.
-pub type Caps {
+type Caps {
   minimum_rest: Rest,
   full_rest: Rest,
   // These three are net of the work after landing.
@@ -37,7 +39,7 @@ pub type Caps {
   flying_ignored_from: i32,
 }
 
-pub fn Caps.of(limits: Limits) -> Caps {
+fn Caps.of(limits: Limits) -> Caps {
   Caps {
     minimum_rest: i32(limits.minimum_rest),
     full_rest: i32(limits.full_rest),
@@ -62,22 +64,39 @@ pub fn Caps.of(limits: Limits) -> Caps {
   }
 }
 
-// Writes the verdicts of a page of `size` duties on an empty sheet, and counts those in each
+// An airline's limits, in the form that the vector code reads.
+pub type Rulebook { grid: Grid, caps: Caps, pub readonly limits: ProofOnly<Limits> }
+  claim @grid.matches(@limits) and @caps == Caps.of(@limits)
+
+pub fn Rulebook.of(limits: Limits) -> Rulebook {
+  claim result.limits == limits
+
+  Rulebook { grid: Grid.of(limits), caps: Caps.of(limits), limits: proof_only(limits) }
+}
+
+// The key that a lane has to come to. A spare one is blank, so its rest is unknown.
+spec fn lane_key(page: Page, offset: Int, limits: Limits) -> Key {
+  if page.duties.get(offset) is some(duty) { key_for(duty, limits) } else { keys.rest_unknown }
+}
+
+pub spec fn is_sheet_for(sheet: Sheet, page: Page, limits: Limits) -> Bool {
+  sheet.codes.size == page.duties.size
+    and every offset, duty in page.duties { sheet.key(offset) == key_for(duty, limits) }
+}
+
+// Writes the verdicts of a page of `size` duties on a sheet, and counts those in each
 // bucket. The lists get their sizes here, so that the loops over the blocks can't allocate.
-pub fn judge(
-  page: Page,
-  size: Size,
-  grid: Grid,
-  caps: Caps,
-  edit sheet: Sheet,
-  edit counts: Counts,
-) {
-  var codes = sheet.take_codes(), far_keys = List<Key>()
+pub fn judge(page: Page, size: PageFill, book: Rulebook, edit sheet: Sheet, edit counts: Counts) {
+  proved require size == page.duties.size
+  proved require every count in counts { count == 0 }
+  claim is_sheet_for(sheet, page, book.limits) and are_counts_of(counts, sheet.codes)
+
+  var codes = sheet.take_room(), far_keys = List<Key>()
   codes.grow_by(page.blocks.size * lanes, 0)
-  write_codes(page, size, grid, caps, edit codes, edit counts)
+  write_codes(page, size, book, edit codes, edit counts)
   if counts[far_below] > 0 or counts[far_above] > 0 {
     far_keys.grow_by(codes.size, 0)
-    write_far_keys(page, grid, caps, codes, edit far_keys)
+    write_far_keys(page, book, codes, edit far_keys)
   }
 
   codes.truncate(size)
@@ -87,24 +106,24 @@ pub fn judge(
 // Writes a code for every lane of every block, and counts the first `size` of them.
 simd fn write_codes(
   page: Page,
-  size: Size,
-  grid: Grid,
-  caps: Caps,
+  size: PageFill,
+  book: Rulebook,
   edit codes: [Code],
   edit counts: Counts,
 ) {
-  require size >= 1,
-    page.blocks.size == size.ceil_div(lanes),
-    codes.size == page.blocks.size * lanes
+  require page.blocks.size == size.ceil_div(lanes), codes.size == page.blocks.size * lanes
+  proved require every count in counts { count == 0 }
   claim never allocates
+  claim every offset, code in codes { code == encode(lane_key(page, offset, book.limits)) }
+  claim are_counts_of(counts, codes[..size])
 
   simd.enable_gathers()
 
   // Each call has its own copy of the code, and the usual one has no work for tops.
   if page.tops.is_empty() {
-    judge_blocks(page.blocks, [], grid, caps, edit codes, edit counts)
+    judge_blocks(page, [], book, edit codes, edit counts)
   } else {
-    judge_blocks(page.blocks, page.tops, grid, caps, edit codes, edit counts)
+    judge_blocks(page, page.tops, book, edit codes, edit counts)
   }
 
   count_codes(codes[codes.size - lanes..size], edit counts)
@@ -112,66 +131,116 @@ simd fn write_codes(
 
 // This counts the codes of every block but the last, whose spare lanes don't count.
 inline fn judge_blocks(
-  blocks: [Block],
+  page: Page,
   tops: [Row],
-  grid: Grid,
-  caps: Caps,
+  book: Rulebook,
   edit codes: [Code],
   edit counts: Counts,
 ) {
+  proved require tops == page.tops
+    and page.blocks.size > 0
+    and codes.size == page.blocks.size * lanes
+  proved require every count in counts { count == 0 }
+  claim every offset, code in codes { code == encode(lane_key(page, offset, book.limits)) }
+  claim are_counts_of(counts, codes[..codes.size - lanes])
+
   // Copies can stay in registers.
-  (cells, layout, own_caps) = (grid.cells[..], copy grid.layout, copy caps)
+  (blocks, cells, layout, caps) =
+    (page.blocks[..], book.grid.cells[..], copy book.grid.layout, copy book.caps)
 
   // A gather takes a long time to answer, so each is begun a block early.
+  proof lookups_are_in_range(page, 0, book)
   var rows = rows_at(blocks, tops, 0), found = look_up(rows, cells, layout)
   for at in 0..blocks.size {
+    invariant rows == rows_at(blocks, tops, min(at, blocks.size - 1))
+      and is_found(found, rows, cells, layout)
+    invariant every offset in 0..at * lanes {
+      codes[offset] == encode(lane_key(page, offset, book.limits))
+    }
+
+    invariant are_counts_of(counts, codes[..max(at - 1, 0) * lanes])
+
+    proof lookups_are_in_range(page, min(at + 1, blocks.size - 1), book)
+    proof block_is_right(page, at, found, book)
     blocks.prefetch(at + blocks_ahead)
     next_rows = rows_at(blocks, tops, min(at + 1, blocks.size - 1))
     next_found = look_up(next_rows, cells, layout)
-    row = judge_block(rows, found, own_caps)
+    row = judge_block(rows, found, caps)
     (rows, found) = (next_rows, next_found)
 
     // Codes are counted a block late, since the loop would otherwise be waiting for memory.
     if at > 0 { count_codes(codes.chunk(at - 1, lanes), edit counts) }
+    prove are_counts_of(counts, codes[..at * lanes])
     write_row(row, at, edit codes)
   }
 }
 
 inline fn write_row(row: [LaneKey; lanes], at: Size, edit codes: [Code]) {
+  proved require (at + 1) * lanes <= codes.size
+  claim codes[..at * lanes] == (old codes)[..at * lanes]
+  claim every offset in at * lanes..(at + 1) * lanes {
+    codes[offset] == encode(row[offset - at * lanes])
+  }
+
   var wide = [u32(0); lanes]
   for k in 0..lanes { wide[k] = encode(row[k]) }
   for k in 0..lanes { codes[at * lanes + k] = u16(wide[k]) }
 }
 
 // Judges the blocks that have a far code again, to keep their whole keys. There are seldom any.
-simd fn write_far_keys(page: Page, grid: Grid, caps: Caps, codes: [Code], edit far_keys: [Key]) {
+simd fn write_far_keys(page: Page, book: Rulebook, codes: [Code], edit far_keys: [Key]) {
   require codes.size == page.blocks.size * lanes, far_keys.size == codes.size
   claim never allocates
+  claim every offset, code in codes {
+    if is_far(code) { far_keys[offset] == lane_key(page, offset, book.limits) }
+  }
 
   simd.enable_gathers()
   for at in 0..page.blocks.size {
+    invariant every offset in 0..at * lanes {
+      if is_far(codes[offset]) { far_keys[offset] == lane_key(page, offset, book.limits) }
+    }
+
     if masks.bitmask_x16(k => is_far(codes[at * lanes + k])) == 0 { continue }
+    proof lookups_are_in_range(page, at, book)
     rows = rows_at(page.blocks, page.tops, at)
-    row = judge_block(rows, look_up(rows, grid.cells, grid.layout), caps)
+    found = look_up(rows, book.grid.cells, book.grid.layout)
+    proof block_is_right(page, at, found, book)
+    row = judge_block(rows, found, book.caps)
     for k in 0..lanes { far_keys[at * lanes + k] = row[k] }
   }
 }
 
 inline fn rows_at(blocks: [Block], tops: [Row], at: Size) -> Rows {
+  proved require at < blocks.size
+  claim every k in 0..lanes { result.packed(k) == packed_at(blocks, tops, at * lanes + k) }
+
   Rows.of(blocks[at], tops.get(at) else [0; lanes])
 }
 
-inline fn look_up(rows: Rows, cells: [u32], layout: Layout) -> Row {
-  var index: Row = [0; lanes], found: Row = [0; lanes]
-  for k in 0..lanes {
-    index[k] = layout.index(u32(rows.get(:start, k)), u32(rows.get(:flight_count, k)))
-  }
+inline fn cell_index(rows: Rows, k: Size, layout: Layout) -> u32 {
+  require k < lanes
 
+  layout.index(u32(rows.get(:start, k)), u32(rows.get(:flight_count, k)))
+}
+
+spec fn is_found(found: Row, rows: Rows, cells: [u32], layout: Layout) -> Bool {
+  every k in 0..lanes { cells.get(cell_index(rows, k, layout)) == found[k] }
+}
+
+inline fn look_up(rows: Rows, cells: [u32], layout: Layout) -> Row {
+  proved require every k in 0..lanes { cell_index(rows, k, layout) < cells.size }
+  claim is_found(result, rows, cells, layout)
+
+  var index: Row = [0; lanes], found: Row = [0; lanes]
+  for k in 0..lanes { index[k] = cell_index(rows, k, layout) }
   for k in 0..lanes { found[k] = cells[Int(index[k])] }
   found
 }
 
 inline fn judge_block(rows: Rows, found: Row, caps: Caps) -> [LaneKey; lanes] {
+  claim every k in 0..lanes { result[k] == tightest(rows, k, found[k], caps) }
+
   var row: [LaneKey; lanes] = [0; lanes]
   for k in 0..lanes { row[k] = tightest(rows, k, found[k], caps) }
   row
@@ -209,11 +278,65 @@ inline fn tightest(rows: Rows, k: Size, cell: u32, caps: Caps) -> i32 {
   if rest_plus_one == unknown_rest { keys.rest_unknown } else { key }
 }
 
-pub proof fn lane_is_right(rows: Rows, k: Size, cell: u32, duty: Duty, limits: Limits) {
+proof fn lane_is_right(rows: Rows, k: Size, cell: u32, duty: Duty, limits: Limits) {
   require k < lanes, rows.packed(k).holds(duty)
   require is_cell_for(cell, limits, duty.start, duty.flight_count)
   claim tightest(rows, k, cell, Caps.of(limits)) == key_for(duty, limits)
 
   unfold key_for(duty, limits)
   unfold rows.packed(k).holds(duty)
+}
+
+proof fn lookups_are_in_range(page: Page, at: Size, book: Rulebook) {
+  require at < page.blocks.size
+
+  spec rows = rows_at(page.blocks, page.tops, at)
+  claim every k in 0..lanes { cell_index(rows, k, book.grid.layout) < book.grid.cells.size }
+
+  prove every k in 0..lanes { cell_index(rows, k, book.grid.layout) < book.grid.cells.size } by {
+    lane_finds_its_cell(page, at * lanes + k, rows, k, book)
+  }
+}
+
+proof fn lane_finds_its_cell(page: Page, offset: Size, rows: Rows, k: Size, book: Rulebook) {
+  require offset < page.blocks.size * lanes, k < lanes
+  require rows.packed(k) == packed_at(page.blocks, page.tops, offset)
+  claim book.grid.cells.get(cell_index(rows, k, book.grid.layout)) is some(cell)
+    and tightest(rows, k, cell, book.caps) == lane_key(page, offset, book.limits)
+
+  if page.duties.get(offset) is some(duty) {
+    unfold rows.packed(k).holds(duty)
+    prove cell_index(rows, k, book.grid.layout)
+      == book.grid.layout.index(u32(duty.start), u32(duty.flight_count))
+    lane_is_right(
+      rows,
+      k,
+      book.grid.cells[cell_index(rows, k, book.grid.layout)],
+      duty,
+      book.limits,
+    )
+  } else {
+    prove rows.get(:start, k) == 0
+      and rows.get(:flight_count, k) == 0
+      and rows.get(:rest_plus_one, k) == 0
+    prove cell_index(rows, k, book.grid.layout) == book.grid.layout.index(0, 0)
+  }
+}
+
+proof fn block_is_right(page: Page, at: Size, found: Row, book: Rulebook) {
+  require at < page.blocks.size
+
+  spec rows = rows_at(page.blocks, page.tops, at)
+
+  require is_found(found, rows, book.grid.cells, book.grid.layout)
+
+  claim every k in 0..lanes {
+    tightest(rows, k, found[k], book.caps) == lane_key(page, at * lanes + k, book.limits)
+  }
+
+  prove every k in 0..lanes {
+    tightest(rows, k, found[k], book.caps) == lane_key(page, at * lanes + k, book.limits)
+  } by {
+    lane_finds_its_cell(page, at * lanes + k, rows, k, book)
+  }
 }

@@ -2,8 +2,9 @@
 
 import parallel
 import ./codes { Counts, bucket_count }
+import ./kernel { Rulebook, is_sheet_for, judge }
 import ./orders { Order }
-import ./pages { PageFill, page_size }
+import ./pages { Page, fill_of, page_fills, page_size }
 import ./ranking { Ranking }
 import ./sheets { Sheet }
 import ./verdicts { Verdict }
@@ -14,29 +15,34 @@ const ranked_delay = 4 * 60
 
 // It stays as it was when the roster was checked, whatever happens to the roster afterward.
 pub type Margins { sheets: List<Sheet>, count: Size, ranking: Ranking }
-  where sheets.size == count.ceil_div(page_size) and fills_pages(sheets, count)
+  claim @sheets.size == @count.ceil_div(page_size)
+  claim every page, sheet in @sheets { sheet.codes.size == fill_of(page, @count) }
   tested claim @ranking.ranks(@sheets, ranked_delay)
 
-fn fills_pages(sheets: [Sheet], count: Size) -> Bool {
-  every page, sheet in sheets { sheet.codes.size == min(count - page * page_size, page_size) }
-}
-
-// `judge` fills in one page's sheet and its counts. The page is then sorted by the same core, while
+// Judges the pages of a roster of `count` duties. Each is sorted by the core that judged it, while
 // it's still in that core's cache.
-internal inline fn Margins.of(
-  fills: [PageFill],
-  judge: pure fn(Size, edit Sheet, edit Counts),
-) -> Margins {
+internal fn Margins.of(pages: [Page], count: Size, book: Rulebook) -> Margins {
+  proved require pages.size == count.ceil_div(page_size)
+  proved require every number, page in pages { page.duties.size == fill_of(number, count) }
+  claim result.size() == count
+  claim every at in 0..count {
+    result.verdict(at) == Verdict.of(pages[at / page_size].duties[at % page_size], book.limits)
+  }
+
   // The caller's core allocates, since it's the one that will free. Otherwise each core's heap
   // holds on to megabytes.
+  fills = page_fills(count)
   var sheets = fills.map(fill => Sheet(room: fill)), orders = fills.map(fill => Order(room: fill))
   parallel.each_index(fills.size, page => {
+    invariant sheets.size == fills.size and orders.size == fills.size
+    invariant every done in 0..page { is_sheet_for(sheets[done], pages[done], book.limits) }
+
     var counts: Counts = [0; bucket_count]
-    judge(page, edit sheets[page], edit counts)
+    judge(pages[page], fills[page], book, edit sheets[page], edit counts)
     orders[page].fill(sheets[page], page, ranked_delay, edit counts)
   })
 
-  Margins { sheets, count: fills.sum(), ranking: Ranking.merge(orders) }
+  Margins { sheets, count, ranking: Ranking.merge(orders) }
 }
 
 pub fn Margins.size(self) -> Size { @count }

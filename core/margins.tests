@@ -1,8 +1,7 @@
-import ./codes { count_codes, encode }
+import ./codes { encode }
 import ./duties { Duty, Flight, Recent, four_weeks, leap_year }
 import ./keys { Key, rest_unknown, too_many_flights, unpack }
 import ./limits { Limits }
-import ./pages { page_fills }
 import ./rosters { Roster }
 import ./samples { fresh, sample_duty, usual_limits }
 import ./tables { Band, Table }
@@ -90,10 +89,10 @@ test "minutes are exact and in order at the ends of what a code holds and of wha
 }
 
 fn margins_of(keys: [Key]) -> Margins {
-  Margins.of(page_fills(keys.size), (_, edit sheet, edit counts) => {
-    sheet = Sheet.of(keys.map(key => u16(encode(key))), copy keys)
-    count_codes(sheet.codes, edit counts)
-  })
+  sheets =
+    keys.chunks(page_size).map(page => { Sheet.of(page.map(key => u16(encode(key))), copy page) })
+
+  Margins { sheets, count: keys.size, ranking: Ranking.of(sheets, ranked_delay) }
 }
 
 test "verdicts without minutes tie, whatever rule their keys end in" {

@@ -2,11 +2,11 @@
 
 import ./blocks { lanes }
 import ./duties { Duty }
-import ./grids { Grid }
-import ./kernel { Caps, judge }
+import ./kernel { Rulebook }
 import ./limits { Limits }
 import ./margins { Margins }
 import ./pages { Page, fill_of, page_fills, page_size }
+import ./verdicts { Verdict }
 
 // A roster knows its duties by their positions, which count from 0 in the order they were added.
 pub type Roster { pages: List<Page>, pub readonly size: Size }
@@ -68,10 +68,8 @@ pub inline fn Roster.replace(edit self, position: Size, duty: Duty) {
 
 // Gives each duty the verdict that `Verdict.of` would.
 pub fn Roster.check(self, limits: Limits) -> Margins {
-  grid = Grid.of(limits)
-  caps = Caps.of(limits)
-  fills = page_fills(@size)
-  Margins.of(fills, (page, edit sheet, edit counts) => {
-    judge(@pages[page], fills[page], grid, caps, edit sheet, edit counts)
-  })
+  claim result.size() == @size
+  claim every at in 0..@size { result.verdict(at) == Verdict.of(@duty(at), limits) }
+
+  Margins.of(@pages, @size, Rulebook.of(limits))
 }

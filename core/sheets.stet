@@ -1,20 +1,21 @@
 // The verdicts of one page of a roster. A core fills a whole sheet by itself.
 
 import ./blocks { lanes }
-import ./codes {
-  Code, Counts, bucket_of, count_codes, decode, encode, far_above, far_below, is_far, zero_bucket,
-}
-import ./keys { Key, LaneKey, rule_bits, rule_of, unpack }
+import ./codes { Code, bucket_of, decode, encode, far_above, far_below, zero_bucket }
+import ./keys { Key, rule_of, unpack }
+import ./pages { page_size }
 import ./verdicts { Verdict }
+
+must only panic explicitly
 
 pub type Sheet {
   pub readonly codes: List<Code>,
   // The keys of the duties whose codes are far, at their offsets. It's empty if there are none.
   far_keys: List<Key>,
 }
-  tested claim has_far_keys(@codes, @far_keys)
+  claim @codes.size <= page_size and has_far_keys(@codes, @far_keys)
 
-spec fn has_far_keys(codes: [Code], far_keys: [Key]) -> Bool {
+pub spec fn has_far_keys(codes: [Code], far_keys: [Key]) -> Bool {
   every offset, code in codes {
     decode(code) is not none or (far_keys.get(offset) is some(key) and encode(key) == code)
   }
@@ -31,21 +32,34 @@ pub fn Sheet.new(room: Size) -> Sheet {
 }
 
 pub fn Sheet.of(take codes: List<Code>, take far_keys: List<Key>) -> Sheet {
-  proved require has_far_keys(codes, far_keys)
+  proved require codes.size <= page_size and has_far_keys(codes, far_keys)
+  claim result.codes == old codes
+  claim every offset, code in result.codes {
+    result.key(offset) == (decode(code) else (old far_keys)[offset])
+  }
 
   Sheet { codes, far_keys }
 }
 
-// Hands over the list of codes, for the sake of its room.
-pub fn Sheet.take_codes(edit self) -> List<Code> { @codes.take() }
+// Empties the sheet, and returns an empty list that has its room.
+pub fn Sheet.take_room(edit self) -> List<Code> {
+  claim result.is_empty()
+
+  @codes.clear()
+  @codes.take()
+}
 
 pub fn Sheet.key(self, offset: Size) -> Key {
   require offset < @codes.size
+  claim bucket_of(u16(encode(result))) == bucket_of(@codes[offset])
 
   decode(@codes[offset]) else @far_keys[offset]
 }
 
 pub inline fn Sheet.verdict(self, offset: Size) -> Verdict {
+  proved require offset < @codes.size
+  claim result == unpack(@key(offset))
+
   // A caller who reads down a standby list visits most of these lines, in no useful order, and each
   // is in another core's cache. Asking for several at a time halves the wait.
   for ahead in 1..=3 { @codes.prefetch(offset + ahead * line) }

@@ -5,6 +5,7 @@ import masks
 import ./codes { Code, Counts, bucket_count, bucket_for, bucket_of, decode }
 import ./keys { Key, minutes_of, one_minute }
 import ./pages { page_size }
+import ./picks { batch_size, pick }
 import ./sheets { Sheet }
 
 type PageNumber = Int where 0 <= it < (1 << 56) / page_size
@@ -72,16 +73,13 @@ inline fn each_used(last: Size, edit buckets: Counts, visit: fn(Size, edit u32))
   }
 }
 
-// Duties are picked this many at a time, into a buffer that stays in the fastest cache.
-const batch_size = 1024
-
 // Writes the offset of each code up to `highest` at its bucket's next place.
 inline fn scatter(codes: [Code], highest: Code, edit places: Counts, edit offsets: [u16]) {
   require codes.size <= page_size
 
   var picked = [u16(0); batch_size + 8]
   for start in 0..codes.size by batch_size {
-    count = pick(codes.first_items(start + batch_size), start, highest, edit picked)
+    count = pick(codes, start, min(start + batch_size, codes.size), highest, edit picked)
     for offset in picked[..count] {
       edit place = places[bucket_of(codes[Int(offset)])]
       offsets.prefetch(Int(place) + 4)
@@ -99,47 +97,4 @@ fn sort_far(sheet: Sheet, page: Size, start: Size, edit order: [u16], edit runs:
     runs.push(Run.of(sheet.key(tied[0]), page, first, first + tied.size))
     first += tied.size
   }
-}
-
-type Bit = u16 where it < 8
-
-// For each mask of eight bits, the positions of those that are set.
-const set_bits: List<[Bit; 8]> = List.filled_by(256, mask => {
-  var row: [Bit; 8] = [0; 8], count = 0
-  for bit in 0..8 {
-    if (mask >> bit) & 1 == 1 {
-      row[count] = u16(bit)
-      count += 1
-    }
-  }
-
-  row
-})
-
-// Writes the offsets of the codes up to `highest`, from `start` on, and returns how many there are.
-// It has no branch on each code, since that couldn't be predicted.
-inline fn pick(codes: [Code], start: Size, highest: Code, edit picked: [u16]) -> Size {
-  require codes.size <= page_size
-
-  var count: Size = 0, at = start
-  while at + 64 <= codes.size {
-    mask = masks.bitmask_x64(k => codes[at + k] <= highest)
-    edit room = picked[count..count + 72]
-    var used: Size = 0
-    for byte in 0..8 {
-      bits = (mask >> (8 * byte)) & 0xff
-      for k in 0..8 { room[used + k] = u16(at + 8 * byte) + set_bits[Int(bits)][k] }
-      used += bits.count_ones()
-    }
-
-    count += used
-    at += 64
-  }
-
-  for offset in at..codes.size {
-    picked[count] = u16(offset)
-    count += Int(codes[offset] <= highest)
-  }
-
-  count
 }

@@ -2,7 +2,7 @@
 // code still ends in its rule's position, and above that is its bucket, which ranks as the minutes
 // do. Keys that are days away from zero don't fit, so their codes only say which way they lie.
 
-import ./keys { Key, LaneKey, fewest_minutes, one_minute, rest_unknown, rule_bits }
+import ./keys { Key, LaneKey, fewest_minutes, minutes_of, one_minute, rest_unknown, rule_bits }
 
 must only panic explicitly
 
@@ -49,6 +49,12 @@ pub inline fn count_codes(codes: [Code], edit counts: Counts) {
 pub inline fn is_far(code: Code) -> Bool {
   bucket = code >> rule_bits
   (bucket == far_below) | (bucket == far_above)
+}
+
+// The bucket of a key with that many minutes.
+pub spec fn bucket_at(minutes: Int) -> Int {
+  if minutes < fewest_minutes { return minutes - minutes_of(rest_unknown) }
+  min(max(minutes + zero_bucket, far_below), far_above)
 }
 
 // Returns the bucket of a duty with that many minutes to spare.

@@ -2,8 +2,9 @@
 
 import ./codes { Counts, bucket_count, count_codes }
 import ./keys { minutes_of }
-import ./orders { Order, Run, stride }
+import ./orders { Order }
 import ./pages { page_size }
+import ./runs { Run, stride }
 import ./sheets { Sheet }
 
 // Making a list is all waiting for memory, so it's asked for this many duties early.

@@ -1,8 +1,8 @@
 // The verdicts of one page of a roster. A core fills a whole sheet by itself.
 
 import ./blocks { lanes }
-import ./codes { Code, bucket_of, decode, encode, far_above, far_below, zero_bucket }
-import ./keys { Key, rule_of, unpack }
+import ./codes { Code, bucket_at, bucket_of, decode, encode, far_above, far_below, zero_bucket }
+import ./keys { Key, minutes_of, rule_of, unpack }
 import ./pages { page_size }
 import ./verdicts { Verdict }
 
@@ -51,9 +51,18 @@ pub fn Sheet.take_room(edit self) -> List<Code> {
 
 pub fn Sheet.key(self, offset: Size) -> Key {
   require offset < @codes.size
-  claim bucket_of(u16(encode(result))) == bucket_of(@codes[offset])
 
   decode(@codes[offset]) else @far_keys[offset]
+}
+
+// What a duty is ranked by.
+pub spec fn Sheet.minutes(self, offset: Int) -> Int {
+  opaque
+
+  require 0 <= offset < @codes.size
+  claim bucket_at(result) == bucket_of(@codes[offset])
+
+  minutes_of(@key(offset))
 }
 
 pub inline fn Sheet.verdict(self, offset: Size) -> Verdict {

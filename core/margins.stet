@@ -17,7 +17,7 @@ const ranked_delay = 4 * 60
 pub type Margins { sheets: List<Sheet>, count: Size, ranking: Ranking }
   claim @sheets.size == @count.ceil_div(page_size)
   claim every page, sheet in @sheets { sheet.codes.size == fill_of(page, @count) }
-  tested claim @ranking.ranks(@sheets, ranked_delay)
+  claim @ranking.ranks(@sheets, ranked_delay)
 
 // Judges the pages of a roster of `count` duties. Each is sorted by the core that judged it, while
 // it's still in that core's cache.
@@ -36,13 +36,18 @@ internal fn Margins.of(pages: [Page], count: Size, book: Rulebook) -> Margins {
   parallel.each_index(fills.size, page => {
     invariant sheets.size == fills.size and orders.size == fills.size
     invariant every done in 0..page { is_sheet_for(sheets[done], pages[done], book.limits) }
+    invariant every done in 0..page { orders[done].ranks(sheets[done], done, ranked_delay) }
 
     var counts: Counts = [0; bucket_count]
     judge(pages[page], fills[page], book, edit sheets[page], edit counts)
     orders[page].fill(sheets[page], page, ranked_delay, edit counts)
   })
 
-  Margins { sheets, count, ranking: Ranking.merge(orders) }
+  Margins {
+    sheets,
+    count,
+    ranking: Ranking.merge(orders, proof_only(sheets), proof_only(ranked_delay)),
+  }
 }
 
 pub fn Margins.size(self) -> Size { @count }

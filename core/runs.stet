@@ -8,7 +8,9 @@ import ./sheets { Sheet }
 
 must only panic explicitly
 
-pub type PageNumber = Int where 0 <= it < (1 << 56) / page_size
+pub const most_pages = (1 << 56) / page_size
+
+pub type PageNumber = Int where 0 <= it < most_pages
 
 // `first` and `last` are places in its page's order.
 pub data Run { minutes: i32, first: u16, last: u16, page: PageNumber }

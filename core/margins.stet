@@ -3,11 +3,14 @@
 import parallel
 import ./codes { Counts, bucket_count }
 import ./kernel { Rulebook, is_sheet_for, judge }
+import ./keys { fewest_minutes }
 import ./orders { Order }
 import ./pages { Page, fill_of, page_fills, page_size }
-import ./ranking { Ranking }
+import ./ranking { Ranking, minutes_at }
 import ./sheets { Sheet }
 import ./verdicts { Verdict }
+
+must only panic explicitly
 
 // A planner asks about several delays, and each list is the start of any longer one's. So a check
 // ranks the duties once for delays of up to this many minutes. Longer ones are ranked on demand.
@@ -63,12 +66,20 @@ pub fn Margins.verdict(self, position: Size) -> Verdict {
 // unknown rest, then those with too many flights, then those that are illegal by the most minutes,
 // and then those with the fewest to spare. Duties that tie are in the roster's order.
 pub fn Margins.standby(self, delay: Size) -> List<Size> {
-  tested claim every at in 0..@size() { @verdict(at).absorbs(delay) or result.has(at) }
-  tested claim every at in result { not @verdict(at).absorbs(delay) }
-  tested claim every at in 1..result.size { @comes_before(result[at - 1], result[at]) }
+  claim every at in 0..@size() { @verdict(at).absorbs(delay) or result.has(at) }
+  claim every at in result { not @verdict(at).absorbs(delay) }
+  claim every at in 1..result.size { @comes_before(result[at - 1], result[at]) }
 
-  if delay <= ranked_delay { return @ranking.below(delay) }
-  Ranking.of(@sheets, delay).below(delay)
+  prove every at in 0..@count {
+    minutes_at(@sheets, at) is some(minutes) and ranks_as(@verdict(at), minutes)
+  } by {
+    verdict_has_its_minutes(self, at)
+  }
+
+  prove every at: Size { (minutes_at(@sheets, at) is none) == (at >= @count) }
+
+  if delay <= ranked_delay { return @ranking.below(proof_only(@sheets), delay) }
+  Ranking.of(@sheets, delay).below(proof_only(@sheets), delay)
 }
 
 spec fn Margins.comes_before(self, a: Size, b: Size) -> Bool {
@@ -82,4 +93,21 @@ spec fn urgency(verdict: Verdict) -> (Int, Int) {
     :over(minutes, _) => (2, -minutes)
     :spare(minutes, _) => (3, minutes)
   }
+}
+
+// Whether a verdict is one that's ranked by that many minutes.
+spec fn ranks_as(verdict: Verdict, minutes: Int) -> Bool {
+  match verdict {
+    :rest_unknown => minutes == fewest_minutes - 2
+    :too_many_flights => minutes == fewest_minutes - 1
+    :over(excess, _) => fewest_minutes <= minutes < 0 and minutes == -excess
+    :spare(spare, _) => minutes == spare
+  }
+}
+
+proof fn verdict_has_its_minutes(margins: Margins, at: Size) {
+  require at < margins.count
+  claim minutes_at(margins.sheets, at) is some(minutes) and ranks_as(margins.verdict(at), minutes)
+
+  unfold margins.sheets[at / page_size].minutes(at % page_size)
 }

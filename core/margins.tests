@@ -1,6 +1,6 @@
 import ./codes { encode }
 import ./duties { Duty, Flight, Recent, four_weeks, leap_year }
-import ./keys { Key, rest_unknown, too_many_flights, unpack }
+import ./keys { Key, minutes_of, rest_unknown, too_many_flights, unpack }
 import ./limits { Limits }
 import ./rosters { Roster }
 import ./samples { fresh, sample_duty, usual_limits }
@@ -100,9 +100,9 @@ test "verdicts without minutes tie, whatever rule their keys end in" {
   expect margins_of([key + 7, key]).standby(0) == [0, 1]
 }
 
-// The claims on `standby` are checked at each call.
 test "any keys are read back and ranked" (keys: List<Key>, delay: Size) {
   margins = margins_of(keys)
   for at, key in keys { expect margins.verdict(at) == unpack(key) }
-  expect margins.standby(delay).size == keys.count(key => not unpack(key).absorbs(delay))
+  ranked = List.filled_by(keys.size, at => at).sorted_by(at => minutes_of(keys[at]))
+  expect margins.standby(delay) == ranked.filter(at => not unpack(keys[at]).absorbs(delay))
 }

@@ -6,6 +6,8 @@ import ./pages { page_size }
 import ./runs { Run, most_pages, rise, stride }
 import ./sheets { Sheet }
 
+must only panic explicitly
+
 // Making a list is all waiting for memory, so it's asked for this many duties early.
 const look_ahead = 256
 
@@ -104,7 +106,7 @@ fn merge_runs(orders: [Order]) -> List<Run> {
   }
 
   var merged = List<Run>(), taken: List<Size> = List.filled(orders.size, 0)
-  merged.reserve_exact(orders.sum(order => order.runs.size))
+  merged.reserve_exact(room_for(orders, order => order.runs.size))
 
   // The first pass only finds the fewest minutes, and each later one takes at least one run.
   var minutes = Int(i32.min_value())
@@ -140,27 +142,119 @@ fn merge_runs(orders: [Order]) -> List<Run> {
   merged
 }
 
+// Adds up the room that a list of runs or positions will need.
+inline fn room_for<T: Any>(parts: [T], size_of: fn(T) -> Int) -> Size {
+  var total: Size = 0
+  for part in parts {
+    total = Size.of(total + size_of(part)) else panic("no list is longer than its roster")
+  }
+
+  total
+}
+
+// The minutes of the duty at a position, or none if there's no such duty.
+pub spec fn minutes_at(sheets: [Sheet], position: Int) -> Int? {
+  if position < 0 { return none }
+  sheet = try sheets.get(position / page_size)
+  if position % page_size < sheet.codes.size { sheet.minutes(position % page_size) } else { none }
+}
+
+// Whether each is a duty's position, and they go by their minutes and then by themselves.
+pub spec fn are_worst_first(positions: [Size], sheets: [Sheet]) -> Bool {
+  every j in 1..positions.size {
+    minutes_at(sheets, positions[j - 1]) is some(earlier)
+      and minutes_at(sheets, positions[j]) is some(later)
+      and (earlier, positions[j - 1]) < (later, positions[j])
+  }
+}
+
+spec fn is_in_run(position: Int, run: Run, sheets: [Sheet]) -> Bool {
+  position / page_size == run.page and minutes_at(sheets, position) == Int(run.minutes)
+}
+
+spec fn has_run(positions: [Size], run: Run, sheets: [Sheet]) -> Bool {
+  every position: Size {
+    not is_in_run(position, run, sheets) or positions.has(position)
+  }
+}
+
 // Returns the positions of the ranked duties that have fewer minutes than `delay`, fewest first.
 // Those with the same minutes stay in order.
-pub simd fn Ranking.below(self, delay: Size) -> List<Size> {
+pub simd fn Ranking.below(self, sheets: ProofOnly<[Sheet]>, delay: Size) -> List<Size> {
+  proved require @ranks(sheets, delay)
+  claim every position: Size {
+    result.has(position) == (minutes_at(sheets, position) is some(minutes) and minutes < delay)
+  }
+
+  claim are_worst_first(result, sheets)
+
   runs = @runs[..@runs.partition_point(run => run.minutes < delay)]
+  prove every at, run in @runs { (run.minutes < delay) == (at < runs.size) }
   var positions = List<Size>()
-  positions.reserve_exact(runs.sum(run => run.size()) + stride)
-  for run in runs {
-    order = @offsets[run.page][..]
-    base = run.page * page_size
-    end = positions.size + run.size()
-    for at in Int(run.first)..=Int(run.last) by stride {
-      order.prefetch(at + look_ahead)
-      offsets = order[at..at + stride]
-      var row: [Size; stride] = [0; stride]
-      for k in 0..stride { row[k] = base + offsets[k] }
-      for line in 0..stride / 8 { positions.prefetch(positions.size + look_ahead + 8 * line) }
-      positions.extend(row)
+  positions.reserve_exact(room_for(runs, run => run.size()) + stride)
+  for at, run in runs {
+    invariant are_worst_first(positions, sheets)
+    invariant every position in positions {
+      any done in 0..at { is_in_run(position, runs[done], sheets) }
     }
 
-    positions.truncate(end)
+    invariant every done in 0..at { has_run(positions, runs[done], sheets) }
+
+    add_run(run, @offsets[run.page], sheets, edit positions)
   }
 
   positions
+}
+
+inline fn add_run(run: Run, order: [u16], sheets: ProofOnly<[Sheet]>, edit positions: List<Size>) {
+  proved require run.page < sheets.size and run.is_whole(order, sheets[run.page])
+  proved require are_worst_first(positions, sheets)
+  proved require every position in positions {
+    minutes_at(sheets, position) is some(minutes)
+      and (minutes, position / page_size) < (Int(run.minutes), run.page)
+  }
+
+  claim are_worst_first(positions, sheets) and has_run(positions, run, sheets)
+  claim every position in old positions { positions.has(position) }
+  claim every position in positions {
+    (old positions).has(position) or is_in_run(position, run, sheets)
+  }
+
+  proof unfold run.is_whole(order, sheets[run.page])
+  spec start = positions.size
+  copy_run(run, order, edit positions)
+  prove every at in start..positions.size { is_in_run(positions[at], run, sheets) }
+  prove every at in Int(run.first)..=Int(run.last) {
+    positions[start + at - run.first] == run.page * page_size + order[at]
+  }
+}
+
+inline fn copy_run(run: Run, order: [u16], edit positions: List<Size>) {
+  proved require run.first <= run.last < order.size - stride
+  claim positions.size == old positions.size + run.size()
+  claim is_copy(positions, old positions, run, order)
+
+  base = run.page * page_size
+  end = positions.size + run.size()
+  for at in Int(run.first)..Int(run.last) + 1 by stride {
+    invariant positions.size == old positions.size + at - run.first
+    invariant is_copy(positions, old positions, run, order)
+
+    order.prefetch(at + look_ahead)
+    offsets = order[at..at + stride]
+    var row: [Size; stride] = [0; stride]
+    for k in 0..stride { row[k] = base + offsets[k] }
+    for line in 0..stride / 8 { positions.prefetch(positions.size + look_ahead + 8 * line) }
+    positions.extend(row)
+  }
+
+  positions.truncate(end)
+}
+
+// Whether `positions` is `earlier`, and then the page's order from the run's start.
+spec fn is_copy(positions: [Size], earlier: [Size], run: Run, order: [u16]) -> Bool {
+  earlier.is_prefix_of(positions) and every at in earlier.size..positions.size {
+    order.get(run.first + at - earlier.size) is some(offset)
+      and positions[at] == run.page * page_size + offset
+  }
 }

@@ -10,6 +10,8 @@ import ./core/rosters
 import ./core/tables
 import ./core/verdicts
 
+must only panic explicitly
+
 pub type TimeOfDay = duties.TimeOfDay
 pub type Minutes = duties.Minutes
 pub type YearMinutes = duties.YearMinutes

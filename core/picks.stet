@@ -29,9 +29,8 @@ pub inline fn pick(
   highest: Code,
   edit picked: [u16],
 ) -> Size {
-  require codes.size <= page_size
-  proved require start <= end <= min(codes.size, start + batch_size)
-    and picked.size == batch_size + 8
+  require start <= end <= min(codes.size, start + batch_size), codes.size <= page_size
+  require picked.size == batch_size + 8
   claim result <= end - start and picked[..result] == low_offsets(codes, highest, start, end)
 
   var count: Size = 0, at = start
@@ -56,7 +55,7 @@ pub inline fn pick(
 }
 
 inline fn pick_64(codes: [Code], at: Size, highest: Code, edit room: [u16]) -> Size {
-  proved require at + 64 <= codes.size <= page_size and room.size == 72
+  require at + 64 <= codes.size <= page_size, room.size == 72
   claim result <= 64 and room[..result] == low_offsets(codes, highest, at, at + 64)
 
   mask = masks.bitmask_x64(k => codes[at + k] <= highest)

@@ -136,7 +136,8 @@ fn merge_runs(orders: [Order]) -> List<Run> {
       if order.runs.get(taken[page]) is some(run) { next = min(next, run.minutes) }
     }
 
-    minutes = next
+    // `next` is always the larger, but this lets an importer's check see that the loop ends.
+    minutes = max(next, minutes + 1)
   }
 
   merged

@@ -67,8 +67,10 @@ pub fn Margins.verdict(self, position: Size) -> Verdict {
 // and then those with the fewest to spare. Duties that tie are in the roster's order.
 pub fn Margins.standby(self, delay: Size) -> List<Size> {
   claim every at in 0..@size() { @verdict(at).absorbs(delay) or result.has(at) }
-  claim every at in result { not @verdict(at).absorbs(delay) }
-  claim every at in 1..result.size { @comes_before(result[at - 1], result[at]) }
+  claim every at in result { at < @size() and not @verdict(at).absorbs(delay) }
+  claim every j in 0..result.size {
+    every i in 0..j { @comes_before(result[i], result[j]) }
+  }
 
   prove every at in 0..@count {
     minutes_at(@sheets, at) is some(minutes) and ranks_as(@verdict(at), minutes)

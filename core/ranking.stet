@@ -160,12 +160,14 @@ pub spec fn minutes_at(sheets: [Sheet], position: Int) -> Int? {
   if position % page_size < sheet.codes.size { sheet.minutes(position % page_size) } else { none }
 }
 
-// Whether each is a duty's position, and they go by their minutes and then by themselves.
+// Whether they go by their duties' minutes, and then by the roster's order.
 pub spec fn are_worst_first(positions: [Size], sheets: [Sheet]) -> Bool {
-  every j in 1..positions.size {
-    minutes_at(sheets, positions[j - 1]) is some(earlier)
-      and minutes_at(sheets, positions[j]) is some(later)
-      and (earlier, positions[j - 1]) < (later, positions[j])
+  every j in 0..positions.size {
+    every i in 0..j {
+      minutes_at(sheets, positions[i]) is some(earlier)
+        and minutes_at(sheets, positions[j]) is some(later)
+        and (earlier, positions[i]) < (later, positions[j])
+    }
   }
 }
 

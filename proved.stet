@@ -1,0 +1,57 @@
+// The rules of NOTES.md, stated of the calls that a planner makes. `passes` and `keeps` add up the
+// work and compare it with each limit, so no rule here rests on a key, a code or a rank.
+
+import ./core/duties { Duty }
+import ./core/limits { Limits, keeps, passes }
+import ./core/rosters { Roster }
+import ./core/verdicts { Verdict }
+
+// Rules 1 and 2.
+pub proof fn a_margin_is_exact(roster: Roster, limits: Limits, at: Size) {
+  require at < roster.size
+  claim if roster.check(limits) returns margins and margins.verdict(at) is :spare(minutes, rule) {
+    passes(roster.duty(at), limits, minutes)
+      and not keeps(rule, roster.duty(at), limits, minutes + 1)
+  }
+}
+
+// Rule 3. Nor can any delay keep such a duty off the standby list.
+pub proof fn unknown_rest_is_never_acceptable(
+  roster: Roster,
+  limits: Limits,
+  at: Size,
+  delay: Size,
+) {
+  require at < roster.size, roster.duty(at).rest is none
+  claim if roster.check(limits) returns margins { margins.verdict(at) is :rest_unknown }
+  claim if roster.check(limits) returns margins and margins.standby(delay) returns list {
+    list.has(at)
+  }
+}
+
+// Rule 4, and that every other duty does get a margin.
+pub proof fn only_a_legal_duty_has_a_margin(roster: Roster, limits: Limits, at: Size) {
+  require at < roster.size
+  claim if roster.check(limits) returns margins {
+    (margins.verdict(at) is :spare(_, _)) == passes(roster.duty(at), limits, 0)
+  }
+}
+
+// Rule 5, from the planner's own list.
+pub proof fn a_roster_agrees_with_single_verdicts(duties: [Duty], limits: Limits, at: Size) {
+  require at < duties.size
+  claim if Roster.of(duties) returns roster and roster.check(limits) returns margins {
+    margins.verdict(at) == Verdict.of(duties[at], limits)
+  }
+}
+
+// Rule 6. No crew is left to break a limit, and none is called out for nothing or called twice.
+pub proof fn standby_has_the_duties_that_would_fail(roster: Roster, limits: Limits, delay: Size) {
+  claim if roster.check(limits) returns margins and margins.standby(delay) returns list {
+    (every at in list { at < roster.size })
+      and (every at in 0..roster.size { list.has(at) != passes(roster.duty(at), limits, delay) })
+      and every j in 0..list.size {
+        every i in 0..j { list[i] != list[j] }
+      }
+  }
+}

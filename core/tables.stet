@@ -36,6 +36,7 @@ pub type Table { pub readonly bands: List<Band>, pub readonly more_flights: More
 
 // The bands may come in any order.
 pub fn Table.new(take bands: List<Band>, more_flights: MoreFlights) -> Table fails BadTable {
+  claim succeeds == leave_no_doubt(old bands)
   claim if succeeds {
     is_permutation(result.bands, old bands) and result.more_flights == more_flights
   }
@@ -49,6 +50,13 @@ pub fn Table.new(take bands: List<Band>, more_flights: MoreFlights) -> Table fai
   }
 
   Table { bands, more_flights }
+}
+
+// Whether the bands give each time of day exactly one row of limits.
+spec fn leave_no_doubt(bands: [Band]) -> Bool {
+  bands.size > 0 and (every band in bands { band.limits.size > 0 }) and every j in 0..bands.size {
+    every i in 0..j { bands[i].from != bands[j].from }
+  }
 }
 
 // Returns none if the table forbids that many flights.

@@ -78,11 +78,9 @@ pub inline fn Packed.of(duty: Duty) -> Packed {
 
 inline fn Packed.put(edit self, figure: Figure, value: Int) {
   require 0 <= value < 1 << (figure.width + figure.top_width)
-  claim if (old self).figure(figure) == 0 { @figure(figure) == value } by { cases figure }
+  claim if (old self).figure(figure) == 0 { @figure(figure) == value }
   claim every other: Figure {
     other == figure or @figure(other) == (old self).figure(other)
-  } by {
-    cases figure
   }
 
   if value < 1 << figure.width {

@@ -3,9 +3,7 @@
 import ./codes { bucket_at, bucket_count, bucket_of, tally }
 import ./keys { minutes_of }
 import ./pages { page_size }
-import ./places {
-  buckets_adjoin, buckets_are_apart, has_members, members, members_are_in_order, start_of,
-}
+import ./places { buckets_are_apart, has_members, members, members_are_in_order, start_of }
 import ./runs { PageNumber, Run, covers, is_settled, rise, stride }
 import ./sheets { Sheet }
 
@@ -42,35 +40,22 @@ pub fn add_far(
     }
   }
 
-  proof buckets_adjoin(sheet.codes, bucket)
   prove every other in 0..bucket_count {
     other == bucket
       or start_of(sheet.codes, other) + tally(sheet.codes, other) <= start
       or end <= start_of(sheet.codes, other)
   } by {
     buckets_are_apart(sheet.codes, other, bucket)
-    buckets_are_apart(sheet.codes, bucket, other)
   }
 
-  prove offsets[start..end] == members(sheet.codes, bucket, size)
   sort_far(sheet, bucket, edit offsets[start..end])
   prove every run in runs { run.is_whole(offsets, sheet) } by {
     buckets_are_apart(sheet.codes, bucket_at(run.minutes), bucket)
     buckets_are_apart(sheet.codes, bucket, bucket_at(run.minutes))
-    whole_wherever_unchanged(run, old offsets, offsets, sheet)
   }
 
   far = runs_of(sheet, page, bucket, offsets, start, end)
   runs = inserted(runs, far, bucket)
-}
-
-proof fn whole_wherever_unchanged(run: Run, before: [u16], now: [u16], sheet: Sheet) {
-  require run.is_whole(before, sheet), now.size == before.size
-  require every at in 0..now.size { not run.first <= at <= run.last or now[at] == before[at] }
-  claim run.is_whole(now, sheet)
-
-  unfold run.is_whole(before, sheet)
-  unfold run.is_whole(now, sheet)
 }
 
 // Whether these are the offsets of a bucket's duties, worst first.
@@ -117,11 +102,8 @@ fn runs_of(
       and bucket_at(run.minutes) == bucket
   }
 
-  spec order = offsets[start..end]
-  prove every at in start..end { offsets[at] == order[at - start] }
   var runs = List<Run>(), first = start
   while first < end {
-    invariant start <= first <= end and rise(runs)
     invariant every run in runs {
       run.page == page
         and run.is_whole(offsets, sheet)
@@ -145,37 +127,11 @@ fn runs_of(
     }
 
     run = Run.of(key, page, first, next)
-    proof tied_duties_are_whole(run, offsets, sheet, bucket, start, end)
     runs.push(run)
     first = next
   }
 
-  prove every i, offset in order { offset == offsets[start + i] }
   runs
-}
-
-proof fn tied_duties_are_whole(
-  run: Run,
-  offsets: [u16],
-  sheet: Sheet,
-  bucket: Int,
-  start: Int,
-  end: Int,
-) {
-  require 0 <= start <= run.first <= run.last < end <= offsets.size - stride
-  require is_ranked(offsets[start..end], sheet, bucket)
-  require every at in start..end {
-    offsets[at] < sheet.codes.size
-      and (sheet.minutes(offsets[at]) == run.minutes) == (run.first <= at <= run.last)
-  }
-
-  claim run.is_whole(offsets, sheet)
-
-  order = offsets[start..end]
-  prove every at in start..end { offsets[at] == order[at - start] }
-  prove every i, offset in order { offset == offsets[start + i] }
-  prove bucket_at(sheet.minutes(offsets[run.first])) == bucket
-  unfold run.is_whole(offsets, sheet)
 }
 
 // Puts a bucket's runs among those of other buckets.

@@ -13,7 +13,7 @@ pub const forbidden = 0xffff
 
 // Stands in for a missing flight time table. It's longer than any duty period's limit, and a duty
 // can't fly for longer than its period, so it never decides.
-pub const unlimited = four_weeks + 1
+const unlimited = four_weeks + 1
 
 // Vectors can't divide, so a time of day is multiplied by a fraction with this many bits instead.
 // That's exact while the time multiplied by the slot's length fits in them.
@@ -80,7 +80,6 @@ pub fn Grid.of(limits: Limits) -> Grid {
   slots_per_row = minutes_per_day / slot
   var cells = List.filled((last_row + 1) * slots_per_row, u32(0))
   for flight_count in 1..last_row + 1 {
-    invariant cells.size == (last_row + 1) * slots_per_row
     invariant every at in flight_count * slots_per_row..cells.size { cells[at] == 0 }
     invariant every done in 1..flight_count {
       every start: TimeOfDay {
@@ -168,12 +167,6 @@ fn spread(hours: Table, flight_count: Size, slot: Size, shift: Size, edit row: [
 
     until = (hours.bands.get(next)?.from else minutes_per_day) / slot
     limit = u32(hours.limit_in_band(at, flight_count) else forbidden)
-    prove until * slot == (hours.bands.get(next)?.from else minutes_per_day)
-    prove from <= until <= row.size
-    prove every start in from * slot..until * slot {
-      from <= start / slot < until and half(hours, start, flight_count) == limit
-    }
-
     set_bits(edit row, from, until, limit << shift)
     (at, from) = (next, until)
   }

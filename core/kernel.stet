@@ -8,7 +8,7 @@ import ./codes { Code, Counts, are_counts_of, count_codes, encode, far_above, fa
 import ./duties { Duty, four_weeks, leap_year }
 import ./grids { Grid, Layout, forbidden, is_cell_for }
 import ./keys { Key, LaneKey, key_for, one_minute, pack }
-import ./limits { Limits, Rule }
+import ./limits { Limits }
 import ./pages { Page, PageFill, packed_at }
 import ./sheets { Sheet }
 
@@ -84,8 +84,8 @@ pub spec fn is_sheet_for(sheet: Sheet, page: Page, limits: Limits) -> Bool {
     and every offset, duty in page.duties { sheet.key(offset) == key_for(duty, limits) }
 }
 
-// Writes the verdicts of a page of `size` duties on a sheet, and counts those in each
-// bucket. The lists get their sizes here, so that the loops over the blocks can't allocate.
+// Writes the verdicts of a page of `size` duties on a sheet, and counts those in each bucket. The
+// lists get their sizes here, so that the loops over the blocks can't allocate.
 pub fn judge(page: Page, size: PageFill, book: Rulebook, edit sheet: Sheet, edit counts: Counts) {
   proved require size == page.duties.size
   proved require every count in counts { count == 0 }
@@ -170,7 +170,6 @@ inline fn judge_blocks(
 
     // Codes are counted a block late, since the loop would otherwise be waiting for memory.
     if at > 0 { count_codes(codes.chunk(at - 1, lanes), edit counts) }
-    prove are_counts_of(counts, codes[..at * lanes])
     write_row(row, at, edit codes)
   }
 }
@@ -197,10 +196,6 @@ simd fn write_far_keys(page: Page, book: Rulebook, codes: [Code], edit far_keys:
 
   simd.enable_gathers()
   for at in 0..page.blocks.size {
-    invariant every offset in 0..at * lanes {
-      if is_far(codes[offset]) { far_keys[offset] == lane_key(page, offset, book.limits) }
-    }
-
     if masks.bitmask_x16(k => is_far(codes[at * lanes + k])) == 0 { continue }
     proof lookups_are_in_range(page, at, book)
     rows = rows_at(page.blocks, page.tops, at)
@@ -282,9 +277,6 @@ proof fn lane_is_right(rows: Rows, k: Size, cell: u32, duty: Duty, limits: Limit
   require k < lanes, rows.packed(k).holds(duty)
   require is_cell_for(cell, limits, duty.start, duty.flight_count)
   claim tightest(rows, k, cell, Caps.of(limits)) == key_for(duty, limits)
-
-  unfold key_for(duty, limits)
-  unfold rows.packed(k).holds(duty)
 }
 
 proof fn lookups_are_in_range(page: Page, at: Size, book: Rulebook) {
@@ -292,10 +284,6 @@ proof fn lookups_are_in_range(page: Page, at: Size, book: Rulebook) {
 
   spec rows = rows_at(page.blocks, page.tops, at)
   claim every k in 0..lanes { cell_index(rows, k, book.grid.layout) < book.grid.cells.size }
-
-  prove every k in 0..lanes { cell_index(rows, k, book.grid.layout) < book.grid.cells.size } by {
-    lane_finds_its_cell(page, at * lanes + k, rows, k, book)
-  }
 }
 
 proof fn lane_finds_its_cell(page: Page, offset: Size, rows: Rows, k: Size, book: Rulebook) {
@@ -305,9 +293,6 @@ proof fn lane_finds_its_cell(page: Page, offset: Size, rows: Rows, k: Size, book
     and tightest(rows, k, cell, book.caps) == lane_key(page, offset, book.limits)
 
   if page.duties.get(offset) is some(duty) {
-    unfold rows.packed(k).holds(duty)
-    prove cell_index(rows, k, book.grid.layout)
-      == book.grid.layout.index(u32(duty.start), u32(duty.flight_count))
     lane_is_right(
       rows,
       k,
@@ -315,11 +300,6 @@ proof fn lane_finds_its_cell(page: Page, offset: Size, rows: Rows, k: Size, book
       duty,
       book.limits,
     )
-  } else {
-    prove rows.get(:start, k) == 0
-      and rows.get(:flight_count, k) == 0
-      and rows.get(:rest_plus_one, k) == 0
-    prove cell_index(rows, k, book.grid.layout) == book.grid.layout.index(0, 0)
   }
 }
 

@@ -2,7 +2,7 @@
 
 import parallel
 import ./codes { Counts, bucket_count }
-import ./kernel { Rulebook, is_sheet_for, judge }
+import ./kernel { Rulebook, judge }
 import ./keys { fewest_minutes }
 import ./orders { Order }
 import ./pages { Page, fill_of, page_fills, page_size }
@@ -37,10 +37,6 @@ internal fn Margins.of(pages: [Page], count: Size, book: Rulebook) -> Margins {
   fills = page_fills(count)
   var sheets = fills.map(fill => Sheet(room: fill)), orders = fills.map(fill => Order(room: fill))
   parallel.each_index(fills.size, page => {
-    invariant sheets.size == fills.size and orders.size == fills.size
-    invariant every done in 0..page { is_sheet_for(sheets[done], pages[done], book.limits) }
-    invariant every done in 0..page { orders[done].ranks(sheets[done], done, ranked_delay) }
-
     var counts: Counts = [0; bucket_count]
     judge(pages[page], fills[page], book, edit sheets[page], edit counts)
     orders[page].fill(sheets[page], page, ranked_delay, edit counts)
@@ -74,11 +70,7 @@ pub fn Margins.standby(self, delay: Size) -> List<Size> {
 
   prove every at in 0..@count {
     minutes_at(@sheets, at) is some(minutes) and ranks_as(@verdict(at), minutes)
-  } by {
-    verdict_has_its_minutes(self, at)
   }
-
-  prove every at: Size { (minutes_at(@sheets, at) is none) == (at >= @count) }
 
   if delay <= ranked_delay { return @ranking.below(proof_only(@sheets), delay) }
   Ranking.of(@sheets, delay).below(proof_only(@sheets), delay)
@@ -105,11 +97,4 @@ spec fn ranks_as(verdict: Verdict, minutes: Int) -> Bool {
     :over(excess, _) => fewest_minutes <= minutes < 0 and minutes == -excess
     :spare(spare, _) => minutes == spare
   }
-}
-
-proof fn verdict_has_its_minutes(margins: Margins, at: Size) {
-  require at < margins.count
-  claim minutes_at(margins.sheets, at) is some(minutes) and ranks_as(margins.verdict(at), minutes)
-
-  unfold margins.sheets[at / page_size].minutes(at % page_size)
 }

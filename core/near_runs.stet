@@ -7,9 +7,7 @@ import ./codes {
 }
 import ./keys { one_minute }
 import ./pages { page_size }
-import ./places {
-  buckets_adjoin, buckets_are_apart, has_members, members, members_are_in_order, start_of,
-}
+import ./places { has_members, members_are_in_order, start_of }
 import ./runs { PageNumber, Run, covers, is_settled, rise, stride }
 import ./sheets { Sheet }
 
@@ -66,7 +64,6 @@ pub inline fn lay_out(
 
   var total: Size = 0
   spec var done = 0
-  prove start_of(codes, 0) == 0
   for group in 0..last / 64 + 1 {
     invariant done == min(64 * group, last + 1) and total == start_of(codes, done)
     invariant is_laid_out(buckets, codes, done) and are_near_runs(runs, codes, page, done)
@@ -83,9 +80,6 @@ pub inline fn lay_out(
 
       bucket = 64 * group + masks.first_set_bit(used)
       if bucket > last { break }
-      prove every other in done..bucket {
-        not has_bit(used, other - 64 * group) and tally(codes, other) == 0
-      }
 
       proof skipping_empty_buckets(codes, done, bucket)
       total = open_bucket(codes, page, bucket, total, edit buckets, edit runs)
@@ -94,9 +88,6 @@ pub inline fn lay_out(
     }
 
     spec end = min(64 * group + 64, last + 1)
-    prove every other in done..end {
-      not has_bit(used, other - 64 * group) and tally(codes, other) == 0
-    }
 
     proof skipping_empty_buckets(codes, done, end)
     spec done = end
@@ -119,12 +110,8 @@ inline fn open_bucket(
   claim result == start_of(codes, bucket + 1)
   claim is_laid_out(buckets, codes, bucket + 1) and are_near_runs(runs, codes, page, bucket + 1)
 
-  proof buckets_adjoin(codes, bucket)
   end = start + buckets[bucket]
-  if decode(Code(bucket * one_minute)) is some(key) {
-    runs.push(Run.of(key, page, start, end))
-    prove bucket_at(runs[runs.size - 1].minutes) == bucket
-  }
+  if decode(Code(bucket * one_minute)) is some(key) { runs.push(Run.of(key, page, start, end)) }
 
   buckets[bucket] = u32(start)
   end
@@ -135,10 +122,7 @@ proof fn skipping_empty_buckets(codes: [Code], from: Int, end: Int) {
   decreases end - from
   claim start_of(codes, end) == start_of(codes, from)
 
-  if end > from {
-    skipping_empty_buckets(codes, from, end - 1)
-    buckets_adjoin(codes, end - 1)
-  }
+  if end > from { skipping_empty_buckets(codes, from, end - 1) }
 }
 
 pub proof fn near_runs_are_whole(runs: [Run], offsets: [u16], sheet: Sheet, page: Int, last: Int) {
@@ -148,12 +132,7 @@ pub proof fn near_runs_are_whole(runs: [Run], offsets: [u16], sheet: Sheet, page
   claim every run in runs { is_settled(run, offsets, sheet, page) }
   claim every bucket in 0..=last { not is_near(bucket) or covers(runs, sheet, bucket) }
 
-  prove every offset in 0..sheet.codes.size {
-    tally(sheet.codes, bucket_at(sheet.minutes(offset))) > 0
-  }
-
   prove every run in runs { run.is_whole(offsets, sheet) } by {
-    buckets_are_apart(sheet.codes, bucket_at(run.minutes), last + 1)
     near_run_is_whole(run, offsets, sheet)
   }
 }
@@ -167,8 +146,4 @@ proof fn near_run_is_whole(run: Run, offsets: [u16], sheet: Sheet) {
   claim run.is_whole(offsets, sheet)
 
   members_are_in_order(sheet.codes, bucket, sheet.codes.size)
-  all = members(sheet.codes, bucket, sheet.codes.size)
-  prove every at in Int(run.first)..=Int(run.last) { offsets[at] == all[at - run.first] }
-  prove every i, member in all { offsets[run.first + i] == member }
-  unfold run.is_whole(offsets, sheet)
 }

@@ -4,7 +4,7 @@
 import ./codes { Counts, are_counts_of, bucket_for, bucket_of, far_above, far_below, tally }
 import ./far_runs { add_far }
 import ./near_runs { lay_out, near_runs_are_whole }
-import ./places { buckets_adjoin, buckets_are_apart, scatter, start_of }
+import ./places { scatter }
 import ./runs { PageNumber, Run, rise, stride }
 import ./sheets { Sheet }
 
@@ -54,13 +54,6 @@ pub simd fn Order.fill(
 
   proof near_runs_are_whole(runs, offsets, sheet, page, last)
   if below > 0 {
-    proof {
-      buckets_adjoin(sheet.codes, 0)
-      buckets_adjoin(sheet.codes, 1)
-      buckets_are_apart(sheet.codes, far_below, last + 1)
-    }
-
-    prove start_of(sheet.codes, 0) == 0
     add_far(
       sheet,
       page,
@@ -73,7 +66,6 @@ pub simd fn Order.fill(
   }
 
   if above > 0 {
-    proof buckets_adjoin(sheet.codes, far_above)
     add_far(sheet, page, proof_only(far_above), total - above, total, edit offsets, edit runs)
   }
 

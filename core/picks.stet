@@ -64,7 +64,6 @@ inline fn pick_64(codes: [Code], at: Size, highest: Code, edit room: [u16]) -> S
     invariant used <= 8 * byte and room[..used] == low_offsets(codes, highest, at, at + 8 * byte)
 
     bits = (mask >> (8 * byte)) & 0xff
-    prove every k in 0..8 { has_bit(bits, k) == has_bit(mask, 8 * byte + k) }
     proof table_has_low_offsets(codes, highest, at + 8 * byte, bits)
     proof low_offsets_join(codes, highest, at, at + 8 * byte, at + 8 * byte + 8)
     for k in 0..8 { room[used + k] = u16(at + 8 * byte) + set_bits[Int(bits)][k] }

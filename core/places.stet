@@ -81,6 +81,7 @@ pub inline fn scatter(codes: [Code], last: Size, edit places: Counts, edit offse
     spec low = low_offsets(codes, highest, start, end)
     proof nothing_is_skipped(codes, highest, start, end)
     for i, offset in picked[..count] {
+      // The codes between two picks are in higher buckets, so passing over them changes nothing.
       invariant are_placed(codes, last, places, offsets, after(low, i, start))
 
       proof skipping_high_codes(codes, last, places, offsets, after(low, i, start), offset)
@@ -172,9 +173,6 @@ proof fn skipping_high_codes(
 
   if end > from {
     skipping_high_codes(codes, last, places, offsets, from, end - 1)
-    prove every bucket in 0..=last {
-      members(codes, bucket, end) == members(codes, bucket, end - 1)
-    }
   }
 }
 

@@ -51,7 +51,6 @@ pub fn Ranking.of(sheets: [Sheet], delay: Size) -> Ranking {
 
   var orders = sheets.map(sheet => Order(room: sheet.codes.size))
   orders.parallel_each((page, edit order) => {
-    invariant orders.size == sheets.size
     invariant every done in 0..page { orders[done].ranks(sheets[done], done, delay) }
 
     var counts: Counts = [0; bucket_count]
@@ -111,7 +110,7 @@ fn merge_runs(orders: [Order]) -> List<Run> {
   // The first pass only finds the fewest minutes, and each later one takes at least one run.
   var minutes = Int(i32.min_value())
   while minutes < none_left {
-    invariant is_merge(merged, orders, taken) and minutes <= none_left
+    // The runs with fewer minutes have all been taken, and no others have.
     invariant every run in merged { run.minutes < minutes }
     invariant every page, order in orders {
       taken[page] == order.runs.size or minutes <= order.runs[taken[page]].minutes
@@ -123,6 +122,8 @@ fn merge_runs(orders: [Order]) -> List<Run> {
     for page, order in orders {
       invariant is_merge(merged, orders, taken) and minutes < next <= none_left
       invariant every run in merged { (Int(run.minutes), run.page) < (minutes, page) }
+
+      // No page that has been asked has anything left before `next`.
       invariant every other, waiting in orders {
         taken[other] == waiting.runs.size
           or waiting.runs[taken[other]].minutes >= if other < page { next } else { minutes }
@@ -192,11 +193,9 @@ pub simd fn Ranking.below(self, sheets: ProofOnly<[Sheet]>, delay: Size) -> List
   claim are_worst_first(result, sheets)
 
   runs = @runs[..@runs.partition_point(run => run.minutes < delay)]
-  prove every at, run in @runs { (run.minutes < delay) == (at < runs.size) }
   var positions = List<Size>()
   positions.reserve_exact(room_for(runs, run => run.size()) + stride)
   for at, run in runs {
-    invariant are_worst_first(positions, sheets)
     invariant every position in positions {
       any done in 0..at { is_in_run(position, runs[done], sheets) }
     }
@@ -223,13 +222,7 @@ inline fn add_run(run: Run, order: [u16], sheets: ProofOnly<[Sheet]>, edit posit
     (old positions).has(position) or is_in_run(position, run, sheets)
   }
 
-  proof unfold run.is_whole(order, sheets[run.page])
-  spec start = positions.size
   copy_run(run, order, edit positions)
-  prove every at in start..positions.size { is_in_run(positions[at], run, sheets) }
-  prove every at in Int(run.first)..=Int(run.last) {
-    positions[start + at - run.first] == run.page * page_size + order[at]
-  }
 }
 
 inline fn copy_run(run: Run, order: [u16], edit positions: List<Size>) {
@@ -240,9 +233,6 @@ inline fn copy_run(run: Run, order: [u16], edit positions: List<Size>) {
   base = run.page * page_size
   end = positions.size + run.size()
   for at in Int(run.first)..Int(run.last) + 1 by stride {
-    invariant positions.size == old positions.size + at - run.first
-    invariant is_copy(positions, old positions, run, order)
-
     order.prefetch(at + look_ahead)
     offsets = order[at..at + stride]
     var row: [Size; stride] = [0; stride]

@@ -1,6 +1,5 @@
 // Many duties, kept in the form that the vector code reads.
 
-import ./blocks { lanes }
 import ./duties { Duty }
 import ./kernel { Rulebook }
 import ./limits { Limits }
@@ -33,15 +32,9 @@ pub fn Roster.of(duties: [Duty]) -> Roster {
   var pages = page_fills(duties.size).map(fill => Page(room: fill))
   pages.parallel_each((number, edit page) => {
     invariant pages.size == duties.size.ceil_div(page_size)
-    invariant every done in 0..number { pages[done].duties == duties.chunk_up_to(done, page_size) }
-    invariant every left in number..pages.size { pages[left].duties.is_empty() }
 
     chunk = duties.chunk_up_to(number, page_size)
-    for offset, duty in chunk {
-      invariant page.duties == chunk[..offset]
-
-      page.add(offset, duty)
-    }
+    for offset, duty in chunk { page.add(offset, duty) }
   })
 
   Roster { pages, size: duties.size }

@@ -1,3 +1,4 @@
+import ./blocks { lanes }
 import ./duties { Flight, Recent, four_weeks, leap_year }
 import ./samples { fresh, sample_duty, usual_limits }
 import ./tables { Band, Table }

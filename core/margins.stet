@@ -18,7 +18,7 @@ const ranked_delay = 4 * 60
 
 // It stays as it was when the roster was checked, whatever happens to the roster afterward.
 pub type Margins { sheets: List<Sheet>, count: Size, ranking: Ranking }
-  claim @sheets.size == @count.ceil_div(page_size)
+  where sheets.size == count.ceil_div(page_size)
   claim every page, sheet in @sheets { sheet.codes.size == fill_of(page, @count) }
   claim @ranking.ranks(@sheets, ranked_delay)
 

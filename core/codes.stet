@@ -39,7 +39,7 @@ pub spec fn are_counts_of(counts: Counts, codes: [Code]) -> Bool {
   every bucket, count in counts { count == tally(codes, bucket) }
 }
 
-pub inline fn count_codes(codes: [Code], edit counts: Counts) {
+internal inline fn count_codes(codes: [Code], edit counts: Counts) {
   proved require every count in counts { count + codes.size <= u32.max_value() }
   claim every bucket, count in counts { count == (old counts)[bucket] + tally(codes, bucket) }
 

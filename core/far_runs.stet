@@ -10,7 +10,7 @@ import ./sheets { Sheet }
 must only panic explicitly
 
 // Sorts a far bucket's part of `offsets` by its duties' whole keys, and adds its runs.
-pub fn add_far(
+internal fn add_far(
   sheet: Sheet,
   page: PageNumber,
   bucket: ProofOnly<Size>,

@@ -86,7 +86,13 @@ pub spec fn is_sheet_for(sheet: Sheet, page: Page, limits: Limits) -> Bool {
 
 // Writes the verdicts of a page of `size` duties on a sheet, and counts those in each bucket. The
 // lists get their sizes here, so that the loops over the blocks can't allocate.
-pub fn judge(page: Page, size: PageFill, book: Rulebook, edit sheet: Sheet, edit counts: Counts) {
+internal fn judge(
+  page: Page,
+  size: PageFill,
+  book: Rulebook,
+  edit sheet: Sheet,
+  edit counts: Counts,
+) {
   proved require size == page.duties.size
   proved require every count in counts { count == 0 }
   claim is_sheet_for(sheet, page, book.limits) and are_counts_of(counts, sheet.codes)

@@ -50,7 +50,7 @@ pub spec fn is_laid_out(buckets: Counts, codes: [Code], end: Int) -> Bool {
 
 // Gives each used bucket up to `last` its first place, and a run unless it's far. Returns how many
 // duties they have. Few buckets are used, so it looks at 64 at a time.
-pub inline fn lay_out(
+internal inline fn lay_out(
   codes: ProofOnly<[Code]>,
   page: PageNumber,
   last: Size,

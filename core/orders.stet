@@ -31,7 +31,7 @@ pub fn Order.new(room: Size) -> Order {
 
 // Fills it with at least the duties that have fewer minutes than `delay`. Each bucket holds its
 // count at first, and is then used for the place where its next duty goes.
-pub simd fn Order.fill(
+internal simd fn Order.fill(
   edit self,
   sheet: Sheet,
   page: PageNumber,

@@ -56,7 +56,7 @@ pub fn Page.new(room: Size) -> Page {
 }
 
 // `offset` is the number of duties that the page has so far.
-pub inline fn Page.add(edit self, offset: Size, duty: Duty) {
+internal inline fn Page.add(edit self, offset: Size, duty: Duty) {
   proved require offset == @duties.size and offset < page_size
   claim @duties == old @duties + [duty]
 
@@ -65,7 +65,7 @@ pub inline fn Page.add(edit self, offset: Size, duty: Duty) {
   @duties = proof_only(@duties + [duty])
 }
 
-pub inline fn Page.put(edit self, offset: Size, duty: Duty) {
+internal inline fn Page.put(edit self, offset: Size, duty: Duty) {
   proved require offset < @duties.size
   claim @duties == (old @duties).with_item_at(offset, duty)
 

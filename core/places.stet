@@ -61,7 +61,7 @@ spec fn are_placed(codes: [Code], last: Int, places: Counts, offsets: [u16], end
 }
 
 // Writes the offset of each code in the buckets up to `last`, at its bucket's next place.
-pub inline fn scatter(codes: [Code], last: Size, edit places: Counts, edit offsets: [u16]) {
+internal inline fn scatter(codes: [Code], last: Size, edit places: Counts, edit offsets: [u16]) {
   require codes.size <= page_size, last < bucket_count
   proved require start_of(codes, last + 1) <= offsets.size
   proved require every bucket in 0..=last {

@@ -45,7 +45,7 @@ spec fn are_in_order(runs: [Run]) -> Bool {
 }
 
 // Ranks at least the duties that have fewer minutes than `delay`.
-pub fn Ranking.of(sheets: [Sheet], delay: Size) -> Ranking {
+internal fn Ranking.of(sheets: [Sheet], delay: Size) -> Ranking {
   proved require sheets.size <= most_pages
   claim result.ranks(sheets, delay)
 
@@ -61,7 +61,7 @@ pub fn Ranking.of(sheets: [Sheet], delay: Size) -> Ranking {
   Ranking.merge(orders, proof_only(sheets), proof_only(delay))
 }
 
-pub fn Ranking.merge(
+internal fn Ranking.merge(
   take orders: List<Order>,
   sheets: ProofOnly<[Sheet]>,
   delay: ProofOnly<Size>,
@@ -184,7 +184,7 @@ spec fn has_run(positions: [Size], run: Run, sheets: [Sheet]) -> Bool {
 
 // Returns the positions of the ranked duties that have fewer minutes than `delay`, fewest first.
 // Those with the same minutes stay in order.
-pub simd fn Ranking.below(self, sheets: ProofOnly<[Sheet]>, delay: Size) -> List<Size> {
+internal simd fn Ranking.below(self, sheets: ProofOnly<[Sheet]>, delay: Size) -> List<Size> {
   proved require @ranks(sheets, delay)
   claim every position: Size {
     result.has(position) == (minutes_at(sheets, position) is some(minutes) and minutes < delay)

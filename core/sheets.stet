@@ -31,7 +31,7 @@ pub fn Sheet.new(room: Size) -> Sheet {
   Sheet { codes, far_keys: [] }
 }
 
-pub fn Sheet.of(take codes: List<Code>, take far_keys: List<Key>) -> Sheet {
+internal fn Sheet.of(take codes: List<Code>, take far_keys: List<Key>) -> Sheet {
   proved require codes.size <= page_size and has_far_keys(codes, far_keys)
   claim result.codes == old codes
   claim every offset, code in result.codes {
@@ -65,7 +65,7 @@ pub spec fn Sheet.minutes(self, offset: Int) -> Int {
   minutes_of(@key(offset))
 }
 
-pub inline fn Sheet.verdict(self, offset: Size) -> Verdict {
+internal inline fn Sheet.verdict(self, offset: Size) -> Verdict {
   proved require offset < @codes.size
   claim result == unpack(@key(offset))
 

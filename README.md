@@ -109,22 +109,48 @@ take more, and a check is slower, if some duties have over 34 hours to spare or 
 over 102 hours.
 
 ## What's proved, and what's tested
-These are proved of `Verdict.of`, for every duty and all limits. `passes`, in core/limits.stet, says
-what it means for a duty to pass.
+These are proved for every duty, all limits and a roster of any size. `passes`, in core/limits.stet,
+says what it means for a duty to pass, and proved.stet states the rules of NOTES.md in its terms.
+
+**A verdict,** whether it comes from `Verdict.of` or from `roster.check`. The two always agree.
 - A duty passes with any delay up to its margin, and fails with any longer one. The extra minute
   breaks the rule that's reported.
-- A duty that's illegal as planned gets no margin, and every other duty with known rest gets one.
-- A duty with missing rest data is always `:rest_unknown`.
+- A duty that's illegal as planned gets no margin, and every duty that's legal gets one.
+- A duty is `:rest_unknown` exactly when its rest is missing. Otherwise it's `:too_many_flights`
+  exactly when a table forbids its number of flights.
+- A breach is reported at its true size, and no other rule is broken by more.
+- Of rules that tie, the first decides.
 - A margin never takes a crew past the figure in the duty period's table.
 
-It's also proved that a duty's totals are those of its flights, that exactly the flights that one
-crew couldn't fly are refused, that a table's limit comes from the band that began most recently,
-and that looking up a block's limits and keeping the tightest don't allocate.
+**A roster** holds the duties that it was given, in order. `add` and `replace` store their duty, and
+leave every other one alone.
 
-**`Roster` and `Margins`, which are the vector code, are only tested.** Their verdicts and standby
-lists are compared with a plain version (tests/plain.tests) that delays a duty a minute at a time,
-and with `Verdict.of` at the ends of every range and on 900,001 duties in a built program. Five
-`tested claim`s say what a standby list has, and that the stored verdicts and ranking are
-consistent. Which rule wins a tie, the size of a breach, and which tables are refused are also only
-tested. The vector code's table lookups, and the ranking's counts and places, are checked at run
-time.
+**A standby list** has every duty that fails with the delay, once, and no other. It's in the order
+of the table of verdicts above, and ties are in the roster's order.
+
+**The inputs.** A duty's totals are those of its flights. Exactly the flights that one crew couldn't
+fly are refused, and so are exactly the tables with no bands, an empty band or two that begin
+together. A table's limit comes from the band that began most recently, and from the column for the
+number of flights.
+
+**No index or sum in the package goes out of range,** apart from the two below, and the loops that
+judge a page's blocks don't allocate. A check does allocate for each page, before and after those
+loops, and so does ranking.
+
+### Where the proofs stop
+- They take `passes` as the meaning of the limits, so they can't show that it's your regulator's.
+- They're about calls that return, so running out of memory isn't covered. Nor is speed.
+- They're about the source, and trust the compiler for the vector instructions and the threads.
+
+### Checked at run time
+A number outside its type's range panics, and so does a position past a roster's end. Two sizes are
+also checked, though no machine could reach them: a roster, and the room for a list, stop at 2^56.
+
+### Only tested
+- Verdicts and standby lists are compared with a plain version (tests/plain.tests), which shares no
+  function with the package and delays a duty a minute at a time. That also checks `passes`.
+- A built program, with real vectors and threads, is compared with `Verdict.of` on 900,001 duties,
+  and on a table of 40,320 columns (test/full_size.stet).
+- A program that imports the package gets no warning from it, and has none of its claims to prove
+  (test/importer.sh).
+- Which flight or band a refusal names, and the wording of refusals and verdicts.

@@ -133,9 +133,9 @@ fly are refused, and so are exactly the tables with no bands, an empty band or t
 together. A table's limit comes from the band that began most recently, and from the column for the
 number of flights.
 
-**No index or sum in the package goes out of range,** apart from the two below, and the loops that
-judge a page's blocks don't allocate. A check does allocate for each page, before and after those
-loops, and so does ranking.
+**No index or sum in the package goes out of range,** apart from the two sizes that are checked at
+run time (below). The loops that judge a page's blocks don't allocate. A check does allocate for
+each page, outside those loops, and so does ranking.
 
 ### Where the proofs stop
 - They take `passes` as the meaning of the limits, so they can't show that it's your regulator's.

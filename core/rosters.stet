@@ -33,8 +33,18 @@ pub fn Roster.of(duties: [Duty]) -> Roster {
   pages.parallel_each((number, edit page) => {
     invariant pages.size == duties.size.ceil_div(page_size)
 
+    // The pages before this one have their share of the duties, and the rest are still empty.
+    invariant (every done in 0..number {
+      pages[done].duties == duties.chunk_up_to(done, page_size)
+    }) and every left in number..pages.size { pages[left].duties.is_empty() }
+
     chunk = duties.chunk_up_to(number, page_size)
-    for offset, duty in chunk { page.add(offset, duty) }
+    for offset, duty in chunk {
+      // The prover can find this by itself, but takes much longer.
+      invariant page.duties == chunk[..offset]
+
+      page.add(offset, duty)
+    }
   })
 
   Roster { pages, size: duties.size }

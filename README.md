@@ -130,8 +130,8 @@ of the table of verdicts above, and ties are in the roster's order.
 
 **The inputs.** A duty's totals are those of its flights. Exactly the flights that one crew couldn't
 fly are refused, and so are exactly the tables with no bands, an empty band or two that begin
-together. A table's limit comes from the band that began most recently, and from the column for the
-number of flights.
+together. A refusal names the first flight, or a band, that has the fault. A table's limit comes
+from the band that began most recently, and from the column for the number of flights.
 
 **No index or sum in the package goes out of range,** apart from the two sizes that are checked at
 run time (below). The loops that judge a page's blocks don't allocate. A check does allocate for
@@ -153,4 +153,4 @@ also checked, though no machine could reach them: a roster, and the room for a l
   and on a table of 40,320 columns (test/full_size.stet).
 - A program that imports the package gets no warning from it, and has none of its claims to prove
   (test/importer.sh).
-- Which flight or band a refusal names, and the wording of refusals and verdicts.
+- The wording of refusals and verdicts.

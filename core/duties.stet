@@ -66,6 +66,16 @@ pub fn Duty.new(start: TimeOfDay, flights: [Flight], rest: Size?, recent: Recent
       and result.flying == flights.sum(flight => flight.arrives - flight.departs)
   }
 
+  // A refusal names the first flight that's at fault, and what's wrong with it.
+  claim (fails :no_flights) == flights.is_empty()
+  claim if fails :takes_no_time(at) {
+    is_first_fault(flights, at) and flights[at].arrives <= flights[at].departs
+  }
+
+  claim if fails :departs_too_early(at) {
+    is_first_fault(flights, at) and at > 0 and flights[at].departs < flights[at - 1].arrives
+  }
+
   if flights.is_empty() { fail :no_flights }
 
   // Duties are made in bulk, and later ones' flights usually lie just past these in memory.
@@ -86,4 +96,10 @@ spec fn can_be_flown(flights: [Flight]) -> Bool {
   flights.size > 0
     and (every flight in flights { flight.departs < flight.arrives })
     and (every at in 1..flights.size { flights[at - 1].arrives <= flights[at].departs })
+}
+
+spec fn is_first_fault(flights: [Flight], at: Size) -> Bool {
+  at < flights.size
+    and (at == 0 or can_be_flown(flights[..at]))
+    and not can_be_flown(flights[..at + 1])
 }

@@ -41,6 +41,14 @@ pub fn Table.new(take bands: List<Band>, more_flights: MoreFlights) -> Table fai
     is_permutation(result.bands, old bands) and result.more_flights == more_flights
   }
 
+  // A refusal names a band that's at fault, and what's wrong with it.
+  claim (fails :no_bands) == (old bands).is_empty()
+  claim if fails :empty_band(from) {
+    any band in old bands { band.from == from and band.limits.is_empty() }
+  }
+
+  claim if fails :repeated_band(from) { (old bands).count(band => band.from == from) >= 2 }
+
   if bands.is_empty() { fail :no_bands }
 
   bands.sort_by(band => band.from)

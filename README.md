@@ -153,4 +153,4 @@ also checked, though no machine could reach them: a roster, and the room for a l
   and on a table of 40,320 columns (test/full_size.stet).
 - A program that imports the package gets no warning from it, and has none of its claims to prove
   (test/importer.sh).
-- The wording of refusals and verdicts.
+- The wording of refusals and verdicts, including the name that each rule is printed by.

@@ -89,3 +89,14 @@ test "a verdict reads as words" {
   expect "{Verdict.over(5, :minimum_rest)}" == "illegal by 5 min (minimum rest)"
   expect "{Verdict.too_many_flights}, {Verdict.rest_unknown}" == "too many flights, rest unknown"
 }
+
+test "each rule goes by its own name" {
+  expect Rule.minimum_rest.title == "minimum rest"
+  expect Rule.duty_period.title == "duty period"
+  expect Rule.flight_time.title == "flight time"
+  expect Rule.duty_7_days.title == "duty in 7 days"
+  expect Rule.duty_14_days.title == "duty in 14 days"
+  expect Rule.duty_28_days.title == "duty in 28 days"
+  expect Rule.flying_28_days.title == "flight time in 28 days"
+  expect Rule.flying_365_days.title == "flight time in 365 days"
+}

@@ -133,18 +133,18 @@ fly are refused, and so are exactly the tables with no bands, an empty band or t
 together. A refusal names the first flight, or a band, that has the fault. A table's limit comes
 from the band that began most recently, and from the column for the number of flights.
 
-**No index or sum in the package goes out of range,** apart from the two sizes that are checked at
-run time (below). The loops that judge a page's blocks don't allocate. A check does allocate for
-each page, outside those loops, and so does ranking.
+**Each of those calls ends, and none panics,** apart from what's checked at run time (below). The
+loops that judge a page's blocks don't allocate. A check does allocate for each page, outside those
+loops, and so does ranking.
 
 ### Where the proofs stop
 - They take `passes` as the meaning of the limits, so they can't show that it's your regulator's.
-- They're about calls that return, so running out of memory isn't covered. Nor is speed.
+- Running out of memory isn't covered. Nor is speed.
 - They're about the source, and trust the compiler for the vector instructions and the threads.
 
 ### Checked at run time
-A number outside its type's range panics, and so does a position past a roster's end. Two sizes are
-also checked, though no machine could reach them: a roster, and the room for a list, stop at 2^56.
+A number outside its type's range panics, and so does a position past a roster's end. So would
+adding to a roster of 2^56 duties, though no machine could hold one.
 
 ### Only tested
 - Verdicts and standby lists are compared with a plain version (tests/plain.tests), which shares no

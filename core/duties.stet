@@ -55,6 +55,8 @@ pub type Duty {
 // The flights have to be in the order that they're flown.
 pub fn Duty.new(start: TimeOfDay, flights: [Flight], rest: Size?, recent: Recent) -> Duty
     fails BadDuty {
+  claim terminates
+  claim never panics
   claim succeeds == can_be_flown(flights)
   claim if succeeds {
     result.start == start and result.rest == rest and result.recent == recent

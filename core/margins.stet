@@ -54,6 +54,8 @@ pub fn Margins.size(self) -> Size { @count }
 // Returns the verdict of the duty at that position in the roster.
 pub fn Margins.verdict(self, position: Size) -> Verdict {
   require position < @size()
+  claim terminates
+  claim never panics
 
   @sheets[position / page_size].verdict(position % page_size)
 }
@@ -62,6 +64,8 @@ pub fn Margins.verdict(self, position: Size) -> Verdict {
 // unknown rest, then those with too many flights, then those that are illegal by the most minutes,
 // and then those with the fewest to spare. Duties that tie are in the roster's order.
 pub fn Margins.standby(self, delay: Size) -> List<Size> {
+  claim terminates
+  claim never panics
   claim every at in 0..@size() { @verdict(at).absorbs(delay) or result.has(at) }
   claim every at in result { at < @size() and not @verdict(at).absorbs(delay) }
   claim every j in 0..result.size {

@@ -144,13 +144,11 @@ fn merge_runs(orders: [Order]) -> List<Run> {
   merged
 }
 
-// Adds up the room that a list of runs or positions will need.
-inline fn room_for<T: Any>(parts: [T], size_of: fn(T) -> Int) -> Size {
+// Adds up the room that a list of runs or positions will need. It only saves the list from
+// growing, so stopping at the largest Size can't change an answer.
+inline fn room_for<T: Any>(parts: [T], size_of: fn(T) -> Size) -> Size {
   var total: Size = 0
-  for part in parts {
-    total = Size.of(total + size_of(part)) else panic("no list is longer than its roster")
-  }
-
+  for part in parts { total = min(total + size_of(part), 1 << 56) }
   total
 }
 

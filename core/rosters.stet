@@ -26,6 +26,8 @@ pub fn Roster.new() -> Roster {
 }
 
 pub fn Roster.of(duties: [Duty]) -> Roster {
+  claim terminates
+  claim never panics
   claim result.size == duties.size
   claim every at, duty in duties { result.duty(at) == duty }
 
@@ -51,18 +53,24 @@ pub fn Roster.of(duties: [Duty]) -> Roster {
 }
 
 pub inline fn Roster.add(edit self, duty: Duty) {
+  claim terminates
+  claim never panics except [roster_is_full]
   claim @size == old @size + 1 and @duty(old @size) == duty
   claim every at in 0..old @size { @duty(at) == (old self).duty(at) }
 
   // The first page grows as it's filled, so that a small roster stays small.
   if @size % page_size == 0 { @pages.push(Page(room: min(@size, page_size))) }
   @pages[@size / page_size].add(@size % page_size, duty)
-  @size += 1
+  @size = Size.of(@size + 1) else roster_is_full()
 }
+
+fn roster_is_full() -> never { panic("a roster holds at most 2^56 duties") }
 
 // Puts a changed duty in the place of the one at that position.
 pub inline fn Roster.replace(edit self, position: Size, duty: Duty) {
   require position < @size
+  claim terminates
+  claim never panics
   claim @size == old @size and @duty(position) == duty
   claim every at in 0..@size { at == position or @duty(at) == (old self).duty(at) }
 
@@ -71,6 +79,8 @@ pub inline fn Roster.replace(edit self, position: Size, duty: Duty) {
 
 // Gives each duty the verdict that `Verdict.of` would.
 pub fn Roster.check(self, limits: Limits) -> Margins {
+  claim terminates
+  claim never panics
   claim result.size() == @size
   claim every at in 0..@size { result.verdict(at) == Verdict.of(@duty(at), limits) }
 

@@ -36,6 +36,8 @@ pub type Table { pub readonly bands: List<Band>, pub readonly more_flights: More
 
 // The bands may come in any order.
 pub fn Table.new(take bands: List<Band>, more_flights: MoreFlights) -> Table fails BadTable {
+  claim terminates
+  claim never panics
   claim succeeds == leave_no_doubt(old bands)
   claim if succeeds {
     is_permutation(result.bands, old bands) and result.more_flights == more_flights

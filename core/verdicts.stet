@@ -34,6 +34,8 @@ pub fn Verdict.absorbs(self, delay: Size) -> Bool {
 
 // Judges a single duty.
 pub fn Verdict.of(duty: Duty, limits: Limits) -> Verdict {
+  claim terminates
+  claim never panics
   claim every delay: Size { result.absorbs(delay) == passes(duty, limits, delay) }
   claim if result is :spare(minutes, rule) {
     passes(duty, limits, minutes) and not keeps(rule, duty, limits, minutes + 1)

@@ -121,6 +121,8 @@ says what it means for a duty to pass, and proved.stet states the rules of NOTES
 - A breach is reported at its true size, and no other rule is broken by more.
 - Of rules that tie, the first decides.
 - A margin never takes a crew past the figure in the duty period's table.
+- With the same start and number of flights, less rest or more work never gives a larger margin. Nor
+  does spending the delay in the air.
 
 **A roster** holds the duties that it was given, in order. `add` and `replace` store their duty, and
 leave every other one alone.

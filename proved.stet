@@ -1,7 +1,7 @@
 // The rules of NOTES.md, stated of the calls that a planner makes. `passes` and `keeps` add up the
 // work and compare it with each limit, so no rule here rests on a key, a code or a rank.
 
-import ./core/duties { Duty }
+import ./core/duties { Duty, Recent }
 import ./core/limits { Limits, keeps, passes }
 import ./core/rosters { Roster }
 import ./core/verdicts { Verdict }
@@ -46,6 +46,7 @@ pub proof fn a_roster_agrees_with_single_verdicts(duties: [Duty], limits: Limits
 }
 
 // Rule 6. No crew is left to break a limit, and none is called out for nothing or called twice.
+// The order is claimed on `Margins.standby`.
 pub proof fn standby_has_the_duties_that_would_fail(roster: Roster, limits: Limits, delay: Size) {
   claim if roster.check(limits) returns margins and margins.standby(delay) returns list {
     (every at in list { at < roster.size })
@@ -53,5 +54,31 @@ pub proof fn standby_has_the_duties_that_would_fail(roster: Roster, limits: Limi
       and every j in 0..list.size {
         every i in 0..j { list[i] != list[j] }
       }
+  }
+}
+
+// The rest don't use `passes`, so they'd catch a mistake that it shared with the code.
+
+// A crew is never allowed more delay for having rested less or worked more.
+pub proof fn a_tired_crew_gains_nothing(tired: Duty, fresh: Duty, limits: Limits, delay: Size) {
+  require tired.start == fresh.start, tired.flight_count == fresh.flight_count
+  require tired.period >= fresh.period, tired.flying >= fresh.flying
+  require fresh.rest is some(longer) and (tired.rest else 0) <= longer
+  require has_worked_as_much(tired.recent, fresh.recent)
+  claim if Verdict.of(tired, limits).absorbs(delay) { Verdict.of(fresh, limits).absorbs(delay) }
+}
+
+spec fn has_worked_as_much(tired: Recent, fresh: Recent) -> Bool {
+  tired.duty_7_days >= fresh.duty_7_days
+    and tired.duty_14_days >= fresh.duty_14_days
+    and tired.duty_28_days >= fresh.duty_28_days
+    and tired.flying_28_days >= fresh.flying_28_days
+    and tired.flying_365_days >= fresh.flying_365_days
+}
+
+// A planner who doesn't know where a delay will be spent can safely say `in_the_air`.
+pub proof fn holding_is_the_safer_guess(duty: Duty, limits: Limits, delay: Size) {
+  claim if Verdict.of(duty, Limits { ..limits, delay_spent: :in_the_air }).absorbs(delay) {
+    Verdict.of(duty, limits).absorbs(delay)
   }
 }

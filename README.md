@@ -152,7 +152,8 @@ adding to a roster of 2^56 duties, though no machine could hold one.
 - Verdicts and standby lists are compared with a plain version (tests/plain.tests), which shares no
   function with the package and delays a duty a minute at a time. That also checks `passes`.
 - A built program, with real vectors and threads, is compared with `Verdict.of` on 900,001 duties,
-  and on a table of 40,320 columns (test/full_size.stet).
+  on figures from the whole of their ranges, and on a table of 40,320 columns (test/full_size.stet).
+  That's done with the machine's widest vectors, and again without AVX-512.
 - A program that imports the package gets no warning from it, and has none of its claims to prove
   (test/importer.sh).
 - The wording of refusals and verdicts, including the name that each rule is printed by.

@@ -2,10 +2,14 @@
 // are real.
 
 import crew_margins { Band, DelaySpent, Duty, Flight, Limits, Recent, Roster, Table, Verdict }
+import random
 import ../demo/airline { hour }
 
 // This leaves the last block part full.
 const duty_count = 900_001
+
+const four_weeks = 28 * 24 * hour
+const leap_year = 366 * 24 * hour
 
 fn place_in_line(verdict: Verdict) -> (Int, Int) {
   match verdict {
@@ -34,7 +38,7 @@ fn compare(duties: [Duty], roster: Roster, limits: Limits) {
 
 // The widest table that a duty can reach the end of, in which each column has its own limit.
 fn compare_widest_table(limits: Limits, recent: Recent) {
-  columns = 28 * 24 * hour
+  columns = four_weeks
   flights = List.filled_by(columns, at => Flight { departs: at, arrives: at + 1 })
   counts = [1, 15, 16, 17, 255, 256, 4095, 4096, 32_767, 32_768, columns - 1, columns]
   duties = counts.map(count => Duty(count % 1440, flights[..count], 720, recent))
@@ -43,11 +47,49 @@ fn compare_widest_table(limits: Limits, recent: Recent) {
   compare(duties, Roster.of(duties), Limits { ..limits, duty_period: Table([day, night], :forbid) })
 }
 
+// Draws a number of any width up to that of `most`.
+fn figure(edit rng: random.Rng, most: Size) -> Int { rng.between(0, most) >> rng.below(8) }
+
+fn extreme_duty(edit rng: random.Rng) -> Duty {
+  departs = figure(edit rng, four_weeks - 1)
+  arrives = departs + 1 + figure(edit rng, four_weeks - 1 - departs)
+  recent = Recent {
+    duty_7_days: figure(edit rng, four_weeks),
+    duty_14_days: figure(edit rng, four_weeks),
+    duty_28_days: figure(edit rng, four_weeks),
+    flying_28_days: figure(edit rng, four_weeks),
+    flying_365_days: figure(edit rng, leap_year),
+  }
+
+  Duty(rng.below(1440), [Flight { departs, arrives }], figure(edit rng, leap_year), recent)
+}
+
+// Figures from the whole of their ranges, under limits so high that the largest ones decide.
+fn compare_whole_ranges(delay_spent: DelaySpent) {
+  limits = Limits {
+    duty_period: Table([Band { from: 0, limits: [39_000] }], :forbid),
+    flight_time: Table([Band { from: 0, limits: [30_000] }], :forbid),
+    minimum_rest: 500,
+    full_rest: 20_000,
+    after_landing: 20,
+    duty_7_days: 40_000,
+    duty_14_days: 40_000,
+    duty_28_days: 40_000,
+    flying_28_days: 40_000,
+    flying_365_days: 500_000,
+    delay_spent,
+  }
+
+  var rng = random.new(1)
+  duties = List.filled_by(150_000, _ => extreme_duty(edit rng))
+  compare(duties, Roster.of(duties), limits)
+}
+
 fn main() {
   // The year's hours alone put most duties days away from their limit, on either side.
   year_only = Limits {
     ..airline.limits(),
-    duty_period: Table([Band { from: 0, limits: [28 * 24 * hour] }], :use_last_column),
+    duty_period: Table([Band { from: 0, limits: [four_weeks] }], :use_last_column),
     flight_time: none,
     duty_7_days: none,
     duty_14_days: none,
@@ -61,6 +103,7 @@ fn main() {
   for delay_spent in DelaySpent.all {
     compare(duties, roster, Limits { ..airline.limits(), delay_spent })
     compare(duties, roster, Limits { ..year_only, delay_spent })
+    compare_whole_ranges(delay_spent)
   }
 
   // The same duties, added one at a time, and then some of them changed.

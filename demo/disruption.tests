@@ -19,3 +19,25 @@ test "a mistyped count is refused, and nothing is timed" {
   expect run(["1", "-5"]) == (2, "")
   expect run(["1", "5,000"]) == (2, "")
 }
+
+type Few = Int where -2 <= it <= 2
+type Argument = number(Few) | mistyped(Few, Text)
+
+test "it runs for exactly the arguments that are counts" (
+  days: Argument,
+  duties: Argument,
+  extra: Argument?,
+) {
+  var arguments: List<Argument> = [days, duties]
+  if extra is some(third) { arguments.push(third) }
+  (code, printed) = run(arguments.map(argument => match argument {
+    :number(n) => "{n}"
+    :mistyped(n, rest) => "{n},{rest}"
+  }))
+
+  if days is :number(1..=2) and duties is :number(0..=2) and extra is none {
+    expect code == 0 and printed.starts_with("checksum ")
+  } else {
+    expect (code, printed) == (2, "")
+  }
+}

@@ -107,10 +107,22 @@ fn run_day(plans: [Plan], changes: [List<Change>], limits: [Limits], edit tally:
   }
 }
 
-fn main() {
+type Days = Int where it >= 1
+
+// Returns the numbers of days and duties, or none if the arguments aren't those.
+fn read_arguments() -> (Days, Size)? {
   args = Env.args()
-  days = args.get(0)?.to_int() else 20
-  duty_count = args.get(1)?.to_int() else 500_000
+  if args.size > 2 { return none }
+  days = if args.get(0) is some(arg) { try arg.to_int() } else { 20 }
+  duty_count = if args.get(1) is some(arg) { try arg.to_int() } else { 500_000 }
+  (try Days.of(days), try Size.of(duty_count))
+}
+
+fn main() -> u8 {
+  (days, duty_count) = read_arguments() else {
+    Log.line("usage: disruption [DAYS [DUTIES]], in plain digits and with at least one day")
+    return 2
+  }
 
   var rng = random.new(1), tally = Tally {}
   plans = List.filled_by(duty_count, _ => draw_plan(edit rng))
@@ -134,4 +146,5 @@ fn main() {
   ]
 
   Console.print(parts.map(((name, time)) => "{name} {(time / days).micros()} us").join(", "))
+  0
 }

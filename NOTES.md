@@ -18,6 +18,9 @@ own scheme.
    landing comes off the rolling duty limits.
 5. **Does a late duty eat into the same crew's next one?** Not here. Each duty is judged alone, by
    the rest and the recent hours that were supplied for it.
+6. **Should "no limit" have a word of its own?** It's written none, which is also what a failed
+   conversion such as `Minutes.of(n)` returns, so a caller can turn a limit off by accident. A
+   variant such as `:at_most(n) | :no_limit` would stop that, but every caller would have to change.
 
 ## Rules that must always hold
 1. A duty delayed by exactly its reported margin still passes, and one more minute fails.

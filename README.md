@@ -81,8 +81,9 @@ These are the verdicts, in the order that the standby list has them. Only the la
 Duties that tie stay in the roster's order. Of rules that tie, the first in `Rule` decides.
 
 `Minutes` go up to four weeks, `YearMinutes` up to 366 days, and a `TimeOfDay` up to 23:59. A number
-outside its range panics, so convert those from a file with `Minutes.of(n)` and the like, which
-return none instead.
+outside its range panics, so test each one from a file, as in `Minutes.of(n) else fail BadFigure {}`.
+**Don't leave out the `else`.** In `Limits`, none means that there's no limit, so a bare
+`flying_365_days: Minutes.of(1000 * 60)` compiles, and turns that rule off.
 
 ## The demo and the benchmarks
     stet build demo/main.stet -o tmp/demo && tmp/demo

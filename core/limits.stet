@@ -10,7 +10,7 @@ must only panic explicitly
 pub type DelaySpent = at_the_gate | in_the_air
 
 // No field has a default, so that a limit can't be left out by accident. Write none for one that
-// the airline doesn't have.
+// the airline doesn't have. Don't pass a bare `Minutes.of(n)`, which is none if n is out of range.
 pub data Limits {
   // The longest time from a duty's start to its last arrival.
   duty_period: Table,

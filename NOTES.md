@@ -17,10 +17,18 @@ own scheme.
    period, minute for minute. Recent hours come off the rolling limits, and the work after the last
    landing comes off the rolling duty limits.
 5. **Does a late duty eat into the same crew's next one?** Not here. Each duty is judged alone, by
-   the rest and the recent hours that were supplied for it.
+   the rest and the recent hours that were supplied for it. So a standby list leaves out a duty
+   whose rest the delay would cut short, until it's supplied again with that rest.
 6. **Should "no limit" have a word of its own?** It's written none, which is also what a failed
    conversion such as `Minutes.of(n)` returns, so a caller can turn a limit off by accident. A
    variant such as `:at_most(n) | :no_limit` would stop that, but every caller would have to change.
+7. **When does a rolling window end?** With the duty, and each has one figure. A limit on any 28
+   consecutive days can also be broken at an earlier landing, if old flying drops out while the crew
+   is on the ground. That isn't seen. A planner with such a rule should supply the hours in the
+   windows that end at the duty's start, which can only make a margin smaller.
+8. **Should recent hours be checked, or allowed to be unknown?** They're taken as given, even 200
+   hours in 14 days with 0 in 28. Only the rest can be missing, so a 0 that stands for "unknown"
+   counts as a fresh crew. The alternative is to refuse such figures, or give them a verdict.
 
 ## Rules that must always hold
 1. A duty delayed by exactly its reported margin still passes, and one more minute fails.

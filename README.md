@@ -107,7 +107,11 @@ lists and reads the verdicts on the shortest.
 A roster takes 16 bytes for each duty, and its margins take 4. A roster takes up to 4 more if some
 duty has a figure beyond what people work, such as 16 flights or 274 hours in a fortnight. Margins
 take more, and a check is slower, if some duties have over 34 hours to spare or break a limit by
-over 102 hours.
+over 102 hours. At worst, when they all do and by different amounts, a check of 500,000 takes 45 ms
+and about 45 bytes for each duty.
+
+Each check also spreads the tables into a grid. That takes up to 6 KB for each column, if a band
+begins on an odd minute such as 05:01, and so 230 MB for a table of 40,320 columns.
 
 ## What's proved, and what's tested
 These are proved for every duty, all limits and a roster of any size. `passes`, in core/limits.stet,

@@ -19,14 +19,11 @@ own scheme.
 5. **Does a late duty eat into the same crew's next one?** Not here. Each duty is judged alone, by
    the rest and the recent hours that were supplied for it. So a standby list leaves out a duty
    whose rest the delay would cut short, until it's supplied again with that rest.
-6. **Should "no limit" have a word of its own?** It's written none, which is also what a failed
-   conversion such as `Minutes.of(n)` returns, so a caller can turn a limit off by accident. A
-   variant such as `:at_most(n) | :no_limit` would stop that, but every caller would have to change.
-7. **When does a rolling window end?** With the duty, and each has one figure. A limit on any 28
+6. **When does a rolling window end?** With the duty, and each has one figure. A limit on any 28
    consecutive days can also be broken at an earlier landing, if old flying drops out while the crew
    is on the ground. That isn't seen. A planner with such a rule should supply the hours in the
    windows that end at the duty's start, which can only make a margin smaller.
-8. **Should recent hours be checked, or allowed to be unknown?** They're taken as given, even 200
+7. **Should recent hours be checked, or allowed to be unknown?** They're taken as given, even 200
    hours in 14 days with 0 in 28. Only the rest can be missing, so a 0 that stands for "unknown"
    counts as a fresh crew. The alternative is to refuse such figures, or give them a verdict.
 
@@ -37,6 +34,7 @@ own scheme.
 4. A duty that breaks a limit as planned is never given a margin.
 5. The minutes and deciding rules of a whole roster match a plain version exactly.
 6. The standby list has every duty that the delay would break, once, and no other, worst first.
+7. A limit is off only where the caller said `:no_limit`.
 
 ## Other rules
 - A limit may be reached exactly. It's broken a minute later.

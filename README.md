@@ -19,15 +19,15 @@ fn main() {
   night = Band { from: 17 * 60, limits: [660, 660, 630] }
   limits = Limits {
     duty_period: Table([day, night], :forbid),  // Or :use_last_column, for "3 or more".
-    flight_time: none,
+    flight_time: :no_limit,
     minimum_rest: 10 * 60,
     full_rest: 12 * 60,  // A shorter rest takes its shortfall off the duty period.
     after_landing: 20,
-    duty_7_days: 60 * 60,
-    duty_14_days: none,
-    duty_28_days: 190 * 60,
-    flying_28_days: 100 * 60,
-    flying_365_days: 1000 * 60,
+    duty_7_days: :at_most(60 * 60),
+    duty_14_days: :no_limit,
+    duty_28_days: :at_most(190 * 60),
+    flying_28_days: :at_most(100 * 60),
+    flying_365_days: :at_most(1000 * 60),
     delay_spent: :in_the_air,  // Or :at_the_gate, where a delay adds no flight time.
   }
 
@@ -82,8 +82,11 @@ Duties that tie stay in the roster's order. Of rules that tie, the first in `Rul
 
 `Minutes` go up to four weeks, `YearMinutes` up to 366 days, and a `TimeOfDay` up to 23:59. A number
 outside its range panics, so test each one from a file, as in `Minutes.of(n) else fail BadFigure {}`.
-**Don't leave out the `else`.** In `Limits`, none means that there's no limit, so a bare
-`flying_365_days: Minutes.of(1000 * 60)` compiles, and turns that rule off.
+
+Each rolling limit is `:at_most(minutes)` or `:no_limit`, and `flight_time` is `:at_most(table)` or
+`:no_limit`. `:at_most(0)` is a real limit. A program that gives none for one of these, or a value
+that may be none, doesn't compile. Their types are `Limit<Minutes>`, `Limit<YearMinutes>` for the
+year, and `Limit<Table>`.
 
 ## The demo and the benchmarks
     stet build demo/main.stet -o tmp/demo && tmp/demo
@@ -161,4 +164,6 @@ adding to a roster of 2^56 duties, though no machine could hold one.
   That's done with the machine's widest vectors, and again without AVX-512.
 - A program that imports the package gets no warning from it, and has none of its claims to prove
   (test/importer.sh).
+- A program doesn't compile if it gives none for a limit, or a value that may be none
+  (test/no_limit_by_accident.sh).
 - The wording of refusals and verdicts, including the name that each rule is printed by.

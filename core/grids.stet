@@ -53,7 +53,7 @@ pub spec fn is_cell_for(cell: u32, limits: Limits, start: TimeOfDay, flight_coun
 
   cell & 0xffff == half(limits.duty_period, start, flight_count)
     and cell >> 16
-      == if limits.flight_time is some(hours) {
+      == if limits.flight_time is :at_most(hours) {
         half(hours, start, flight_count)
       } else {
         unlimited
@@ -70,7 +70,7 @@ pub fn Grid.of(limits: Limits) -> Grid {
   claim result.matches(limits)
 
   var columns = column_count(limits.duty_period), slot = longest_slot(limits.duty_period)
-  if limits.flight_time is some(hours) {
+  if limits.flight_time is :at_most(hours) {
     columns = max(columns, column_count(hours))
     slot = slot.gcd(longest_slot(hours))
   }
@@ -113,12 +113,12 @@ proof fn fraction_is_exact(start: TimeOfDay, slot: Size) {
 fn fill_row(limits: Limits, flight_count: Size, slot: Size, edit row: [u32]) {
   require flight_count >= 1, slot >= 1, row.size == minutes_per_day / slot
   proved require fits_slots(limits.duty_period, slot)
-  proved require if limits.flight_time is some(hours) { fits_slots(hours, slot) }
+  proved require if limits.flight_time is :at_most(hours) { fits_slots(hours, slot) }
   proved require every cell in row { cell == 0 }
   claim every start: TimeOfDay { is_cell_for(row[start / slot], limits, start, flight_count) }
 
   spread(limits.duty_period, flight_count, slot, 0, edit row)
-  if limits.flight_time is some(hours) {
+  if limits.flight_time is :at_most(hours) {
     spread(hours, flight_count, slot, 16, edit row)
   } else {
     set_bits(edit row, 0, row.size, u32(unlimited) << 16)

@@ -11,7 +11,7 @@ test "every cell holds what the two tables say" {
   early = Band { from: 0, limits: [1, 2, 3, 4, 5] }
   late = Band { from: 1439, limits: [four_weeks] }
   flight_time = Table([early, late], each(:forbid, :use_last_column))
-  limits = Limits { ..usual_limits(), flight_time }
+  limits = Limits { ..usual_limits(), flight_time: :at_most(flight_time) }
   grid = Grid.of(limits)
   for flight_count in 1..=8 {
     for start in 0..minutes_per_day {
@@ -23,7 +23,7 @@ test "every cell holds what the two tables say" {
 }
 
 test "with no flight time table, flight time is unlimited" {
-  grid = Grid.of(Limits { ..usual_limits(), flight_time: none })
+  grid = Grid.of(Limits { ..usual_limits(), flight_time: :no_limit })
   expect cell_at(grid, 480, 2) == (770, unlimited)
   expect cell_at(grid, 480, 9) == (forbidden, unlimited)
 }

@@ -44,19 +44,19 @@ fn Caps.of(limits: Limits) -> Caps {
     minimum_rest: i32(limits.minimum_rest),
     full_rest: i32(limits.full_rest),
     duty_7_days: pack(
-      i32((limits.duty_7_days else never_decides) - limits.after_landing),
+      i32((limits.duty_7_days.most() else never_decides) - limits.after_landing),
       :duty_7_days,
     ),
     duty_14_days: pack(
-      i32((limits.duty_14_days else never_decides) - limits.after_landing),
+      i32((limits.duty_14_days.most() else never_decides) - limits.after_landing),
       :duty_14_days,
     ),
     duty_28_days: pack(
-      i32((limits.duty_28_days else never_decides) - limits.after_landing),
+      i32((limits.duty_28_days.most() else never_decides) - limits.after_landing),
       :duty_28_days,
     ),
-    flying_28_days: pack(i32(limits.flying_28_days else never_decides), :flying_28_days),
-    flying_365_days: pack(i32(limits.flying_365_days else never_decides), :flying_365_days),
+    flying_28_days: pack(i32(limits.flying_28_days.most() else never_decides), :flying_28_days),
+    flying_365_days: pack(i32(limits.flying_365_days.most() else never_decides), :flying_365_days),
     flying_ignored_from: match limits.delay_spent {
       :at_the_gate => 0
       :in_the_air => i32.max_value()

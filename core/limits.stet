@@ -9,24 +9,34 @@ must only panic explicitly
 // flight time, which makes it the safer one to assume.
 pub type DelaySpent = at_the_gate | in_the_air
 
-// No field has a default, so that a limit can't be left out by accident. Write none for one that
-// the airline doesn't have. Don't pass a bare `Minutes.of(n)`, which is none if n is out of range.
+// A limit that an airline may not have. It isn't an optional, since none is also what a failed
+// conversion or lookup gives, and that would turn the limit off.
+pub type Limit<T> = at_most(T) | no_limit
+
+internal fn Limit.most<T: Plain>(self) -> T? {
+  match self {
+    :at_most(most) => most
+    :no_limit => none
+  }
+}
+
+// No field has a default, so that a limit can't be left out by accident.
 pub data Limits {
   // The longest time from a duty's start to its last arrival.
   duty_period: Table,
   // The most flight time in one duty.
-  flight_time: Table?,
+  flight_time: Limit<Table>,
   // No duty may follow a shorter rest than this.
   minimum_rest: Minutes,
   // Each minute that the rest is short of this takes a minute off the duty period's limit.
   full_rest: Minutes,
   // The work after the last arrival. It counts toward the rolling duty limits alone.
   after_landing: Minutes,
-  duty_7_days: Minutes?,
-  duty_14_days: Minutes?,
-  duty_28_days: Minutes?,
-  flying_28_days: Minutes?,
-  flying_365_days: YearMinutes?,
+  duty_7_days: Limit<Minutes>,
+  duty_14_days: Limit<Minutes>,
+  duty_28_days: Limit<Minutes>,
+  flying_28_days: Limit<Minutes>,
+  flying_365_days: Limit<YearMinutes>,
   delay_spent: DelaySpent,
 }
 
@@ -57,23 +67,24 @@ pub spec fn keeps(rule: Rule, duty: Duty, limits: Limits, delay: Int) -> Bool {
   match rule {
     :minimum_rest => rest >= limits.minimum_rest
     :duty_period => fits_table(period + max(limits.full_rest - rest, 0), limits.duty_period, duty)
-    :flight_time => if limits.flight_time is some(hours) {
+    :flight_time => if limits.flight_time is :at_most(hours) {
       fits_table(flown, hours, duty)
     } else {
       true
     }
-    :duty_7_days => fits(duty.recent.duty_7_days + worked, limits.duty_7_days)
-    :duty_14_days => fits(duty.recent.duty_14_days + worked, limits.duty_14_days)
-    :duty_28_days => fits(duty.recent.duty_28_days + worked, limits.duty_28_days)
-    :flying_28_days => fits(duty.recent.flying_28_days + flown, limits.flying_28_days)
-    :flying_365_days => fits(duty.recent.flying_365_days + flown, limits.flying_365_days)
+    :duty_7_days => fits(duty.recent.duty_7_days + worked, limits.duty_7_days.most())
+    :duty_14_days => fits(duty.recent.duty_14_days + worked, limits.duty_14_days.most())
+    :duty_28_days => fits(duty.recent.duty_28_days + worked, limits.duty_28_days.most())
+    :flying_28_days => fits(duty.recent.flying_28_days + flown, limits.flying_28_days.most())
+    :flying_365_days => fits(duty.recent.flying_365_days + flown, limits.flying_365_days.most())
   }
 }
 
 // Whether either table forbids the duty's number of flights, at its time of day.
 pub spec fn is_forbidden(duty: Duty, limits: Limits) -> Bool {
   limits.duty_period.limit(duty.start, duty.flight_count) is none
-    or (limits.flight_time is some(hours) and hours.limit(duty.start, duty.flight_count) is none)
+    or (limits.flight_time is :at_most(hours)
+      and hours.limit(duty.start, duty.flight_count) is none)
 }
 
 // The minutes by which a duty breaks a rule as planned. It's 0 if the duty keeps the rule, or if
@@ -92,16 +103,18 @@ pub spec fn breach(rule: Rule, duty: Duty, limits: Limits) -> Int {
       duty.period + max(limits.full_rest - rest, 0),
       limits.duty_period.limit(duty.start, duty.flight_count),
     )
-    :flight_time => if limits.flight_time is some(hours) {
+    :flight_time => if limits.flight_time is :at_most(hours) {
       excess(duty.flying, hours.limit(duty.start, duty.flight_count))
     } else {
       0
     }
-    :duty_7_days => excess(duty.recent.duty_7_days + worked, limits.duty_7_days)
-    :duty_14_days => excess(duty.recent.duty_14_days + worked, limits.duty_14_days)
-    :duty_28_days => excess(duty.recent.duty_28_days + worked, limits.duty_28_days)
-    :flying_28_days => excess(duty.recent.flying_28_days + duty.flying, limits.flying_28_days)
-    :flying_365_days => excess(duty.recent.flying_365_days + duty.flying, limits.flying_365_days)
+    :duty_7_days => excess(duty.recent.duty_7_days + worked, limits.duty_7_days.most())
+    :duty_14_days => excess(duty.recent.duty_14_days + worked, limits.duty_14_days.most())
+    :duty_28_days => excess(duty.recent.duty_28_days + worked, limits.duty_28_days.most())
+    :flying_28_days =>
+      excess(duty.recent.flying_28_days + duty.flying, limits.flying_28_days.most())
+    :flying_365_days =>
+      excess(duty.recent.flying_365_days + duty.flying, limits.flying_365_days.most())
   }
 }
 

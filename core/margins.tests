@@ -32,12 +32,12 @@ test "the longest margin and the worst breach that there can be are ranked too" 
   limits = Limits {
     ..usual_limits(),
     duty_period: Table([Band { from: 0, limits: [four_weeks] }], :forbid),
-    flight_time: none,
-    duty_7_days: none,
-    duty_14_days: none,
-    duty_28_days: none,
-    flying_28_days: none,
-    flying_365_days: 0,
+    flight_time: :no_limit,
+    duty_7_days: :no_limit,
+    duty_14_days: :no_limit,
+    duty_28_days: :no_limit,
+    flying_28_days: :no_limit,
+    flying_365_days: :at_most(0),
     delay_spent: :at_the_gate,
   }
 
@@ -50,7 +50,7 @@ test "the longest margin and the worst breach that there can be are ranked too" 
   expect strict.verdict(0) == :over(leap_year + four_weeks, :flying_365_days)
   expect strict.standby(0) == [3, 2, 0, 1]
 
-  lax = roster.check(Limits { ..limits, flying_365_days: none })
+  lax = roster.check(Limits { ..limits, flying_365_days: :no_limit })
   expect lax.standby(four_weeks - 1) == [3, 2, 0]
   expect lax.standby(four_weeks) == [3, 2, 0, 1]
 }
@@ -60,12 +60,12 @@ fn year_only() -> Limits {
   Limits {
     ..usual_limits(),
     duty_period: Table([Band { from: 0, limits: [four_weeks] }], :forbid),
-    flight_time: none,
-    duty_7_days: none,
-    duty_14_days: none,
-    duty_28_days: none,
-    flying_28_days: none,
-    flying_365_days: 100_001,
+    flight_time: :no_limit,
+    duty_7_days: :no_limit,
+    duty_14_days: :no_limit,
+    duty_28_days: :no_limit,
+    flying_28_days: :no_limit,
+    flying_365_days: :at_most(100_001),
   }
 }
 

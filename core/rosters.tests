@@ -1,5 +1,6 @@
 import ./blocks { lanes }
-import ./duties { Flight, Recent, four_weeks, leap_year }
+import ./duties { Flight, Minutes, Recent, four_weeks, leap_year }
+import ./limits { Limit }
 import ./samples { fresh, sample_duty, usual_limits }
 import ./tables { Band, Table }
 import ./verdicts { Verdict }
@@ -48,11 +49,11 @@ test "a rest is neither unknown nor short for being at the edge of 16 bits" {
 
 test "the ends of every range give the same verdicts as a single duty" {
   most = each(0, four_weeks)
-  cap = each(none, some(most))
+  cap: Limit<Minutes> = each(:no_limit, :at_most(most))
   hours = Table([Band { from: 0, limits: [most] }], :use_last_column)
   limits = Limits {
     duty_period: hours,
-    flight_time: if cap is none { none } else { hours },
+    flight_time: if cap is :no_limit { :no_limit } else { :at_most(hours) },
     minimum_rest: each(0, four_weeks),
     full_rest: each(0, four_weeks),
     after_landing: each(0, four_weeks),
@@ -60,7 +61,7 @@ test "the ends of every range give the same verdicts as a single duty" {
     duty_14_days: cap,
     duty_28_days: cap,
     flying_28_days: cap,
-    flying_365_days: cap,
+    flying_365_days: if cap is :no_limit { :no_limit } else { :at_most(most) },
     delay_spent: each(:at_the_gate, :in_the_air),
   }
 

@@ -18,15 +18,15 @@ pub fn usual_limits() -> Limits {
 
   Limits {
     duty_period: Table([day, night], :forbid),
-    flight_time: Table([Band { from: 0, limits: [540] }], :use_last_column),
+    flight_time: :at_most(Table([Band { from: 0, limits: [540] }], :use_last_column)),
     minimum_rest: 600,
     full_rest: 720,
     after_landing: 30,
-    duty_7_days: 3600,
-    duty_14_days: 6600,
-    duty_28_days: 11_400,
-    flying_28_days: 6000,
-    flying_365_days: 84_000,
+    duty_7_days: :at_most(3600),
+    duty_14_days: :at_most(6600),
+    duty_28_days: :at_most(11_400),
+    flying_28_days: :at_most(6000),
+    flying_365_days: :at_most(84_000),
     delay_spent: :in_the_air,
   }
 }

@@ -69,7 +69,7 @@ pub fn Verdict.of(duty: Duty, limits: Limits) -> Verdict {
   rest = duty.rest else return :rest_unknown
   longest = limits.duty_period.limit(duty.start, duty.flight_count) else return :too_many_flights
   var most_flying: Int? = none
-  if limits.flight_time is some(hours) {
+  if limits.flight_time is :at_most(hours) {
     most_flying = hours.limit(duty.start, duty.flight_count) else return :too_many_flights
   }
 
@@ -85,11 +85,21 @@ pub fn Verdict.of(duty: Duty, limits: Limits) -> Verdict {
 
   least.consider(:minimum_rest, rest, limits.minimum_rest, false)
   least.consider(:flight_time, most_flying, flown, in_air)
-  least.consider(:duty_7_days, limits.duty_7_days, recent.duty_7_days + worked, true)
-  least.consider(:duty_14_days, limits.duty_14_days, recent.duty_14_days + worked, true)
-  least.consider(:duty_28_days, limits.duty_28_days, recent.duty_28_days + worked, true)
-  least.consider(:flying_28_days, limits.flying_28_days, recent.flying_28_days + flown, in_air)
-  least.consider(:flying_365_days, limits.flying_365_days, recent.flying_365_days + flown, in_air)
+  least.consider(:duty_7_days, limits.duty_7_days.most(), recent.duty_7_days + worked, true)
+  least.consider(:duty_14_days, limits.duty_14_days.most(), recent.duty_14_days + worked, true)
+  least.consider(:duty_28_days, limits.duty_28_days.most(), recent.duty_28_days + worked, true)
+  least.consider(
+    :flying_28_days,
+    limits.flying_28_days.most(),
+    recent.flying_28_days + flown,
+    in_air,
+  )
+  least.consider(
+    :flying_365_days,
+    limits.flying_365_days.most(),
+    recent.flying_365_days + flown,
+    in_air,
+  )
 
   Tightest { minutes, rule } = least
   if minutes >= 0 { :spare(minutes, rule) } else { :over(-minutes, rule) }

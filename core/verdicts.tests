@@ -9,7 +9,7 @@ fn after(recent: Recent) -> Verdict { usual(sample_duty(recent: recent)) }
 fn with_flight_limit(minutes: Int) -> Limits {
   Limits {
     ..usual_limits(),
-    flight_time: Table([Band { from: 0, limits: [minutes, minutes] }], :forbid),
+    flight_time: :at_most(Table([Band { from: 0, limits: [minutes, minutes] }], :forbid)),
   }
 }
 
@@ -41,7 +41,7 @@ test "each rolling limit can decide" {
 }
 
 test "a limit that the airline doesn't have never decides" {
-  limits = Limits { ..usual_limits(), flight_time: none, duty_7_days: none }
+  limits = Limits { ..usual_limits(), flight_time: :no_limit, duty_7_days: :no_limit }
   duty = sample_duty(recent: Recent { ..fresh, duty_7_days: 10_000 })
   expect Verdict.of(duty, limits) == :spare(170, :duty_period)
 }

@@ -23,15 +23,15 @@ pub fn limits() -> Limits {
 
   Limits {
     duty_period: Table(periods, :forbid),
-    flight_time: Table(flying, :use_last_column),
+    flight_time: :at_most(Table(flying, :use_last_column)),
     minimum_rest: 10 * hour,
     full_rest: 12 * hour,
     after_landing: 20,
-    duty_7_days: 60 * hour,
-    duty_14_days: 110 * hour,
-    duty_28_days: 190 * hour,
-    flying_28_days: 100 * hour,
-    flying_365_days: 1000 * hour,
+    duty_7_days: :at_most(60 * hour),
+    duty_14_days: :at_most(110 * hour),
+    duty_28_days: :at_most(190 * hour),
+    flying_28_days: :at_most(100 * hour),
+    flying_365_days: :at_most(1000 * hour),
     delay_spent: :in_the_air,
   }
 }

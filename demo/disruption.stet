@@ -28,7 +28,7 @@ fn detailed_limits(delay_spent: DelaySpent) -> Limits {
   Limits {
     ..airline.limits(),
     duty_period: Table(periods, :forbid),
-    flight_time: Table(flying, :use_last_column),
+    flight_time: :at_most(Table(flying, :use_last_column)),
     delay_spent,
   }
 }

@@ -68,15 +68,15 @@ fn extreme_duty(edit rng: random.Rng) -> Duty {
 fn compare_whole_ranges(delay_spent: DelaySpent) {
   limits = Limits {
     duty_period: Table([Band { from: 0, limits: [39_000] }], :forbid),
-    flight_time: Table([Band { from: 0, limits: [30_000] }], :forbid),
+    flight_time: :at_most(Table([Band { from: 0, limits: [30_000] }], :forbid)),
     minimum_rest: 500,
     full_rest: 20_000,
     after_landing: 20,
-    duty_7_days: 40_000,
-    duty_14_days: 40_000,
-    duty_28_days: 40_000,
-    flying_28_days: 40_000,
-    flying_365_days: 500_000,
+    duty_7_days: :at_most(40_000),
+    duty_14_days: :at_most(40_000),
+    duty_28_days: :at_most(40_000),
+    flying_28_days: :at_most(40_000),
+    flying_365_days: :at_most(500_000),
     delay_spent,
   }
 
@@ -90,12 +90,12 @@ fn main() {
   year_only = Limits {
     ..airline.limits(),
     duty_period: Table([Band { from: 0, limits: [four_weeks] }], :use_last_column),
-    flight_time: none,
-    duty_7_days: none,
-    duty_14_days: none,
-    duty_28_days: none,
-    flying_28_days: none,
-    flying_365_days: 750 * hour,
+    flight_time: :no_limit,
+    duty_7_days: :no_limit,
+    duty_14_days: :no_limit,
+    duty_28_days: :no_limit,
+    flying_28_days: :no_limit,
+    flying_365_days: :at_most(750 * hour),
   }
 
   duties = airline.duties(duty_count)
@@ -117,10 +117,10 @@ fn main() {
 
   compare(changed, grown, airline.limits())
 
-  compare_widest_table(Limits { ..year_only, flying_365_days: none }, duties[0].recent)
+  compare_widest_table(Limits { ..year_only, flying_365_days: :no_limit }, duties[0].recent)
 
   // Whole pages of duties that all tie.
   alike = List.filled(2 << 16, duties[0])
   compare(alike, Roster.of(alike), airline.limits())
-  compare(alike, Roster.of(alike), Limits { ..year_only, flying_365_days: 0 })
+  compare(alike, Roster.of(alike), Limits { ..year_only, flying_365_days: :at_most(0) })
 }

@@ -1,6 +1,8 @@
 // Draws schemes and plans, and turns them into the package's own types.
 
-import crew_margins { Band, DelaySpent, Duty, Flight, Limits, Minutes, MoreFlights, Recent, Table }
+import crew_margins {
+  Band, DelaySpent, Duty, Flight, Limit, Limits, Minutes, MoreFlights, Recent, Table,
+}
 import random
 import ./plain { Plan, Scheme, Sheet }
 
@@ -88,9 +90,15 @@ pub fn World.plan(edit self) -> Plan {
 
 pub fn duty_of(plan: Plan) -> Duty { Duty(plan.start, plan.flights, plan.rest, plan.recent) }
 
+fn limit_of(minutes: Int?) -> Limit<Minutes> {
+  if minutes is some(most) { :at_most(most) } else { :no_limit }
+}
+
 pub fn limits_of(scheme: Scheme) -> Limits {
-  var flight_time: Table? = none
-  if scheme.flight_time is some(sheet) { flight_time = Table(sheet.bands, sheet.more_flights) }
+  var flight_time: Limit<Table> = :no_limit
+  if scheme.flight_time is some(sheet) {
+    flight_time = :at_most(Table(sheet.bands, sheet.more_flights))
+  }
 
   Limits {
     duty_period: Table(scheme.duty_period.bands, scheme.duty_period.more_flights),
@@ -98,11 +106,11 @@ pub fn limits_of(scheme: Scheme) -> Limits {
     minimum_rest: scheme.minimum_rest,
     full_rest: scheme.full_rest,
     after_landing: scheme.after_landing,
-    duty_7_days: scheme.rolling[0],
-    duty_14_days: scheme.rolling[1],
-    duty_28_days: scheme.rolling[2],
-    flying_28_days: scheme.rolling[3],
-    flying_365_days: scheme.rolling[4],
+    duty_7_days: limit_of(scheme.rolling[0]),
+    duty_14_days: limit_of(scheme.rolling[1]),
+    duty_28_days: limit_of(scheme.rolling[2]),
+    flying_28_days: limit_of(scheme.rolling[3]),
+    flying_365_days: if scheme.rolling[4] is some(most) { :at_most(most) } else { :no_limit },
     delay_spent: scheme.delay_spent,
   }
 }

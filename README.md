@@ -136,7 +136,8 @@ says what it means for a duty to pass, and proved.stet states the rules of NOTES
 leave every other one alone.
 
 **A standby list** has every duty that fails with the delay, once, and no other. It's in the order
-of the table of verdicts above, and ties are in the roster's order.
+of the table of verdicts above, and ties are in the roster's order. A crew that's left off it stays
+within every limit that was given as `:at_most`.
 
 **The inputs.** A duty's totals are those of its flights. Exactly the flights that one crew couldn't
 fly are refused, and so are exactly the tables with no bands, an empty band or two that begin

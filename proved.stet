@@ -59,6 +59,30 @@ pub proof fn standby_has_the_duties_that_would_fail(roster: Roster, limits: Limi
 
 // The rest don't use `passes`, so they'd catch a mistake that it shared with the code.
 
+// Rule 7. A crew that's left off a standby list stays within every limit that the planner gave.
+pub proof fn no_given_limit_is_ignored(roster: Roster, limits: Limits, at: Size, delay: Size) {
+  require at < roster.size
+  claim if roster.check(limits) returns margins and margins.standby(delay) returns list {
+    list.has(at) or is_within_given_limits(roster.duty(at), limits, delay)
+  }
+}
+
+// This matches each limit itself, since `passes` shares `Limit.most` with the code.
+spec fn is_within_given_limits(duty: Duty, limits: Limits, delay: Int) -> Bool {
+  recent = duty.recent
+  worked = duty.period + delay + limits.after_landing
+  flown = duty.flying + if limits.delay_spent is :in_the_air { delay } else { 0 }
+
+  (if limits.duty_7_days is :at_most(most) { recent.duty_7_days + worked <= most })
+    and (if limits.duty_14_days is :at_most(most) { recent.duty_14_days + worked <= most })
+    and (if limits.duty_28_days is :at_most(most) { recent.duty_28_days + worked <= most })
+    and (if limits.flying_28_days is :at_most(most) { recent.flying_28_days + flown <= most })
+    and (if limits.flying_365_days is :at_most(most) { recent.flying_365_days + flown <= most })
+    and if limits.flight_time is :at_most(hours) {
+      hours.limit(duty.start, duty.flight_count) is some(most) and flown <= most
+    }
+}
+
 // A crew is never allowed more delay for having rested less or worked more.
 pub proof fn a_tired_crew_gains_nothing(tired: Duty, fresh: Duty, limits: Limits, delay: Size) {
   require tired.start == fresh.start, tired.flight_count == fresh.flight_count

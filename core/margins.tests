@@ -3,15 +3,15 @@ import ./duties { Duty, Flight, Recent, four_weeks, leap_year }
 import ./keys { Key, minutes_of, rest_unknown, too_many_flights, unpack }
 import ./limits { Limits }
 import ./rosters { Roster }
-import ./samples { fresh, sample_duty, usual_limits }
+import ./samples { fresh, sample_duty, usual_limits, worked_this_week }
 import ./tables { Band, Table }
 
 test "the standby list is worst first, and ties keep the roster's order" {
   margins = Roster.of([
-    sample_duty(),  // 170 spare
-    sample_duty(recent: Recent { ..fresh, duty_7_days: 2950 }),  // 20 spare
-    sample_duty(period: 775),  // 5 over
-    sample_duty(period: 750),  // 20 spare, by a rule that comes earlier
+    sample_duty(),                                // 170 spare
+    sample_duty(recent: worked_this_week(2950)),  // 20 spare
+    sample_duty(period: 775),                     // 5 over
+    sample_duty(period: 750),                     // 20 spare, by a rule that comes earlier
     sample_duty(flight_count: 4),
     sample_duty(rest: 500),  // 100 over
     sample_duty(rest: none),

@@ -1,7 +1,7 @@
 import ./blocks { lanes }
 import ./duties { Flight, Minutes, Recent, four_weeks, leap_year }
 import ./limits { Limit }
-import ./samples { fresh, sample_duty, usual_limits }
+import ./samples { fresh, sample_duty, usual_limits, worked_this_week }
 import ./tables { Band, Table }
 import ./verdicts { Verdict }
 
@@ -17,7 +17,7 @@ test "a duty whose rest becomes unknown loses its margin, in any lane" {
 test "a figure that needs its top bits can come and go, in any lane" {
   var duties = List.filled(3 * lanes, sample_duty()), roster = Roster.of(duties)
   position = each(0..3 * lanes)
-  tired = sample_duty(recent: Recent { ..fresh, duty_7_days: 1 << 14 })
+  tired = sample_duty(recent: worked_this_week(1 << 14))
   for duty in [tired, sample_duty()] {
     duties[position] = duty
     roster.replace(position, duty)

@@ -12,6 +12,11 @@ pub const fresh = Recent {
   flying_365_days: 0,
 }
 
+// A crew whose only recent work was in the last 7 days, and so is in the longer windows too.
+pub fn worked_this_week(minutes: Minutes) -> Recent {
+  Recent { ..fresh, duty_7_days: minutes, duty_14_days: minutes, duty_28_days: minutes }
+}
+
 pub fn usual_limits() -> Limits {
   day = Band { from: 360, limits: [780, 770, 750] }
   night = Band { from: 1020, limits: [660, 630] }

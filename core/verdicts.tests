@@ -1,5 +1,5 @@
 import ./duties { Recent }
-import ./samples { fresh, sample_duty, usual_limits }
+import ./samples { fresh, sample_duty, usual_limits, worked_this_week }
 import ./tables { Band, Table }
 
 fn usual(duty: Duty) -> Verdict { Verdict.of(duty, usual_limits()) }
@@ -33,16 +33,24 @@ test "a short rest shortens the duty, and a long one doesn't lengthen it" {
 }
 
 test "each rolling limit can decide" {
-  expect after(Recent { ..fresh, duty_7_days: 2960 }) == :spare(10, :duty_7_days)
-  expect after(Recent { ..fresh, duty_14_days: 5950 }) == :spare(20, :duty_14_days)
+  expect after(worked_this_week(2960)) == :spare(10, :duty_7_days)
+  expect after(Recent { ..fresh, duty_14_days: 5950, duty_28_days: 5950 })
+    == :spare(20, :duty_14_days)
   expect after(Recent { ..fresh, duty_28_days: 10_800 }) == :over(30, :duty_28_days)
-  expect after(Recent { ..fresh, flying_28_days: 5760 }) == :spare(40, :flying_28_days)
+  expect after(Recent { ..fresh, flying_28_days: 5760, flying_365_days: 5760 })
+    == :spare(40, :flying_28_days)
   expect after(Recent { ..fresh, flying_365_days: 83_750 }) == :spare(50, :flying_365_days)
 }
 
 test "a limit that the airline doesn't have never decides" {
-  limits = Limits { ..usual_limits(), flight_time: :no_limit, duty_7_days: :no_limit }
-  duty = sample_duty(recent: Recent { ..fresh, duty_7_days: 10_000 })
+  limits = Limits {
+    ..usual_limits(),
+    flight_time: :no_limit,
+    duty_7_days: :no_limit,
+    duty_14_days: :no_limit,
+  }
+
+  duty = sample_duty(recent: worked_this_week(10_000))
   expect Verdict.of(duty, limits) == :spare(170, :duty_period)
 }
 
@@ -57,7 +65,8 @@ test "a delay at the gate adds no flight time, but too much flying is still ille
 
 test "of rules that tie, the first decides" {
   expect Verdict.of(sample_duty(), with_flight_limit(370)) == :spare(170, :duty_period)
-  expect after(Recent { ..fresh, duty_14_days: 5970, flying_28_days: 5800 })
+  full_fortnight = Recent { ..fresh, duty_14_days: 5970, duty_28_days: 5970 }
+  expect after(Recent { ..full_fortnight, flying_28_days: 5800, flying_365_days: 5800 })
     == :spare(0, :duty_14_days)
   expect usual(sample_duty(period: 650, rest: 590)) == :over(10, :minimum_rest)
 }

@@ -3,6 +3,7 @@
 
 import crew_margins { Band, Duty, Flight, Limits, Recent, Table, TimeOfDay }
 import random
+import ./windows
 
 pub const hour = 60
 
@@ -60,13 +61,13 @@ pub fn draw_plan(edit rng: random.Rng, flight_count: Size, most_flying: Size) ->
     departs = arrives + rng.between(25, 45)
   }
 
-  recent = Recent {
+  recent = windows.raise_longer(Recent {
     duty_7_days: rng.below(52 * hour),
     duty_14_days: rng.between(30 * hour, 101 * hour),
     duty_28_days: rng.between(80 * hour, 181 * hour),
     flying_28_days: rng.between(30 * hour, 94 * hour),
     flying_365_days: rng.between(500 * hour, 995 * hour),
-  }
+  })
 
   rest: Size? = if rng.chance(0.002) { none } else { rng.between(590, 48 * hour) }
   Plan { start: rng.below(24 * hour), flights, rest, recent }

@@ -6,6 +6,7 @@
 import crew_margins { Band, DelaySpent, Duty, Limits, Margins, Roster, Table }
 import random
 import ./airline { Plan, hour }
+import ./windows
 
 const slips = 100
 const duties_per_change = 250
@@ -41,6 +42,7 @@ fn draw_plan(edit rng: random.Rng) -> Plan {
   if rng.chance(0.14) {
     lands = plan.flights[flight_count - 1].arrives
     plan.recent.duty_7_days = 60 * hour - lands - rng.between(18, 80)
+    plan.recent = windows.raise_longer(plan.recent)
   }
 
   plan

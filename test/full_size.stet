@@ -4,6 +4,7 @@
 import crew_margins { Band, DelaySpent, Duty, Flight, Limits, Recent, Roster, Table, Verdict }
 import random
 import ../demo/airline { hour }
+import ../demo/windows
 
 // This leaves the last block part full.
 const duty_count = 900_001
@@ -53,7 +54,7 @@ fn figure(edit rng: random.Rng, most: Size) -> Int { rng.between(0, most) >> rng
 fn extreme_duty(edit rng: random.Rng) -> Duty {
   departs = figure(edit rng, four_weeks - 1)
   arrives = departs + 1 + figure(edit rng, four_weeks - 1 - departs)
-  recent = Recent {
+  drawn = Recent {
     duty_7_days: figure(edit rng, four_weeks),
     duty_14_days: figure(edit rng, four_weeks),
     duty_28_days: figure(edit rng, four_weeks),
@@ -61,10 +62,12 @@ fn extreme_duty(edit rng: random.Rng) -> Duty {
     flying_365_days: figure(edit rng, leap_year),
   }
 
+  recent = windows.reconcile(edit rng, drawn)
   Duty(rng.below(1440), [Flight { departs, arrives }], figure(edit rng, leap_year), recent)
 }
 
-// Figures from the whole of their ranges, under limits so high that the largest ones decide.
+// Figures from the whole of their ranges, under limits so high that the largest ones decide. A
+// shorter window has a lower limit, or it could only decide by tying with a longer one.
 fn compare_whole_ranges(delay_spent: DelaySpent) {
   limits = Limits {
     duty_period: Table([Band { from: 0, limits: [39_000] }], :forbid),
@@ -72,8 +75,8 @@ fn compare_whole_ranges(delay_spent: DelaySpent) {
     minimum_rest: 500,
     full_rest: 20_000,
     after_landing: 20,
-    duty_7_days: :at_most(40_000),
-    duty_14_days: :at_most(40_000),
+    duty_7_days: :at_most(30_000),
+    duty_14_days: :at_most(35_000),
     duty_28_days: :at_most(40_000),
     flying_28_days: :at_most(40_000),
     flying_365_days: :at_most(500_000),
@@ -110,7 +113,7 @@ fn main() {
   var changed = copy duties, grown = Roster()
   for duty in duties { grown.add(duty) }
   for at in 0..duty_count by 997 {
-    recent = Recent { ..duties[at].recent, flying_365_days: at / 2 }
+    recent = windows.lower_shorter(Recent { ..duties[at].recent, flying_365_days: at / 2 })
     changed[at] = Duty(at % 1440, [Flight { departs: 0, arrives: 1 + at % 3000 }], 720, recent)
     grown.replace(at, changed[at])
   }

@@ -120,3 +120,20 @@ test "the drawn duties reach every kind of verdict" {
   expect seen.size == 2 * Rule.all.size + 2 - 1
   expect not seen.has("spare minimum_rest")
 }
+
+test "the drawn hours reach both ends of each figure's range" {
+  var drawn = List<Recent>()
+  for scale in Scale.all {
+    var world = World(1, scale)
+    for _ in 0..5000 { drawn.push(duty_of(world.plan()).recent) }
+  }
+
+  for end in [0, 28 * 1440] {
+    expect drawn.any(recent => recent.duty_7_days == end)
+    expect drawn.any(recent => recent.duty_14_days == end)
+    expect drawn.any(recent => recent.duty_28_days == end)
+    expect drawn.any(recent => recent.flying_28_days == end)
+  }
+
+  for end in [0, 366 * 1440] { expect drawn.any(recent => recent.flying_365_days == end) }
+}

@@ -4,6 +4,7 @@ import crew_margins {
   Band, DelaySpent, Duty, Flight, Limit, Limits, Minutes, MoreFlights, Recent, Table,
 }
 import random
+import ../demo/windows
 import ./plain { Plan, Scheme, Sheet }
 
 // Every figure is drawn from a few multiples of the unit, give or take a minute. So any rule can
@@ -76,7 +77,7 @@ pub fn World.plan(edit self) -> Plan {
   }
 
   most = if @rng.chance(0.9) { 20 } else { longest }
-  recent = Recent {
+  drawn = Recent {
     duty_7_days: @minutes(0, most),
     duty_14_days: @minutes(0, most),
     duty_28_days: @minutes(0, most),
@@ -84,6 +85,7 @@ pub fn World.plan(edit self) -> Plan {
     flying_365_days: @minutes(0, most) + @most_of_a_year(),
   }
 
+  recent = windows.reconcile(edit @rng, drawn)
   leave = if @rng.chance(0.1) { 1 << @rng.between(15, 33) } else { 0 }
   Plan { start: @time(), flights, rest: @maybe(@minutes(0, 24) + leave), recent }
 }

@@ -1,6 +1,6 @@
 // The limits and duty 0 of README.md's example, with a few figures changed in each test.
 
-import crew_margins { Band, Duty, Flight, Limits, Recent, Roster, Table, Verdict }
+import crew_margins { BadDuty, Band, Duty, Flight, Limits, Recent, Roster, Table, Verdict }
 
 fn example_limits() -> Limits {
   day = Band { from: 6 * 60, limits: [780, 780, 750] }
@@ -55,4 +55,16 @@ test "a limit of 0 is a real limit" {
   limits = Limits { ..example_limits(), duty_14_days: :at_most(0) }
   expect judge(hours([30, 70, 140, 70, 800]), limits)
     == ("illegal by 4840 min (duty in 14 days)", true)
+}
+
+fn refusal(recent: Recent, rest: Size? = 14 * 60) -> Text {
+  _ = duty_after(recent, rest) catch BadDuty(fault) { return "{fault}" }
+  "accepted"
+}
+
+test "a blank figure for 28 days is refused, whether or not the rest is known" {
+  expect judge(hours([45, 95, 185, 70, 800]), example_limits())
+    == ("illegal by 340 min (duty in 28 days)", true)
+  expect refusal(hours([45, 95, 0, 70, 800]), each(some(14 * 60), none))
+    == "recent.duty_14_days is more than recent.duty_28_days"
 }

@@ -51,6 +51,7 @@ pub type Duty {
   pub readonly recent: Recent,
 } where flying <= period
   claim @flying > 0
+  claim could_be_true(@recent)
 
 // The flights have to be in the order that they're flown.
 pub fn Duty.new(start: TimeOfDay, flights: [Flight], rest: Size?, recent: Recent) -> Duty
@@ -92,6 +93,12 @@ pub fn Duty.new(start: TimeOfDay, flights: [Flight], rest: Size?, recent: Recent
   }
 
   Duty { start, flight_count: flights.size, period, flying, rest, recent }
+}
+
+// Whatever was worked in a window was also worked in each longer one.
+spec fn could_be_true(recent: Recent) -> Bool {
+  recent.duty_7_days <= recent.duty_14_days <= recent.duty_28_days
+    and recent.flying_28_days <= recent.flying_365_days
 }
 
 spec fn can_be_flown(flights: [Flight]) -> Bool {

@@ -23,9 +23,6 @@ own scheme.
    consecutive days can also be broken at an earlier landing, if old flying drops out while the crew
    is on the ground. That isn't seen. A planner with such a rule should supply the hours in the
    windows that end at the duty's start, which can only make a margin smaller.
-7. **Should recent hours be checked, or allowed to be unknown?** They're taken as given, even 200
-   hours in 14 days with 0 in 28. Only the rest can be missing, so a 0 that stands for "unknown"
-   counts as a fresh crew. The alternative is to refuse such figures, or give them a verdict.
 
 ## Rules that must always hold
 1. A duty delayed by exactly its reported margin still passes, and one more minute fails.
@@ -35,6 +32,8 @@ own scheme.
 5. The minutes and deciding rules of a whole roster match a plain version exactly.
 6. The standby list has every duty that the delay would break, once, and no other, worst first.
 7. A limit is off only where the caller said `:no_limit`.
+8. No duty can be made with more duty in 7 days than in 14, more in 14 than in 28, or more flying in
+   28 days than in 365.
 
 ## Other rules
 - A limit may be reached exactly. It's broken a minute later.

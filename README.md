@@ -57,9 +57,13 @@ standby for duty 2: rest unknown
 standby for duty 1: 40 min spare (duty period)
 ```
 
+**Recent hours must be known,** and 0 means that none were worked. Only the rest may be unknown. If
+your airline doesn't count some window, repeat the shorter window's figure, or give 0 if there's
+none shorter.
+
 | Call | What it does |
 |-|-|
-| `Duty(start, flights, rest, recent)` | Makes a duty. It fails with `BadDuty` if there are no flights, or one takes no time or overlaps the one before. |
+| `Duty(start, flights, rest, recent)` | Makes a duty. It fails with `BadDuty` if there are no flights, or one takes no time or overlaps the one before, or else if its recent hours contradict each other. |
 | `Table(bands, more_flights)` | Makes a table. It fails with `BadTable` if there are no bands, one is empty or two begin together. |
 | `Roster.of(duties)`, `add(duty)` | Stores duties. Keep the roster between checks. |
 | `roster.replace(position, duty)` | Changes one duty when the schedule changes. |
@@ -87,6 +91,19 @@ Each rolling limit is `:at_most(minutes)` or `:no_limit`, and `flight_time` is `
 `:no_limit`. `:at_most(0)` is a real limit. A program that gives none for one of these, or a value
 that may be none, doesn't compile. Their types are `Limit<Minutes>`, `Limit<YearMinutes>` for the
 year, and `Limit<Table>`.
+
+A duty is refused with `:contradictory_hours(pair)` if a window has more minutes than the longer one
+that contains it, whether or not its rest is known. The pair is the first of these that's at fault.
+
+| `WindowPair` | The refusal's text |
+|-|-|
+| `:duty_7_and_14_days` | recent.duty_7_days is more than recent.duty_14_days |
+| `:duty_14_and_28_days` | recent.duty_14_days is more than recent.duty_28_days |
+| `:flying_28_and_365_days` | recent.flying_28_days is more than recent.flying_365_days |
+
+Equal figures are fine, and flying may exceed duty, since it can include flying for another
+operator. A blank that comes in as 0 isn't caught unless a shorter window has more, so it never is
+in `duty_7_days` or `flying_28_days`.
 
 ## The demo and the benchmarks
     stet build demo/main.stet -o tmp/demo && tmp/demo
@@ -139,10 +156,13 @@ leave every other one alone.
 of the table of verdicts above, and ties are in the roster's order. A crew that's left off it stays
 within every limit that was given as `:at_most`.
 
-**The inputs.** A duty's totals are those of its flights. Exactly the flights that one crew couldn't
-fly are refused, and so are exactly the tables with no bands, an empty band or two that begin
-together. A refusal names the first flight, or a band, that has the fault. A table's limit comes
-from the band that began most recently, and from the column for the number of flights.
+**A duty's** totals are those of its flights. It's refused exactly when one crew couldn't fly them,
+or its recent hours contradict each other in one of the three ways above, so no duty has such hours.
+A refusal names the first flight that's at fault, or if there's none, the first pair of windows.
+
+**A table** is refused exactly when it has no bands, an empty band or two that begin together, and
+the refusal names a band that has the fault. Its limit comes from the band that began most recently,
+and from the column for the number of flights.
 
 **Each of those calls ends, and none panics,** apart from what's checked at run time (below). The
 loops that judge a page's blocks don't allocate. A check does allocate for each page, outside those
@@ -167,4 +187,4 @@ adding to a roster of 2^56 duties, though no machine could hold one.
   (test/importer.sh).
 - A program doesn't compile if it gives none for a limit, or a value that may be none
   (test/no_limit_by_accident.sh).
-- The wording of refusals and verdicts, including the name that each rule is printed by.
+- The wording of refusals and verdicts, including the names that rules and windows are printed by.

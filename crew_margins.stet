@@ -19,6 +19,7 @@ pub type Flight = duties.Flight
 pub type Recent = duties.Recent
 pub type Duty = duties.Duty
 pub type BadDuty = duties.BadDuty
+pub type WindowPair = duties.WindowPair
 
 pub type Band = tables.Band
 pub type MoreFlights = tables.MoreFlights

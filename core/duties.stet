@@ -16,7 +16,9 @@ pub type YearMinutes = Int where 0 <= it <= leap_year
 // Both times are minutes after the duty's start, so midnight and time zones don't come into them.
 pub data Flight { departs: Minutes, arrives: Minutes }
 
-// What was worked before the duty, within each rolling window that ends with it.
+// What was worked before the duty, within each rolling window that ends with it. Every figure
+// has to be known, and 0 means that none were worked. For a window that the airline doesn't count,
+// repeat the shorter window's figure, or give 0 if there's none shorter.
 pub data Recent {
   duty_7_days: Minutes,
   duty_14_days: Minutes,
@@ -25,8 +27,20 @@ pub data Recent {
   flying_365_days: YearMinutes,
 }
 
-// A case holds the position of the flight that's at fault.
-pub type BadDuty = no_flights | takes_no_time(Size) | departs_too_early(Size)
+// A window and the next one that contains it, in the order that they're compared.
+pub table WindowPair     | shorter: Str     | longer: Str {
+  duty_7_and_14_days     | "duty_7_days"    | "duty_14_days"
+  duty_14_and_28_days    | "duty_14_days"   | "duty_28_days"
+  flying_28_and_365_days | "flying_28_days" | "flying_365_days"
+}
+
+pub type BadDuty =
+  | no_flights
+  // These two hold the position of the flight that's at fault.
+  | takes_no_time(Size)
+  | departs_too_early(Size)
+  // The shorter window has more minutes than the longer one.
+  | contradictory_hours(WindowPair)
 
 BadDuty is Shown {
   fn text(self) -> Text {
@@ -34,6 +48,7 @@ BadDuty is Shown {
       :no_flights => "a duty needs at least one flight"
       :takes_no_time(at) => "flights[{at}] doesn't arrive after it departs"
       :departs_too_early(at) => "flights[{at}] departs before the one ahead of it arrives"
+      :contradictory_hours(pair) => "recent.{pair.shorter} is more than recent.{pair.longer}"
     }
   }
 }
@@ -58,7 +73,7 @@ pub fn Duty.new(start: TimeOfDay, flights: [Flight], rest: Size?, recent: Recent
     fails BadDuty {
   claim terminates
   claim never panics
-  claim succeeds == can_be_flown(flights)
+  claim succeeds == (can_be_flown(flights) and could_be_true(recent))
   claim if succeeds {
     result.start == start and result.rest == rest and result.recent == recent
   }
@@ -79,6 +94,13 @@ pub fn Duty.new(start: TimeOfDay, flights: [Flight], rest: Size?, recent: Recent
     is_first_fault(flights, at) and at > 0 and flights[at].departs < flights[at - 1].arrives
   }
 
+  // The hours are only blamed if the flights are sound, and then it's the first pair at fault.
+  claim if fails :contradictory_hours(pair) {
+    can_be_flown(flights) and contradicts(recent, pair) and every earlier: WindowPair {
+      if Int(earlier) < Int(pair) { not contradicts(recent, earlier) }
+    }
+  }
+
   if flights.is_empty() { fail :no_flights }
 
   // Duties are made in bulk, and later ones' flights usually lie just past these in memory.
@@ -92,13 +114,31 @@ pub fn Duty.new(start: TimeOfDay, flights: [Flight], rest: Size?, recent: Recent
     period = flight.arrives
   }
 
+  if first_contradiction(recent) is some(pair) { fail :contradictory_hours(pair) }
+
   Duty { start, flight_count: flights.size, period, flying, rest, recent }
+}
+
+// Flying isn't compared with duty, since it can include flying for another operator.
+fn first_contradiction(recent: Recent) -> WindowPair? {
+  if recent.duty_7_days > recent.duty_14_days { return :duty_7_and_14_days }
+  if recent.duty_14_days > recent.duty_28_days { return :duty_14_and_28_days }
+  if recent.flying_28_days > recent.flying_365_days { return :flying_28_and_365_days }
+  none
 }
 
 // Whatever was worked in a window was also worked in each longer one.
 spec fn could_be_true(recent: Recent) -> Bool {
   recent.duty_7_days <= recent.duty_14_days <= recent.duty_28_days
     and recent.flying_28_days <= recent.flying_365_days
+}
+
+spec fn contradicts(recent: Recent, pair: WindowPair) -> Bool {
+  match pair {
+    :duty_7_and_14_days => recent.duty_7_days > recent.duty_14_days
+    :duty_14_and_28_days => recent.duty_14_days > recent.duty_28_days
+    :flying_28_and_365_days => recent.flying_28_days > recent.flying_365_days
+  }
 }
 
 spec fn can_be_flown(flights: [Flight]) -> Bool {

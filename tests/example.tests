@@ -68,3 +68,17 @@ test "a blank figure for 28 days is refused, whether or not the rest is known" {
   expect refusal(hours([45, 95, 0, 70, 800]), each(some(14 * 60), none))
     == "recent.duty_14_days is more than recent.duty_28_days"
 }
+
+test "equal figures are fine, and so is more flying than duty" {
+  expect judge(hours([30, 30, 30, 70, 70]), example_limits())
+    == ("160 min spare (duty period)", false)
+}
+
+test "a minute's contradiction is refused, and the first fault is the one that's named" {
+  var recent = hours([30, 30, 30, 70, 70])
+  recent.flying_365_days -= 1
+  expect refusal(recent) == "recent.flying_28_days is more than recent.flying_365_days"
+  recent.duty_7_days += 1
+  expect refusal(recent) == "recent.duty_7_days is more than recent.duty_14_days"
+  expect Duty(8 * 60, [], 14 * 60, recent) fails :no_flights
+}

@@ -1,7 +1,7 @@
 // Checks a roster of the size that planners have, in a built program, where the vector instructions
 // are real.
 
-import crew_margins { Band, DelaySpent, Duty, Flight, Limits, Recent, Roster, Table, Verdict }
+import crew_margins { Band, DelaySpent, Duty, Flight, Limits, Recent, Roster, Rule, Table, Verdict }
 import random
 import ../demo/airline { hour }
 import ../demo/windows
@@ -75,8 +75,8 @@ fn compare_whole_ranges(delay_spent: DelaySpent) {
     minimum_rest: 500,
     full_rest: 20_000,
     after_landing: 20,
-    duty_7_days: :at_most(30_000),
-    duty_14_days: :at_most(35_000),
+    duty_7_days: :at_most(38_000),
+    duty_14_days: :at_most(39_000),
     duty_28_days: :at_most(40_000),
     flying_28_days: :at_most(40_000),
     flying_365_days: :at_most(500_000),
@@ -86,6 +86,11 @@ fn compare_whole_ranges(delay_spent: DelaySpent) {
   var rng = random.new(1)
   duties = List.filled_by(150_000, _ => extreme_duty(edit rng))
   compare(duties, Roster.of(duties), limits)
+  for rule in Rule.all {
+    if not duties.any(duty => Verdict.of(duty, limits) is :over(_, worst) and worst == rule) {
+      panic("no duty's worst breach is of {rule.title}")
+    }
+  }
 }
 
 fn main() {

@@ -57,6 +57,11 @@ standby for duty 2: rest unknown
 standby for duty 1: 40 min spare (duty period)
 ```
 
+**Which hours to supply.** `Recent` has the minutes that were worked before the duty, within each
+rolling window that ends with it. Leave out the duty's own minutes, which the package adds. If a
+limit holds over any consecutive days, count the windows that end at the duty's start instead. Old
+hours that drop out during the duty could otherwise hide a breach at an earlier landing.
+
 **Recent hours must be known,** and 0 means that none were worked. Only the rest may be unknown. If
 your airline doesn't count some window, repeat the shorter window's figure, or give 0 if there's
 none shorter.

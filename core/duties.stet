@@ -16,9 +16,11 @@ pub type YearMinutes = Int where 0 <= it <= leap_year
 // Both times are minutes after the duty's start, so midnight and time zones don't come into them.
 pub data Flight { departs: Minutes, arrives: Minutes }
 
-// What was worked before the duty, within each rolling window that ends with it. Every figure
-// has to be known, and 0 means that none were worked. For a window that the airline doesn't count,
-// repeat the shorter window's figure, or give 0 if there's none shorter.
+// What was worked before the duty, within each rolling window that ends with it. If a limit holds
+// over any consecutive days, count the windows that end at the duty's start instead.
+//
+// Every figure has to be known, and 0 means that none were worked. For a window that the airline
+// doesn't count, repeat the shorter window's figure, or give 0 if there's none shorter.
 pub data Recent {
   duty_7_days: Minutes,
   duty_14_days: Minutes,

@@ -1,28 +1,7 @@
 # Notes
 
 ## Open questions
-SPEC.md names no regulation, so these were decided here. An airline should check each against its
-own scheme.
-
-1. **What does a delay move?** The crew reports as planned, and the last flight lands that many
-   minutes late. So the duty keeps its time of day and its rest. If a crew is told to report later,
-   that's a changed duty, which has to be supplied again.
-2. **Is a delay flight time?** Holding is, and waiting at the gate isn't. The planner has to say
-   which to assume. Counting it as flight time never gives a larger margin.
-3. **Which limits are there?** A minimum rest, a duty period and a flight time (both from tables),
-   duty in 7, 14 and 28 days, and flight time in 28 and 365 days. Extensions for split duties,
-   in-flight rest or a commander's discretion aren't modeled. Nor is a minimum rest that depends on
-   the duty before, or the rest that the next duty will need.
-4. **How is a limit adjusted?** A rest that's short of a full one takes the shortfall off the duty
-   period, minute for minute. Recent hours come off the rolling limits, and the work after the last
-   landing comes off the rolling duty limits.
-5. **Does a late duty eat into the same crew's next one?** Not here. Each duty is judged alone, by
-   the rest and the recent hours that were supplied for it. So a standby list leaves out a duty
-   whose rest the delay would cut short, until it's supplied again with that rest.
-6. **When does a rolling window end?** With the duty, and each has one figure. A limit on any 28
-   consecutive days can also be broken at an earlier landing, if old flying drops out while the crew
-   is on the ground. That isn't seen. A planner with such a rule should supply the hours in the
-   windows that end at the duty's start, which can only make a margin smaller.
+None.
 
 ## Rules that must always hold
 1. A duty delayed by exactly its reported margin still passes, and one more minute fails.
@@ -36,7 +15,21 @@ own scheme.
    28 days than in 365.
 
 ## Other rules
+- With a delay, the crew reports as planned, and the last flight lands that many minutes late. So
+  the duty keeps its time of day and its rest. If a crew is told to report later, that's a changed
+  duty, which has to be supplied again.
+- Holding is flight time, and waiting at the gate isn't. The planner has to say which to assume.
+- The limits are a minimum rest, a duty period and a flight time (both from tables), duty in 7, 14
+  and 28 days, and flight time in 28 and 365 days. Extensions for split duties, in-flight rest or a
+  commander's discretion aren't modeled. Nor is a minimum rest that depends on the duty before, or
+  the rest that the next duty will need.
+- A rest that's short of a full one takes the shortfall off the duty period, minute for minute.
+  Recent hours come off the rolling limits, and the work after the last landing comes off the
+  rolling duty limits.
+- Each duty is judged alone, by the rest and the recent hours that were supplied for it. So a
+  standby list leaves out a duty whose rest the delay would cut short, until it's supplied again
+  with that rest.
 - A limit may be reached exactly. It's broken a minute later.
-- Old hours don't drop out of a rolling window while a duty runs late.
+- Each rolling window has one figure, so old hours don't drop out of it while a duty runs late.
 - If a duty's rest is unknown, that's reported whatever else is wrong. Next comes a number of flights
   that a table forbids.

@@ -4,15 +4,19 @@
 None.
 
 ## Rules that must always hold
-1. A duty delayed by exactly its reported margin still passes, and one more minute fails.
-2. The rule that's reported is one that the extra minute breaks.
+1. A duty delayed by exactly its reported margin breaks no limit of its own, or of any acceptable
+   later duty in its line. One more minute breaks one.
+2. The extra minute breaks the reported rule of the reported duty.
 3. A duty with missing rest data is never declared acceptable.
 4. A duty that breaks a limit as planned is never given a margin.
 5. The minutes and deciding rules of a whole roster match a plain version exactly.
-6. The standby list has every duty that the delay would break, once, and no other, worst first.
+6. The standby list has every duty whose delay would break it or an acceptable later duty in its
+   line, once, and no other, worst first.
 7. A limit is off only where the caller said `:no_limit`.
 8. No duty can be made with more duty in 7 days than in 14, more in 14 than in 28, or more flying in
    28 days than in 365.
+9. Putting duties in a line never gives one a larger margin, or takes one off a standby list.
+10. A duty is in at most one line, once. A line that's refused changes nothing.
 
 ## Other rules
 - With a delay, the crew reports as planned, and the last flight lands that many minutes late. So
@@ -21,15 +25,24 @@ None.
 - Holding is flight time, and waiting at the gate isn't. The planner has to say which to assume.
 - The limits are a minimum rest, a duty period and a flight time (both from tables), duty in 7, 14
   and 28 days, and flight time in 28 and 365 days. Extensions for split duties, in-flight rest or a
-  commander's discretion aren't modeled. Nor is a minimum rest that depends on the duty before, or
-  the rest that the next duty will need.
+  commander's discretion aren't modeled. Nor is a minimum rest that depends on the duty before.
 - A rest that's short of a full one takes the shortfall off the duty period, minute for minute.
   Recent hours come off the rolling limits, and the work after the last landing comes off the
   rolling duty limits.
-- Each duty is judged alone, by the rest and the recent hours that were supplied for it. So a
-  standby list leaves out a duty whose rest the delay would cut short, until it's supplied again
-  with that rest.
+- A duty in no line is judged alone, by the rest and the recent hours that were supplied for it.
+- In a line, one duty is late and the rest run as planned. Their supplied rest and hours are taken
+  to count the earlier duties as planned, and times of day aren't compared.
+- The next duty's rest shrinks by the delay, and a rest below 0 breaks even a minimum of 0. If that
+  duty isn't acceptable as planned, the shorter rest doesn't pass on to the one after it.
+- Every later duty's recent duty hours grow by the delay, and so do its flying hours if the delay is
+  spent in the air. If the gap to it is longer than a window, that window grows by the delay less
+  the difference, and never by less than 0.
+- The gap to a later duty is all the rests after the late duty up to that one, plus the period and
+  the work after landing of each duty between, acceptable or not.
+- In following a delay, an unknown rest counts as 0, and one of over four weeks as four weeks.
+- A later duty that isn't acceptable as planned sets no limit, but those after it still do.
+- A line of no duties is accepted and does nothing. A line of one keeps its duty out of other lines.
 - A limit may be reached exactly. It's broken a minute later.
-- Each rolling window has one figure, so old hours don't drop out of it while a duty runs late.
+- Each rolling window has one figure, so old hours don't drop out of it while its duty runs late.
 - If a duty's rest is unknown, that's reported whatever else is wrong. Next comes a number of flights
   that a table forbids.

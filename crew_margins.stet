@@ -5,6 +5,7 @@ pub module
 
 import ./core/duties
 import ./core/limits
+import ./core/lines
 import ./core/margins
 import ./core/rosters
 import ./core/tables
@@ -33,4 +34,5 @@ pub type Rule = limits.Rule
 pub type Verdict = verdicts.Verdict
 
 pub type Roster = rosters.Roster
+pub type BadLine = lines.BadLine
 pub type Margins = margins.Margins

@@ -3,12 +3,13 @@
 import ./duties { Duty }
 import ./kernel { Rulebook }
 import ./limits { Limits }
+import ./lines { BadLine, Lines }
 import ./margins { Margins }
 import ./pages { Page, fill_of, page_fills, page_size }
 import ./verdicts { Verdict }
 
 // A roster knows its duties by their positions, which count from 0 in the order they were added.
-pub type Roster { pages: List<Page>, pub readonly size: Size }
+pub type Roster { pages: List<Page>, pub readonly size: Size, lines: Lines }
   where pages.size == size.ceil_div(page_size)
   claim every number, page in @pages { page.duties.size == fill_of(number, @size) }
 
@@ -22,7 +23,7 @@ pub spec fn Roster.duty(self, position: Int) -> Duty {
 pub fn Roster.new() -> Roster {
   claim result.size == 0
 
-  Roster { pages: [], size: 0 }
+  Roster { pages: [], size: 0, lines: Lines() }
 }
 
 pub fn Roster.of(duties: [Duty]) -> Roster {
@@ -49,7 +50,7 @@ pub fn Roster.of(duties: [Duty]) -> Roster {
     }
   })
 
-  Roster { pages, size: duties.size }
+  Roster { pages, size: duties.size, lines: Lines() }
 }
 
 pub inline fn Roster.add(edit self, duty: Duty) {
@@ -66,7 +67,7 @@ pub inline fn Roster.add(edit self, duty: Duty) {
 
 fn roster_is_full() -> never { panic("a roster holds at most 2^56 duties") }
 
-// Puts a changed duty in the place of the one at that position.
+// Puts a changed duty in the place of the one at that position, and in its place in any line.
 pub inline fn Roster.replace(edit self, position: Size, duty: Duty) {
   require position < @size
   claim terminates
@@ -75,6 +76,17 @@ pub inline fn Roster.replace(edit self, position: Size, duty: Duty) {
   claim every at in 0..@size { at == position or @duty(at) == (old self).duty(at) }
 
   @pages[position / page_size].put(position % page_size, duty)
+}
+
+// Says that one crew flies the duties at these positions, in this order. A refusal names the first
+// position that's at fault, and changes nothing.
+pub fn Roster.add_line(edit self, positions: [Size]) fails BadLine { @lines.add(positions, @size) }
+
+// Dissolves the whole line that the duty at that position is in, if it's in one.
+pub fn Roster.dissolve_line(edit self, position: Size) {
+  require position < @size
+
+  @lines.dissolve(position)
 }
 
 // Gives each duty the verdict that `Verdict.of` would.

@@ -2,7 +2,7 @@
 
 import crew_margins { BadDuty, Band, Duty, Flight, Limits, Recent, Roster, Table, Verdict }
 
-fn example_limits() -> Limits {
+pub fn example_limits() -> Limits {
   day = Band { from: 6 * 60, limits: [780, 780, 750] }
   night = Band { from: 17 * 60, limits: [660, 660, 630] }
   Limits {
@@ -20,10 +20,10 @@ fn example_limits() -> Limits {
   }
 }
 
-const flights = [Flight { departs: 60, arrives: 300 }, Flight { departs: 360, arrives: 620 }]
+pub const flights = [Flight { departs: 60, arrives: 300 }, Flight { departs: 360, arrives: 620 }]
 
 // The hours are in the order of Recent's fields.
-fn hours(figures: [Int; 5]) -> Recent {
+pub fn hours(figures: [Int; 5]) -> Recent {
   Recent {
     duty_7_days: figures[0] * 60,
     duty_14_days: figures[1] * 60,

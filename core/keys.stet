@@ -35,7 +35,7 @@ pub spec fn key_for(duty: Duty, limits: Limits) -> Key {
   claim unpack(result) == Verdict.of(duty, limits)
 
   match Verdict.of(duty, limits) {
-    :spare(minutes, rule) => i32(minutes * one_minute + Int(rule))
+    :spare(minutes, rule) | :knock_on(minutes, rule, _) => i32(minutes * one_minute + Int(rule))
     :over(minutes, rule) => i32(-minutes * one_minute + Int(rule))
     :too_many_flights => too_many_flights
     :rest_unknown => rest_unknown

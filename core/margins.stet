@@ -2,8 +2,10 @@
 
 import parallel
 import ./codes { Counts, bucket_count }
+import ./duties { four_weeks }
 import ./kernel { Rulebook, judge }
-import ./keys { fewest_minutes }
+import ./keys { fewest_minutes, pack }
+import ./limits { Rule }
 import ./orders { Order }
 import ./pages { Page, fill_of, page_fills, page_size }
 import ./ranking { Ranking, minutes_at }
@@ -17,8 +19,13 @@ must only panic explicitly
 const ranked_delay = 4 * 60
 
 // It stays as it was when the roster was checked, whatever happens to the roster afterward.
-pub type Margins { sheets: List<Sheet>, count: Size, ranking: Ranking }
-  where sheets.size == count.ceil_div(page_size)
+pub type Margins {
+  sheets: List<Sheet>,
+  count: Size,
+  ranking: Ranking,
+  // For each duty, the later one that decides its margin. It ends at the last duty that has one.
+  deciders: List<Size?> = [],
+} where sheets.size == count.ceil_div(page_size)
   claim every page, sheet in @sheets { sheet.codes.size == fill_of(page, @count) }
   claim @ranking.ranks(@sheets, ranked_delay)
 
@@ -49,6 +56,25 @@ internal fn Margins.of(pages: [Page], count: Size, book: Rulebook) -> Margins {
   }
 }
 
+// The duty at `position` has only these minutes to spare, because of a rule of the one at `later`.
+pub data KnockOn { position: Size, minutes: Size where it < four_weeks, rule: Rule, later: Size }
+
+// Puts these in the place of their duties' own verdicts, and ranks the duties again.
+internal fn Margins.with_knock_ons(take self, knock_ons: [KnockOn]) -> Margins {
+  proved require every knock_on in knock_ons { knock_on.position < @size() }
+
+  count = @count
+  var sheets = take @sheets, deciders = take @deciders
+  for KnockOn { position, minutes, rule, later } in knock_ons {
+    sheets[position / page_size].put(position % page_size, pack(i32(minutes), rule))
+    deciders.grow_to(position + 1, none)
+    deciders[position] = later
+  }
+
+  ranking = Ranking.of(sheets, ranked_delay)
+  Margins { sheets, count, ranking, deciders }
+}
+
 pub fn Margins.size(self) -> Size { @count }
 
 // Returns the verdict of the duty at that position in the roster.
@@ -57,7 +83,12 @@ pub fn Margins.verdict(self, position: Size) -> Verdict {
   claim terminates
   claim never panics
 
-  @sheets[position / page_size].verdict(position % page_size)
+  verdict = @sheets[position / page_size].verdict(position % page_size)
+  if @deciders.get(position) is some(some(later)) and verdict is :spare(minutes, rule) {
+    return :knock_on(minutes, rule, later)
+  }
+
+  verdict
 }
 
 // Returns the positions of the duties that can't absorb the delay, worst first. That's those with
@@ -89,7 +120,7 @@ spec fn urgency(verdict: Verdict) -> (Int, Int) {
     :rest_unknown => (0, 0)
     :too_many_flights => (1, 0)
     :over(minutes, _) => (2, -minutes)
-    :spare(minutes, _) => (3, minutes)
+    :spare(minutes, _) | :knock_on(minutes, _, _) => (3, minutes)
   }
 }
 
@@ -99,6 +130,6 @@ spec fn ranks_as(verdict: Verdict, minutes: Int) -> Bool {
     :rest_unknown => minutes == fewest_minutes - 2
     :too_many_flights => minutes == fewest_minutes - 1
     :over(excess, _) => fewest_minutes <= minutes < 0 and minutes == -excess
-    :spare(spare, _) => minutes == spare
+    :spare(spare, _) | :knock_on(spare, _, _) => minutes == spare
   }
 }

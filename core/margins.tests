@@ -88,6 +88,20 @@ test "minutes are exact and in order at the ends of what a code holds and of wha
   expect margins.standby(delay) == ranked.filter(at => spares[at] < delay)
 }
 
+test "a knock-on ranks with the other margins, whether or not its minutes fit in a code" {
+  minutes = each(1, ranked_delay, 2046, 2047, 2048, 30_000)
+  own = [minutes, 40_000, minutes, minutes - 1].map(spare => with_spare(spare))
+  margins = Roster.of(own)
+    .check(year_only())
+    .with_knock_ons([KnockOn { position: 1, minutes, rule: :duty_7_days, later: 0 }])
+
+  expect margins.verdict(0) == :spare(minutes, :flying_365_days)
+  expect margins.verdict(1) == :knock_on(minutes, :duty_7_days, 0)
+  expect margins.verdict(2) == :spare(minutes, :flying_365_days)
+  expect margins.standby(minutes) == [3]
+  expect margins.standby(minutes + 1) == [3, 0, 1, 2]
+}
+
 fn margins_of(keys: [Key]) -> Margins {
   sheets =
     keys.chunks(page_size).map(page => { Sheet.of(page.map(key => u16(encode(key))), copy page) })

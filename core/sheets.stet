@@ -55,6 +55,18 @@ pub fn Sheet.key(self, offset: Size) -> Key {
   decode(@codes[offset]) else @far_keys[offset]
 }
 
+internal fn Sheet.put(edit self, offset: Size, key: Key) {
+  require offset < @codes.size
+
+  code = u16(encode(key))
+  if decode(code) is none {
+    @far_keys.grow_to(@codes.size, 0)
+    @far_keys[offset] = key
+  }
+
+  @codes[offset] = code
+}
+
 // What a duty is ranked by.
 pub spec fn Sheet.minutes(self, offset: Int) -> Int {
   opaque

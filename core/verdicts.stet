@@ -5,10 +5,13 @@ import ./limits { Limits, Rule, breach, is_forbidden, keeps, passes }
 
 must only panic explicitly
 
-// Only `spare` means that a duty is acceptable.
+// Only `spare` and `knock_on` mean that a duty is acceptable.
 pub type Verdict =
   // It can land this many minutes late. One more would break the rule.
   | spare(Size, Rule)
+  // It can land this many minutes late. One more would make a later duty of its line break the
+  // rule. That duty's position in the roster comes last.
+  | knock_on(Size, Rule, Size)
   // As planned, it breaks the rule by this many minutes, and no other rule by more.
   | over(Size, Rule)
   // One of the tables forbids that many flights at that time of day.
@@ -20,6 +23,7 @@ Verdict is Shown {
   fn text(self) -> Text {
     match self {
       :spare(minutes, rule) => "{minutes} min spare ({rule.title})"
+      :knock_on(minutes, rule, later) => "{minutes} min spare ({rule.title} of duty {later})"
       :over(minutes, rule) => "illegal by {minutes} min ({rule.title})"
       :too_many_flights => "too many flights"
       :rest_unknown => "rest unknown"
@@ -27,9 +31,10 @@ Verdict is Shown {
   }
 }
 
-// Returns whether the duty is still legal if its last flight lands `delay` minutes late.
+// Returns whether the duty is still legal if its last flight lands `delay` minutes late, and so are
+// the acceptable ones after it in its line.
 pub fn Verdict.absorbs(self, delay: Size) -> Bool {
-  self is :spare(minutes, _) and delay <= minutes
+  self is :spare(minutes, _) | :knock_on(minutes, _, _) and delay <= minutes
 }
 
 // Judges a single duty.
@@ -42,6 +47,7 @@ pub fn Verdict.of(duty: Duty, limits: Limits) -> Verdict {
   }
 
   claim if result is :over(minutes, rule) { minutes > 0 and not keeps(rule, duty, limits, 0) }
+  claim result is not :knock_on(_, _, _)
   claim (result is :rest_unknown) == (duty.rest is none)
   claim (result is :too_many_flights) == (duty.rest is not none and is_forbidden(duty, limits))
 

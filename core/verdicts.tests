@@ -90,11 +90,14 @@ test "an unknown rest is never acceptable, even where no rest is required" {
 test "only spare minutes absorb a delay" {
   expect Verdict.spare(15, :duty_period).absorbs(15)
   expect not Verdict.spare(15, :duty_period).absorbs(16)
+  expect Verdict.knock_on(15, :minimum_rest, 99).absorbs(15)
+  expect not Verdict.knock_on(15, :minimum_rest, 99).absorbs(16)
   expect not each(Verdict.over(1, :duty_period), :too_many_flights, :rest_unknown).absorbs(0)
 }
 
 test "a verdict reads as words" {
   expect "{Verdict.spare(15, :duty_7_days)}" == "15 min spare (duty in 7 days)"
+  expect "{Verdict.knock_on(90, :minimum_rest, 1)}" == "90 min spare (minimum rest of duty 1)"
   expect "{Verdict.over(5, :minimum_rest)}" == "illegal by 5 min (minimum rest)"
   expect "{Verdict.too_many_flights}, {Verdict.rest_unknown}" == "too many flights, rest unknown"
 }

@@ -72,7 +72,7 @@ fn read_verdicts(margins: Margins, positions: [Size], edit tally: Tally) {
   for at in positions {
     tally.note(
       at + match margins.verdict(at) {
-        :spare(minutes, rule) => minutes * 8 + Int(rule)
+        :spare(minutes, rule) | :knock_on(minutes, rule, _) => minutes * 8 + Int(rule)
         :over(minutes, rule) => -minutes * 8 + Int(rule)
         :too_many_flights => 1
         :rest_unknown => 2

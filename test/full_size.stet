@@ -17,7 +17,7 @@ fn place_in_line(verdict: Verdict) -> (Int, Int) {
     :rest_unknown => (0, 0)
     :too_many_flights => (1, 0)
     :over(minutes, _) => (2, -minutes)
-    :spare(minutes, _) => (3, minutes)
+    :spare(minutes, _) | :knock_on(minutes, _, _) => (3, minutes)
   }
 }
 

@@ -109,6 +109,7 @@ test "the drawn duties reach every kind of verdict" {
     for _ in 0..20 {
       seen.add(match Verdict.of(duty_of(world.plan()), limits) {
         :spare(_, rule) => "spare {rule}"
+        :knock_on(_, _, _) => panic("a single duty has no later one")
         :over(_, rule) => "over {rule}"
         :too_many_flights => "too many flights"
         :rest_unknown => "rest unknown"

@@ -74,7 +74,9 @@ pub fn plain_standby(verdicts: [Verdict], delay: Int) -> List<Int> {
       :rest_unknown => unknown.push(position)
       :too_many_flights => forbidden.push(position)
       :over(minutes, _) => short.push((-minutes, position))
-      :spare(minutes, _) => if minutes < delay { short.push((minutes, position)) }
+      :spare(minutes, _) | :knock_on(minutes, _, _) => if minutes < delay {
+        short.push((minutes, position))
+      }
     }
   }
 

@@ -56,6 +56,13 @@ pub spec fn Packed.figure(self, figure: Figure) -> Int {
   Int(low | (bits(@top, figure.top_shift, figure.top_width) << figure.width))
 }
 
+pub inline fn Packed.get(self, figure: Figure) -> Int {
+  claim result == @figure(figure)
+
+  low = bits(@words[figure.word], figure.shift, figure.width)
+  Int(low | (bits(@top, figure.top_shift, figure.top_width) << figure.width))
+}
+
 pub inline fn Packed.of(duty: Duty) -> Packed {
   claim result.holds(duty)
 

@@ -5,7 +5,7 @@ import masks
 import cpu/simd
 import ./blocks { Block, Row, Rows, lanes, unknown_rest }
 import ./codes { Code, Counts, are_counts_of, count_codes, encode, far_above, far_below, is_far }
-import ./duties { Duty, four_weeks, leap_year }
+import ./duties { Duty, TimeOfDay, four_weeks, leap_year }
 import ./grids { Grid, Layout, forbidden, is_cell_for }
 import ./keys { Key, LaneKey, key_for, one_minute, pack }
 import ./limits { Limits }
@@ -72,6 +72,14 @@ pub fn Rulebook.of(limits: Limits) -> Rulebook {
   claim result.limits == limits
 
   Rulebook { grid: Grid.of(limits), caps: Caps.of(limits), limits: proof_only(limits) }
+}
+
+// Looks up one duty's figure in the duty period's table, which mustn't forbid it.
+internal inline fn Rulebook.longest_period(self, start: TimeOfDay, flight_count: Size) -> Int {
+  proved require 1 <= flight_count <= four_weeks
+  claim if @limits.duty_period.limit(start, flight_count) is some(most) { result == most }
+
+  Int(@grid.cells[Int(@grid.layout.index(u32(start), u32(flight_count)))] & 0xffff)
 }
 
 // The key that a lane has to come to. A spare one is blank, so its rest is unknown.

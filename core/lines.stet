@@ -23,6 +23,23 @@ pub type Lines { by_position: Map<Size, Line> = Map() }
 
 pub fn Lines.new() -> Lines { Lines {} }
 
+// The line that a position is in. It's empty if there's none.
+pub spec fn Lines.line(self, position: Int) -> [Size] {
+  if @by_position.get(position) is some(line) { line.value } else { [] }
+}
+
+pub fn Lines.is_empty(self) -> Bool { @by_position.is_empty() }
+
+// Returns each line once.
+pub fn Lines.all(self) -> List<Line> {
+  var lines = List<Line>()
+  for position, line in @by_position {
+    if line.value[0] == position { lines.push(line) }
+  }
+
+  lines
+}
+
 pub fn Lines.add(edit self, positions: [Size], roster_size: Size) fails BadLine {
   var seen = Set<Size>()
   for position in positions {

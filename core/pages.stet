@@ -55,6 +55,19 @@ pub fn Page.new(room: Size) -> Page {
   Page { blocks, tops: [], duties: proof_only([]) }
 }
 
+internal inline fn Page.packed(self, offset: Size) -> Packed {
+  proved require offset < @duties.size
+  claim result.holds(@duties[offset])
+
+  (at, lane) = (offset / lanes, offset % lanes)
+  var packed = Packed { top: if at < @tops.size { @tops[at][lane] } else { 0 } }
+  for word in 0..words_per_duty {
+    packed.words[word] = @blocks[at].words[lane * words_per_duty + word]
+  }
+
+  packed
+}
+
 // `offset` is the number of duties that the page has so far.
 internal inline fn Page.add(edit self, offset: Size, duty: Duty) {
   proved require offset == @duties.size and offset < page_size

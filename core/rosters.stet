@@ -1,10 +1,13 @@
 // Many duties, kept in the form that the vector code reads.
 
+import parallel
 import ./duties { Duty }
 import ./kernel { Rulebook }
+import ./knock_ons { Bound, tightest_bounds }
 import ./limits { Limits }
 import ./lines { BadLine, Lines }
-import ./margins { Margins }
+import ./links { Link }
+import ./margins { KnockOn, Margins }
 import ./pages { Page, fill_of, page_fills, page_size }
 import ./verdicts { Verdict }
 
@@ -19,6 +22,9 @@ pub spec fn Roster.duty(self, position: Int) -> Duty {
 
   @pages[position / page_size].duties[position % page_size]
 }
+
+// The positions of the duties in that one's line, in the order flown. It's empty if it's in none.
+pub spec fn Roster.line(self, position: Int) -> [Size] { @lines.line(position) }
 
 pub fn Roster.new() -> Roster {
   claim result.size == 0
@@ -89,12 +95,45 @@ pub fn Roster.dissolve_line(edit self, position: Size) {
   @lines.dissolve(position)
 }
 
-// Gives each duty the verdict that `Verdict.of` would.
+// Gives each duty the verdict that `Verdict.of` would, unless a later duty in its line leaves it
+// fewer minutes to spare.
 pub fn Roster.check(self, limits: Limits) -> Margins {
   claim terminates
   claim never panics
   claim result.size() == @size
-  claim every at in 0..@size { result.verdict(at) == Verdict.of(@duty(at), limits) }
+  claim every at in 0..@size {
+    if @line(at).is_empty() { result.verdict(at) == Verdict.of(@duty(at), limits) }
+  }
 
-  Margins.of(@pages, @size, Rulebook.of(limits))
+  book = Rulebook.of(limits)
+  alone = Margins.of(@pages, @size, book)
+  if @lines.is_empty() { return alone }
+
+  found = parallel.map(@lines.all(), line => @knock_ons(line.value, alone, book, limits))
+  alone.with_knock_ons(found.flat_map(knock_ons => knock_ons))
+}
+
+// Finds the duties of one line whose margins a later duty decides. In a tie, their own limits do.
+fn Roster.knock_ons(
+  self,
+  line: [Size],
+  alone: Margins,
+  book: Rulebook,
+  limits: Limits,
+) -> List<KnockOn> {
+  links = line.map(position => {
+    packed = @pages[position / page_size].packed(position % page_size)
+    Link.of(packed, alone.verdict(position).absorbs(0), book, limits)
+  })
+
+  var knock_ons = List<KnockOn>()
+  for late, bound in tightest_bounds(links) {
+    if bound is some(Bound { minutes, later, rule })
+        and alone.verdict(line[late]) is :spare(own, _)
+        and minutes < own {
+      knock_ons.push(KnockOn { position: line[late], minutes, rule, later: line[later] })
+    }
+  }
+
+  knock_ons
 }

@@ -1,13 +1,22 @@
 // What a line needs to know of each of its duties.
 
-import ./blocks { Packed }
-import ./duties { Minutes, YearMinutes }
+import ./blocks { Figure, Packed }
+import ./duties { Minutes, YearMinutes, four_weeks }
 import ./kernel { Rulebook }
 import ./limits { Limits, Rule }
 
 must only panic explicitly
 
+// A duty takes at least a minute, so no margin is as long as four weeks.
+pub type Margin = Int where 0 <= it < four_weeks
+
 pub data Link {
+  // An unknown rest counts as 0.
+  rest: Minutes,
+  // The period, and the work after landing.
+  worked: Int where 0 <= it <= 2 * four_weeks,
+  // What it has to spare alone. It's 0 if it isn't acceptable, so that no later duty can lower it.
+  margin: Margin = 0,
   // For each rule, how many of an earlier duty's late minutes it can take before it breaks. It's
   // none if they can't break it, or if the duty isn't acceptable as planned.
   rooms: [YearMinutes?; Rule.all.size] = [none; Rule.all.size],
@@ -15,19 +24,38 @@ pub data Link {
 
 pub fn Link.room(self, rule: Rule) -> YearMinutes? { @rooms[Int(rule)] }
 
+// `margin` is none if the duty isn't acceptable.
 internal inline fn Link.of(
   packed: Packed,
-  is_acceptable: Bool,
+  margin: Margin?,
   book: Rulebook,
   limits: Limits,
 ) -> Link {
-  rest: Minutes = max(packed.get(:rest_plus_one) - 1, 0)
-  period = packed.get(:flying) + packed.get(:on_the_ground)
-  var link = Link {}
-  if not is_acceptable { return link }
+  rest = max(packed.get(:rest_plus_one) - 1, 0)
+  flown = packed.get(:flying)
+  period = flown + packed.get(:on_the_ground)
+  worked = period + limits.after_landing
+  var link = Link { rest, worked }
+  link.margin = margin else return link
 
   longest = book.longest_period(packed.get(:start), packed.get(:flight_count))
-  link.rooms[Int(Rule.minimum_rest)] = rest - limits.minimum_rest
-  link.rooms[Int(Rule.duty_period)] = longest - period + rest - limits.full_rest
+  link.allow(:minimum_rest, rest, limits.minimum_rest)
+  link.allow(:duty_period, longest + rest - limits.full_rest, period)
+  link.allow(:duty_7_days, limits.duty_7_days.most(), packed.get(:duty_7_days) + worked)
+  link.allow(:duty_14_days, limits.duty_14_days.most(), packed.get(:duty_14_days) + worked)
+  link.allow(:duty_28_days, limits.duty_28_days.most(), packed.get(:duty_28_days) + worked)
+  if limits.delay_spent is :in_the_air {
+    link.allow(:flying_28_days, limits.flying_28_days.most(), packed.get(:flying_28_days) + flown)
+    link.allow(
+      :flying_365_days,
+      limits.flying_365_days.most(),
+      packed.get(:flying_365_days) + flown,
+    )
+  }
+
   link
+}
+
+inline fn Link.allow(edit self, rule: Rule, allowed: Int?, used: Int) {
+  if allowed is some(most) { @rooms[Int(rule)] = most - used }
 }

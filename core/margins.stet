@@ -2,10 +2,10 @@
 
 import parallel
 import ./codes { Counts, bucket_count }
-import ./duties { four_weeks }
 import ./kernel { Rulebook, judge }
 import ./keys { fewest_minutes, pack }
 import ./limits { Rule }
+import ./links { Margin }
 import ./orders { Order }
 import ./pages { Page, fill_of, page_fills, page_size }
 import ./ranking { Ranking, minutes_at }
@@ -57,7 +57,7 @@ internal fn Margins.of(pages: [Page], count: Size, book: Rulebook) -> Margins {
 }
 
 // The duty at `position` has only these minutes to spare, because of a rule of the one at `later`.
-pub data KnockOn { position: Size, minutes: Size where it < four_weeks, rule: Rule, later: Size }
+pub data KnockOn { position: Size, minutes: Margin, rule: Rule, later: Size }
 
 // Puts these in the place of their duties' own verdicts, and ranks the duties again.
 internal fn Margins.with_knock_ons(take self, knock_ons: [KnockOn]) -> Margins {

@@ -113,7 +113,7 @@ pub fn Roster.check(self, limits: Limits) -> Margins {
   alone.with_knock_ons(found.flat_map(knock_ons => knock_ons))
 }
 
-// Finds the duties of one line whose margins a later duty decides. In a tie, their own limits do.
+// Finds the duties of one line whose margins a later duty decides.
 fn Roster.knock_ons(
   self,
   line: [Size],
@@ -123,14 +123,13 @@ fn Roster.knock_ons(
 ) -> List<KnockOn> {
   links = line.map(position => {
     packed = @pages[position / page_size].packed(position % page_size)
-    Link.of(packed, alone.verdict(position).absorbs(0), book, limits)
+    margin: Size? = if alone.verdict(position) is :spare(minutes, _) { minutes } else { none }
+    Link.of(packed, margin, book, limits)
   })
 
   var knock_ons = List<KnockOn>()
   for late, bound in tightest_bounds(links) {
-    if bound is some(Bound { minutes, later, rule })
-        and alone.verdict(line[late]) is :spare(own, _)
-        and minutes < own {
+    if bound is some(Bound { minutes, later, rule }) {
       knock_ons.push(KnockOn { position: line[late], minutes, rule, later: line[later] })
     }
   }

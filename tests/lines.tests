@@ -1,9 +1,10 @@
 // Lines of copies of duty 0 of README.md's example, which alone has 160 minutes to spare.
 
-import crew_margins { BadLine, Duty, Limits, Margins, Recent, Roster }
+import crew_margins { BadLine, Duty, Limits, Margins, Recent, Roster, Rule }
 import ./example { example_limits, flights, hours }
 
 const steady = hours([30, 70, 140, 70, 800])
+const busy = Recent { ..steady, duty_7_days: 2910 }  // Alone, that leaves 50 minutes.
 
 fn duty(rest: Size? = 14 * 60, recent: Recent = steady, start: Int = 8 * 60) -> Duty {
   Duty(start, flights, rest, recent)
@@ -117,4 +118,74 @@ test "a replaced duty keeps its place in its line, and an earlier check stays as
   roster.dissolve_line(1)
   expect words(roster.check(example_limits()))[0] == "160 min spare (duty period)"
   expect words(first)[0] == "90 min spare (minimum rest of duty 1)"
+}
+
+test "late minutes reach a later duty's week, until the gap is longer than the week" {
+  (rest, verdict) = each(
+    (8639, "50 min spare (duty in 7 days of duty 2)"),
+    (8640, "50 min spare (duty in 7 days of duty 2)"),
+    (8641, "51 min spare (duty in 7 days of duty 2)"),
+    (8670, "80 min spare (duty in 7 days of duty 2)"),
+    (8750, "160 min spare (duty period)"),
+  )
+
+  margins = check_line([duty(), duty(rest: 800), duty(rest, busy)])
+  expect words(margins)
+    == [verdict, "50 min spare (duty in 7 days of duty 2)", "50 min spare (duty in 7 days)"]
+  expect margins.standby(51) == if rest <= 8640 { [0, 1, 2] } else { [1, 2] }
+}
+
+test "each window has its own length" {
+  off = Limits {
+    ..example_limits(),
+    duty_7_days: :no_limit,
+    duty_28_days: :no_limit,
+    flying_28_days: :no_limit,
+    flying_365_days: :no_limit,
+  }
+
+  // Each of these leaves a steady crew 25 minutes.
+  (limits, rule, days) = each(
+    (Limits { ..off, duty_7_days: :at_most(30 * 60 + 665) }, Rule.duty_7_days, 7),
+    (Limits { ..off, duty_14_days: :at_most(70 * 60 + 665) }, Rule.duty_14_days, 14),
+    (Limits { ..off, duty_28_days: :at_most(140 * 60 + 665) }, Rule.duty_28_days, 28),
+    (Limits { ..off, flying_28_days: :at_most(70 * 60 + 525) }, Rule.flying_28_days, 28),
+    (Limits { ..off, flying_365_days: :at_most(800 * 60 + 525) }, Rule.flying_365_days, 365),
+  )
+
+  // Each duty takes a whole day with its rest, so the gap to the last is 10 minutes too long.
+  fresh = duty(800, hours([0; 5]))
+  margins = check_line(List.filled(days + 1, fresh) + [duty(rest: 10 + 1440)], limits)
+  expect margins.verdict(0) == :spare(160, :duty_period)
+  expect margins.verdict(1) == :knock_on(35, rule, days + 1)
+  expect margins.verdict(2) == :knock_on(25, rule, days + 1)
+}
+
+test "only a delay in the air adds to a later duty's flying" {
+  duties = [duty(), duty(recent: Recent { ..steady, flying_28_days: 5475 })]
+  expect words(check_line(duties))[0] == "25 min spare (flight time in 28 days of duty 1)"
+  expect words(check_line(duties, Limits { ..example_limits(), delay_spent: :at_the_gate }))
+    == ["160 min spare (duty period)", "160 min spare (duty period)"]
+}
+
+test "a duty that isn't acceptable sets no limit, but those after it do" {
+  (rest, verdict) = each((none, "rest unknown"), (some(590), "illegal by 10 min (minimum rest)"))
+  margins = check_line([duty(), duty(rest), duty(recent: busy)])
+  expect words(margins)
+    == ["50 min spare (duty in 7 days of duty 2)", verdict, "50 min spare (duty in 7 days)"]
+  expect margins.standby(51) == [1, 0, 2]
+}
+
+test "in a gap, an unknown rest counts as 0, and a longer one than four weeks as four weeks" {
+  expect check_line([duty(), duty(rest: none), duty(10_080 - 640 + 7, busy)]).verdict(0)
+    == :knock_on(57, :duty_7_days, 2)
+  flown = duty(1 << 56, Recent { ..steady, flying_28_days: 5475 })
+  expect check_line([duty(), flown]).verdict(0) == :knock_on(25, :flying_28_days, 1)
+}
+
+test "of later duties that tie the earliest decides, and then the first rule" {
+  expect words(check_line([duty(), duty(650, busy)]))[0] == "50 min spare (minimum rest of duty 1)"
+  flown = duty(recent: Recent { ..steady, flying_28_days: 5450 })
+  expect words(check_line([duty(), flown, duty(recent: busy)]))[0]
+    == "50 min spare (flight time in 28 days of duty 1)"
 }

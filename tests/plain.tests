@@ -67,6 +67,91 @@ pub fn plain_verdict(plan: Plan, scheme: Scheme) -> Verdict {
   }
 }
 
+const day = 24 * 60
+
+pub fn plain_rest(plan: Plan) -> Int { min(plan.rest else 0, 28 * day) }
+
+fn lands(plan: Plan) -> Int { plan.flights[plan.flights.size - 1].arrives }
+
+// From the end of one duty's work to the start of the last of those that follow it.
+pub fn plain_gap(following: [Plan], scheme: Scheme) -> Int {
+  following.sum(plan => plain_rest(plan))
+    + following[..following.size - 1].sum(plan => lands(plan) + scheme.after_landing)
+}
+
+// An acceptable duty, as it lies after a late one.
+data Follower { position: Int, plan: Plan, longest: Int, gap: Int, is_next: Bool }
+
+fn grown(hours: Int, days: Int, gap: Int, delay: Int) -> Int {
+  if gap > days * day { hours + max(delay - (gap - days * day), 0) } else { hours + delay }
+}
+
+// Returns the first rule that the late duty's delay makes this one break.
+fn first_broken(follower: Follower, scheme: Scheme, delay: Int) -> Rule? {
+  (recent, gap) = (follower.plan.recent, follower.gap)
+  rest = plain_rest(follower.plan) - if follower.is_next { delay } else { 0 }
+  if rest < scheme.minimum_rest { return :minimum_rest }
+  if lands(follower.plan) > follower.longest - max(scheme.full_rest - rest, 0) {
+    return :duty_period
+  }
+
+  ends = lands(follower.plan) + scheme.after_landing
+  flown = follower.plan.flights.sum(flight => flight.arrives - flight.departs)
+  held = if scheme.delay_spent is :in_the_air { delay } else { 0 }
+  totals: [(Rule, Int); 5] = [
+    (:duty_7_days, grown(recent.duty_7_days, 7, gap, delay) + ends),
+    (:duty_14_days, grown(recent.duty_14_days, 14, gap, delay) + ends),
+    (:duty_28_days, grown(recent.duty_28_days, 28, gap, delay) + ends),
+    (:flying_28_days, grown(recent.flying_28_days, 28, gap, held) + flown),
+    (:flying_365_days, grown(recent.flying_365_days, 365, gap, held) + flown),
+  ]
+
+  for at, (rule, total) in totals {
+    if scheme.rolling[at] is some(most) and total > most { return rule }
+  }
+
+  none
+}
+
+// Tries each delay that a duty survives alone, on each acceptable duty after it in its line.
+pub fn plain_verdicts(plans: [Plan], lines: [List<Size>], scheme: Scheme) -> List<Verdict> {
+  alone = plans.map(plan => plain_verdict(plan, scheme))
+  var verdicts = copy alone
+  for line in lines {
+    flown = line.map(position => plans[position])
+    for late, position in line {
+      :spare(own, _) = alone[position] else continue
+      var followers = List<Follower>()
+      for later in late + 1..line.size {
+        if alone[line[later]] is not :spare(_, _) { continue }
+        followers.push(Follower {
+          position: line[later],
+          plan: flown[later],
+          longest: look_up(scheme.duty_period, flown[later]) else panic("it's acceptable"),
+          gap: plain_gap(flown[late + 1..later + 1], scheme),
+          is_next: later == late + 1,
+        })
+      }
+
+      if first_knock_on(followers, scheme, own) is some(verdict) { verdicts[position] = verdict }
+    }
+  }
+
+  verdicts
+}
+
+fn first_knock_on(followers: [Follower], scheme: Scheme, own: Int) -> Verdict? {
+  for delay in 1..=own {
+    for follower in followers {
+      if first_broken(follower, scheme, delay) is some(rule) {
+        return :knock_on(delay - 1, rule, follower.position)
+      }
+    }
+  }
+
+  none
+}
+
 pub fn plain_standby(verdicts: [Verdict], delay: Int) -> List<Int> {
   var unknown = List<Int>(), forbidden = List<Int>(), short = List<(Int, Int)>()
   for position, verdict in verdicts {

@@ -5,7 +5,7 @@ import crew_margins {
 }
 import random
 import ../demo/windows
-import ./plain { Plan, Scheme, Sheet }
+import ./plain { Plan, Scheme, Sheet, plain_gap, plain_verdict }
 
 // Every figure is drawn from a few multiples of the unit, give or take a minute. So any rule can
 // decide, and ties and near misses are common. With `huge`, figures reach the tops of their types.
@@ -88,6 +88,41 @@ pub fn World.plan(edit self) -> Plan {
   recent = windows.reconcile(edit @rng, drawn)
   leave = if @rng.chance(0.1) { 1 << @rng.between(15, 33) } else { 0 }
   Plan { start: @time(), flights, rest: @maybe(@minutes(0, 24) + leave), recent }
+}
+
+// Draws one crew's duties, in the order flown. Most are acceptable, and many rests are chosen so
+// that the gap from an earlier duty is about as long as a window.
+pub fn World.line(edit self, size: Size, scheme: Scheme) -> List<Plan> {
+  is_on_leave = @rng.chance(0.3)
+  var plans = List<Plan>()
+  for at in 0..size {
+    var plan = @plan()
+    for _ in 0..6 {
+      if plain_verdict(plan, scheme) is not :spare(_, _) { plan = @plan() }
+    }
+
+    plans.push(Plan { ..plan, rest: 0 })
+    var fitting = List<Int>()
+    for late in 0..at {
+      gap = plain_gap(plans[late + 1..], scheme)
+      for days in [7, 14, 28, 365] {
+        if 0 <= days * 1440 - gap <= 28 * 1440 { fitting.push(days * 1440 - gap) }
+      }
+    }
+
+    // A duty that's a year away can only decide if the crew has hardly flown in between.
+    if is_on_leave {
+      plan.rest = 28 * 1440 + @rng.between(-1, 1)
+      if at < 13 {
+        plan.recent = Recent { ..plan.recent, flying_28_days: 0, flying_365_days: 0 }
+      }
+    }
+
+    if @rng.chance(0.3) and @rng.choice(fitting) is some(rest) { plan.rest = rest + @minutes(0, 3) }
+    plans[at] = plan
+  }
+
+  plans
 }
 
 pub fn duty_of(plan: Plan) -> Duty { Duty(plan.start, plan.flights, plan.rest, plan.recent) }

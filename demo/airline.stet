@@ -1,7 +1,7 @@
 // A made-up airline for the demo, the benchmarks and the full-size test. Its limits resemble real
 // ones, but they aren't any regulator's.
 
-import crew_margins { Band, Duty, Flight, Limits, Recent, Table, TimeOfDay }
+import crew_margins { Band, Duty, Flight, Limits, Recent, Roster, Table, TimeOfDay }
 import random
 import ./windows
 
@@ -47,6 +47,21 @@ pub fn duties(count: Size) -> List<Duty> {
   }
 
   drawn
+}
+
+// Shares out the positions of a roster among lines of that length, in no order.
+pub fn lines(count: Size, length: Size) -> List<List<Size>> {
+  var rng = random.new(1), positions: List<Size> = List.filled_by(count, at => at)
+  rng.shuffle(edit positions)
+  positions.chunks(length).map(line => copy line)
+}
+
+pub fn with_lines(take roster: Roster, lines: [List<Size>]) -> Roster {
+  for line in lines {
+    roster.add_line(line) catch fault { panic("{fault}") }
+  }
+
+  roster
 }
 
 // A duty as the airline's own records have it.

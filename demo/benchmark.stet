@@ -17,6 +17,10 @@ fn main() {
     )
   }
 
+  lines = airline.lines(duty_count, 20)
+  in_twenties = airline.with_lines(roster, lines)
+  in_one_line = airline.with_lines(roster, airline.lines(duty_count, duty_count))
+
   // Each case returns something from its answer, so that the work can't be optimized away.
   picks = timing.inputs([0, duty_count / 2, duty_count - 1])
   report = timing.run((edit bench) => {
@@ -26,6 +30,10 @@ fn main() {
     for delay in [30, 120, 600] {
       bench.time("standby({delay})", timing.inputs([delay]), minutes => margins.standby(minutes)[0])
     }
+
+    bench.time("add lines of 20", picks, at => airline.with_lines(roster, lines[at % 2..]).size)
+    bench.time("check lines of 20", picks, at => in_twenties.check(limits).verdict(at))
+    bench.time("check one line", picks, at => in_one_line.check(limits).verdict(at))
   })
 
   Console.print(report.text())

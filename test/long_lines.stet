@@ -1,0 +1,115 @@
+// Checks lines of the size that planners have, in a built program, against a scan of every later
+// duty that a delay could reach.
+
+import crew_margins { DelaySpent, Duty, Flight, Limits, Recent, Roster, Rule, Verdict }
+import ../demo/airline { hour }
+
+const duty_count = 500_000
+const day = 24 * hour
+
+fn scan(duties: [Duty], alone: [Verdict], line: [Size], late: Size, limits: Limits) -> Verdict {
+  :spare(own, _) = alone[line[late]] else return alone[line[late]]
+  var verdict = alone[line[late]], least = own, gap = 0
+  for later in late + 1..line.size {
+    duty = duties[line[later]]
+    rest = min(duty.rest else 0, 28 * day)
+    worked = duty.period + limits.after_landing
+    gap += rest
+    if gap > 365 * day + own { break }
+
+    if alone[line[later]].absorbs(0) {
+      for rule in Rule.all {
+        minutes = allowed(rule, duty, limits, rest, gap, later == late + 1) else continue
+        if minutes < least {
+          (verdict, least) = (:knock_on(minutes, rule, line[later]), minutes)
+        }
+      }
+    }
+
+    gap += worked
+  }
+
+  verdict
+}
+
+// The longest delay of an earlier duty that leaves this one within the rule.
+fn allowed(rule: Rule, duty: Duty, limits: Limits, rest: Int, gap: Int, is_next: Bool) -> Int? {
+  recent = duty.recent
+  worked = duty.period + limits.after_landing
+  in_air = limits.delay_spent is :in_the_air
+  (days, room) = match rule {
+    :minimum_rest if is_next => return rest - limits.minimum_rest
+    :duty_period if is_next => {
+      longest = try limits.duty_period.limit(duty.start, duty.flight_count)
+      return longest - duty.period + rest - limits.full_rest
+    }
+    :duty_7_days if limits.duty_7_days is :at_most(most) => (7, most - recent.duty_7_days - worked)
+    :duty_14_days if limits.duty_14_days is :at_most(most) =>
+      (14, most - recent.duty_14_days - worked)
+    :duty_28_days if limits.duty_28_days is :at_most(most) =>
+      (28, most - recent.duty_28_days - worked)
+    :flying_28_days if in_air and limits.flying_28_days is :at_most(most) =>
+      (28, most - recent.flying_28_days - duty.flying)
+    :flying_365_days if in_air and limits.flying_365_days is :at_most(most) =>
+      (365, most - recent.flying_365_days - duty.flying)
+    else => return none
+  }
+
+  room + max(gap - days * day, 0)
+}
+
+// Scans from every `step`th duty of each line.
+fn compare(duties: [Duty], lines: [List<Size>], limits: Limits, step: Size) {
+  margins = airline.with_lines(Roster.of(duties), lines).check(limits)
+  alone = duties.map(duty => Verdict.of(duty, limits))
+  for line in lines {
+    for late in 0..line.size by step {
+      (found, verdict) = (margins.verdict(line[late]), scan(duties, alone, line, late, limits))
+      if found != verdict { panic("duty {line[late]} is {found}, not {verdict}") }
+    }
+  }
+
+  ranked = List.filled_by(duties.size, at => at).sorted_by(at => match margins.verdict(at) {
+    :rest_unknown => (0, 0)
+    :too_many_flights => (1, 0)
+    :over(minutes, _) => (2, -minutes)
+    :spare(minutes, _) | :knock_on(minutes, _, _) => (3, minutes)
+  })
+
+  for delay in [0, 90, 241] {
+    if margins.standby(delay) != ranked.filter(at => not margins.verdict(at).absorbs(delay)) {
+      panic("the standby list for {delay} minutes is wrong")
+    }
+  }
+}
+
+// Duties of a minute with no rest between, so that the whole line fits in a year. A check that
+// visited every pair would take many minutes.
+fn compare_crowded_line() {
+  limits = Limits { ..airline.limits(), minimum_rest: 0, full_rest: 0, after_landing: 0 }
+  duties = List.filled_by(duty_count, at => {
+    recent = Recent {
+      duty_7_days: 0,
+      duty_14_days: 0,
+      duty_28_days: 0,
+      flying_28_days: 0,
+      flying_365_days: 1000 * hour - 1 - (duty_count - at) / 10,
+    }
+
+    // Every other duty has no rest on record, and so no rest to lose.
+    Duty(0, [Flight { departs: 0, arrives: 1 }], if at % 2 == 0 { 0 } else { none }, recent)
+  })
+
+  compare(duties, [List.filled_by(duty_count, at => at)], limits, 20_000)
+}
+
+fn main() {
+  duties = airline.duties(duty_count)
+  for delay_spent in DelaySpent.all {
+    limits = Limits { ..airline.limits(), delay_spent }
+    compare(duties, airline.lines(duty_count, 20), limits, 1)
+    compare(duties, airline.lines(duty_count, duty_count), limits, 7)
+  }
+
+  compare_crowded_line()
+}

@@ -1,28 +1,14 @@
 // Follows a delay along one line, to find the later duty that it would break first.
 
-import ./duties { YearMinutes, minutes_per_day }
+import ./duties { minutes_per_day }
 import ./limits { Rule }
 import ./links { Link, Margin }
+import ./lookouts { Candidate, Lookout, Time }
 
 must only panic explicitly
 
 // A delay of more minutes than this would break a rule of the duty at index `later` in the line.
 pub data Bound { minutes: Margin, later: Size, rule: Rule }
-
-// Returns the tightest bound on each duty's delay, or none where its own limits decide.
-pub fn tightest_bounds(links: [Link]) -> List<Bound?> {
-  var bounds: List<Bound?> = List.filled(links.size, none)
-  spans = timeline(links)
-  for rule in Rule.all {
-    if window_days(rule) is some(days) {
-      follow_window(links, spans, rule, days * minutes_per_day, edit bounds)
-    } else {
-      follow_rest(links, rule, edit bounds)
-    }
-  }
-
-  bounds
-}
 
 // A rule with no window can only be reached through the next duty's rest.
 table window_days(rule: Rule) -> Size? {
@@ -33,72 +19,205 @@ table window_days(rule: Rule) -> Size? {
   :flying_365_days                              => 365
 }
 
+// The longest delay of the duty at `late` that leaves the one at `later` within a rule, or none if
+// no delay could break it.
+pub spec fn allowed(links: [Link], late: Int, later: Int, rule: Rule) -> Int? {
+  require 0 <= late < later < links.size
+
+  room = try links[later].room(rule)
+  days = window_days(rule) else return if later == late + 1 { room } else { none }
+  gap = time_before(links, later) + links[later].rest - time_before(links, late + 1)
+  room + max(gap - days * minutes_per_day, 0)
+}
+
+// The minutes that the first `count` duties and their rests take.
+pub spec fn time_before(links: [Link], count: Int) -> Int {
+  opaque
+
+  require 0 <= count <= links.size
+
+  links[..count].sum(link => link.rest + link.worked)
+}
+
+// Whether a later duty does set the bound, and it leaves less than the duty's own margin.
+pub spec fn is_real(bound: Bound?, links: [Link], late: Int) -> Bool {
+  require 0 <= late < links.size
+
+  if bound is some(Bound { minutes, later, rule }) {
+    late < later < links.size
+      and allowed(links, late, later, rule) == minutes
+      and minutes < links[late].margin
+  }
+}
+
+// Whether no later duty sets a tighter bound by that rule.
+pub spec fn is_tightest(bound: Bound?, links: [Link], late: Int, rule: Rule) -> Bool {
+  require 0 <= late < links.size
+
+  every later in late + 1..links.size {
+    if allowed(links, late, later, rule) is some(minutes) {
+      minutes >= links[late].margin or comes_first(bound, minutes, later, rule)
+    }
+  }
+}
+
+spec fn comes_first(bound: Bound?, minutes: Int, later: Int, rule: Rule) -> Bool {
+  bound is some(known)
+    and (known.minutes, known.later, Int(known.rule)) <= (minutes, later, Int(rule))
+}
+
+// Whether a duty's bound is right for the first `count` rules.
+spec fn is_settled(bound: Bound?, links: [Link], late: Int, count: Int) -> Bool {
+  require 0 <= late < links.size
+
+  is_real(bound, links, late)
+    and (if bound is some(known) { Int(known.rule) < count })
+    and every rule: Rule {
+      if Int(rule) < count { is_tightest(bound, links, late, rule) }
+    }
+}
+
+// Returns the tightest bound on each duty's delay, or none where its own limits decide.
+pub fn tightest_bounds(links: [Link]) -> List<Bound?> {
+  claim result.size == links.size
+  claim every late, bound in result {
+    is_real(bound, links, late) and every rule: Rule { is_tightest(bound, links, late, rule) }
+  }
+
+  var bounds: List<Bound?> = List.filled(links.size, none)
+  ends = timeline(links)
+  for at, rule in Rule.all {
+    invariant bounds.size == links.size
+      and every late, bound in bounds { is_settled(bound, links, late, at) }
+
+    if window_days(rule) is some(days) {
+      follow_window(links, ends, rule, days, edit bounds)
+    } else {
+      follow_rest(links, rule, edit bounds)
+    }
+  }
+
+  bounds
+}
+
 fn follow_rest(links: [Link], rule: Rule, edit bounds: [Bound?]) {
-  for next in 1..links.size {
-    if links[next].room(rule) is some(room) {
-      tighten(edit bounds[next - 1], links[next - 1].margin, room, next, rule)
+  proved require bounds.size == links.size and window_days(rule) is none
+  proved require every late, bound in bounds { is_settled(bound, links, late, Int(rule)) }
+  claim every late, bound in bounds { is_settled(bound, links, late, Int(rule) + 1) }
+
+  for late in 0..links.size {
+    invariant every at, bound in bounds { is_settled(bound, links, at, Int(rule) + Int(at < late)) }
+
+    if links.get(late + 1) is some(next) and next.room(rule) is some(room) {
+      tighten(edit bounds[late], links, late, room, late + 1, rule)
     }
   }
 }
 
-// When a duty starts and its work ends, in minutes from the line's beginning. A line may have any
-// length, so these needn't fit in an Int.
-data Span { starts: i128, ends: i128 }
+// A duty's work ends a window before the edge of any that follows it, so this leaves room for one.
+type End = Time where it < 1 << 79
 
-fn timeline(links: [Link]) -> List<Span> {
-  var spans = List<Span>(), now: i128 = 0
-  spans.reserve_exact(links.size)
-  for link in links {
-    starts = now + link.rest
-    now = starts + link.worked
-    spans.push(Span { starts, ends: now })
-  }
-
-  spans
-}
-
-// A later duty that may set a bound by one rolling limit.
-data Candidate { later: Size, room: YearMinutes, starts: i128 }
-
-// Walks the line backward with a sliding minimum, so the time is in proportion to the line's length
-// however many duties fit in a window.
-fn follow_window(links: [Link], spans: [Span], rule: Rule, window: Size, edit bounds: [Bound?]) {
-  // `near` has the duties within the window that have less room than any before them, latest first.
-  // So the first is the tightest. Past the window, each gains a minute for every minute of the gap,
-  // so their order never changes and `far` is just the tightest.
-  var near = Deque<Candidate>(), far: Candidate? = none
-  for late in reverse 0..links.size {
-    edge = spans[late].ends + window
-    while near.first() is some(leaving) and leaving.starts > edge {
-      if far is not some(known) or leaving.room + leaving.starts <= known.room + known.starts {
-        far = leaving
-      }
-
-      near.pop_front()
-    }
-
-    margin = links[late].margin
-    if near.first() is some(best) {
-      tighten(edit bounds[late], margin, best.room, best.later, rule)
-    }
-
-    if far is some(best) {
-      tighten(edit bounds[late], margin, best.room + best.starts - edge, best.later, rule)
-    }
-
-    if links[late].room(rule) is some(room) {
-      while near.last() is some(last) and last.room >= room { near.pop_back() }
-      near.push_back(Candidate { later: late, room, starts: spans[late].starts })
-    }
+spec fn is_timeline(ends: [End], links: [Link]) -> Bool {
+  ends.size == links.size and every j, end in ends {
+    end == time_before(links, j + 1)
+      and end == time_before(links, j) + links[j].rest + links[j].worked
+      and end >= links[j].worked
+      and every i in 0..j { ends[i] <= end - links[j].worked }
   }
 }
 
-// In a tie the duty's own margin decides, then the earliest duty, and then the first rule.
-inline fn tighten(edit tightest: Bound?, margin: Margin, minutes: i128, later: Size, rule: Rule) {
-  if minutes >= margin { return }
+// Returns when each duty's work ends.
+fn timeline(links: [Link]) -> List<End> {
+  claim is_timeline(result, links)
+
+  var ends = List<End>(), now: End = 0
+  ends.reserve_exact(links.size)
+  for at, link in links {
+    invariant now == time_before(links, at) and now <= at * (1 << 17) and ends.size == at
+    invariant every j, end in ends {
+      end == time_before(links, j + 1)
+        and end == time_before(links, j) + links[j].rest + links[j].worked
+        and links[j].worked <= end <= now
+        and every i in 0..j { ends[i] <= end - links[j].worked }
+    }
+
+    now += link.rest + link.worked
+    ends.push(now)
+  }
+
+  ends
+}
+
+// Whether these are the candidates of the duties from `from` on.
+spec fn are_candidates(
+  seen: [Candidate],
+  links: [Link],
+  ends: [End],
+  rule: Rule,
+  from: Int,
+) -> Bool {
+  require ends.size == links.size, from >= 0
+
+  (every candidate in seen {
+    from <= candidate.later < links.size
+      and links[candidate.later].room(rule) == candidate.room
+      and candidate.starts == ends[candidate.later] - links[candidate.later].worked
+  })
+    and every later in from..links.size {
+      links[later].room(rule) is none or any candidate in seen { candidate.later == later }
+    }
+}
+
+// Walks the line backward, so that the lookout has seen the duties after each one.
+fn follow_window(links: [Link], ends: [End], rule: Rule, days: Size, edit bounds: [Bound?]) {
+  proved require bounds.size == links.size
+    and window_days(rule) == days
+    and is_timeline(ends, links)
+  proved require every late, bound in bounds { is_settled(bound, links, late, Int(rule)) }
+  claim every late, bound in bounds { is_settled(bound, links, late, Int(rule) + 1) }
+
+  window = days * minutes_per_day
+  var lookout = Lookout()
+  for late, link in reverse links {
+    invariant every at, bound in bounds {
+      is_settled(bound, links, at, Int(rule) + Int(at >= late))
+    }
+
+    invariant are_candidates(lookout.seen, links, ends, rule, late)
+    invariant every at in 0..late { ends[at] + window <= lookout.edge }
+
+    edge = ends[late] + window
+    if lookout.tightest(edge) is some(best) {
+      tighten(edit bounds[late], links, late, best.allows(edge), best.later, rule)
+    }
+
+    if link.room(rule) is some(room) {
+      lookout.add(Candidate { later: late, room, starts: ends[late] - link.worked })
+    }
+  }
+}
+
+// Takes the tightest bound by one more rule. In a tie the duty's own margin decides, then the
+// earliest duty, and then the first rule.
+inline fn tighten(
+  edit bound: Bound?,
+  links: [Link],
+  late: Size,
+  minutes: i128,
+  later: Size,
+  rule: Rule,
+) {
+  proved require late < later < links.size
+    and allowed(links, late, later, rule) is some(least)
+    and least == minutes
+  proved require every other in late + 1..links.size {
+    if allowed(links, late, other, rule) is some(more) { (minutes, later) <= (more, other) }
+  }
+
+  proved require is_settled(bound, links, late, Int(rule))
+  claim is_settled(bound, links, late, Int(rule) + 1)
+
+  if minutes >= links[late].margin { return }
+  if bound is some(known) and (known.minutes, known.later) <= (Int(minutes), later) { return }
   bound = Bound { minutes: Int(minutes), later, rule }
-  if tightest is some(known) and known.rank() <= bound.rank() { return }
-  tightest = bound
 }
-
-inline fn Bound.rank(self) -> (Int, Int, Int) { (@minutes, @later, Int(@rule)) }

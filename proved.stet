@@ -2,16 +2,89 @@
 // work and compare it with each limit, so no rule here rests on a key, a code or a rank.
 
 import ./core/duties { Duty, Recent }
-import ./core/limits { Limits, keeps, passes }
+import ./core/limits { Limits, Rule, breaks_later, keeps, passes, spares_later }
 import ./core/rosters { Roster }
 import ./core/verdicts { Verdict }
 
-// Rules 1 and 2.
+// Whether a delay leaves the duty legal, and every acceptable one after it in its line.
+spec fn survives(roster: Roster, at: Size, limits: Limits, delay: Int) -> Bool {
+  require at < roster.size
+  claim if roster.line(at).is_empty() { result == passes(roster.duty(at), limits, delay) }
+
+  passes(roster.duty(at), limits, delay)
+    and spares_later(roster.flown(at), roster.place(at), limits, delay)
+}
+
+proof fn absorbs_what_it_survives(
+  roster: Roster,
+  verdict: Verdict,
+  at: Size,
+  limits: Limits,
+  delay: Size,
+) {
+  require at < roster.size, roster.calls_for(verdict, at, limits)
+  claim verdict.absorbs(delay) == survives(roster, at, limits, delay)
+
+  spec line = roster.flown(at)
+  spec late = roster.place(at)
+  prove verdict.is_right_in_line(
+    Verdict.of(roster.duty(at), limits),
+    roster.line(at),
+    line,
+    late,
+    limits,
+  )
+  if verdict is :spare(minutes, _) | :knock_on(minutes, _, _) {
+    prove every later in late + 1..line.size {
+      every rule: Rule {
+        if delay <= minutes {
+          not breaks_later(rule, line, late, later, limits, delay)
+        } else {
+          breaks_later(rule, line, late, later, limits, delay)
+            or not breaks_later(rule, line, late, later, limits, minutes + 1)
+        }
+      }
+    }
+  }
+}
+
+// Rule 1. Every delay up to the margin is survived, and no longer one is.
+pub proof fn a_margin_covers_the_line(roster: Roster, limits: Limits, delay: Size) {
+  claim if roster.check(limits) returns margins {
+    every at in 0..roster.size {
+      margins.verdict(at).absorbs(delay) == survives(roster, at, limits, delay)
+    }
+  }
+
+  if roster.check(limits) returns margins {
+    prove every at in 0..roster.size {
+      margins.verdict(at).absorbs(delay) == survives(roster, at, limits, delay)
+    } by {
+      absorbs_what_it_survives(roster, margins.verdict(at), at, limits, delay)
+    }
+  }
+}
+
+// Rules 1 and 2, where the duty's own limits decide.
 pub proof fn a_margin_is_exact(roster: Roster, limits: Limits, at: Size) {
   require at < roster.size
   claim if roster.check(limits) returns margins and margins.verdict(at) is :spare(minutes, rule) {
     passes(roster.duty(at), limits, minutes)
       and not keeps(rule, roster.duty(at), limits, minutes + 1)
+  }
+}
+
+// The same, where a later duty does. Ties are claimed on `Roster.check`.
+pub proof fn a_knock_on_is_exact(roster: Roster, limits: Limits, at: Size) {
+  require at < roster.size
+
+  spec line = roster.line(at)
+  claim if roster.check(limits) returns margins
+      and margins.verdict(at) is :knock_on(minutes, rule, position) {
+    survives(roster, at, limits, minutes) and any later in roster.place(at) + 1..line.size {
+      line[later] == position
+        and breaks_later(rule, roster.flown(at), roster.place(at), later, limits, minutes + 1)
+    }
   }
 }
 
@@ -33,7 +106,7 @@ pub proof fn unknown_rest_is_never_acceptable(
 pub proof fn only_a_legal_duty_has_a_margin(roster: Roster, limits: Limits, at: Size) {
   require at < roster.size
   claim if roster.check(limits) returns margins {
-    (margins.verdict(at) is :spare(_, _)) == passes(roster.duty(at), limits, 0)
+    (margins.verdict(at) is :spare(_, _) | :knock_on(_, _, _)) == passes(roster.duty(at), limits, 0)
   }
 }
 
@@ -50,11 +123,13 @@ pub proof fn a_roster_agrees_with_single_verdicts(duties: [Duty], limits: Limits
 pub proof fn standby_has_the_duties_that_would_fail(roster: Roster, limits: Limits, delay: Size) {
   claim if roster.check(limits) returns margins and margins.standby(delay) returns list {
     (every at in list { at < roster.size })
-      and (every at in 0..roster.size { list.has(at) != passes(roster.duty(at), limits, delay) })
+      and (every at in 0..roster.size { list.has(at) != survives(roster, at, limits, delay) })
       and every j in 0..list.size {
         every i in 0..j { list[i] != list[j] }
       }
   }
+
+  a_margin_covers_the_line(roster, limits, delay)
 }
 
 // The rest don't use `passes`, so they'd catch a mistake that it shared with the code.

@@ -1,9 +1,10 @@
 // Follows a delay along one line, to find the later duty that it would break first.
 
-import ./duties { minutes_per_day }
-import ./limits { Rule }
+import ./duties { Duty, four_weeks, minutes_per_day }
+import ./limits { Limits, Rule, breaks_later, gap_between }
 import ./links { Link, Margin }
 import ./lookouts { Candidate, Lookout, Time }
+import ./verdicts { Verdict }
 
 must only panic explicitly
 
@@ -220,4 +221,67 @@ inline fn tighten(
   if minutes >= links[late].margin { return }
   if bound is some(known) and (known.minutes, known.later) <= (Int(minutes), later) { return }
   bound = Bound { minutes: Int(minutes), later, rule }
+}
+
+pub spec fn describe(links: [Link], line: [Duty], limits: Limits) -> Bool {
+  links.size == line.size and every at, link in links { link.describes(line[at], limits) }
+}
+
+// A duty's tightest bound is the verdict that the limits call for.
+pub proof fn bound_is_right(
+  bound: Bound?,
+  links: [Link],
+  positions: [Size],
+  line: [Duty],
+  late: Size,
+  limits: Limits,
+) {
+  require describe(links, line, limits), positions.size == line.size, late < line.size
+  require is_real(bound, links, late), every rule: Rule { is_tightest(bound, links, late, rule) }
+
+  spec alone = Verdict.of(line[late], limits)
+  claim if bound is some(Bound { minutes, later, rule }) {
+    Verdict.knock_on(minutes, rule, positions[later])
+      .is_right_in_line(alone, positions, line, late, limits)
+  } else {
+    alone.is_right_in_line(alone, positions, line, late, limits)
+  }
+
+  spec margin = bound?.minutes else links[late].margin
+  prove every later in late + 1..line.size {
+    every rule: Rule {
+      every delay in margin..=margin + 1 {
+        breaks_later(rule, line, late, later, limits, delay)
+          == (allowed(links, late, later, rule) is some(most) and delay > most)
+      }
+    }
+  } by {
+    allowed_is_exact(links, line, late, later, rule, limits, delay)
+  }
+}
+
+proof fn allowed_is_exact(
+  links: [Link],
+  line: [Duty],
+  late: Int,
+  later: Int,
+  rule: Rule,
+  limits: Limits,
+  delay: Int,
+) {
+  require describe(links, line, limits), 0 <= late < later < line.size, 0 <= delay <= four_weeks
+  claim breaks_later(rule, line, late, later, limits, delay)
+    == (allowed(links, late, later, rule) is some(most) and delay > most)
+
+  gap_is_exact(links, line, late, later, limits)
+  prove links[later].describes(line[later], limits)
+}
+
+proof fn gap_is_exact(links: [Link], line: [Duty], late: Int, later: Int, limits: Limits) {
+  require describe(links, line, limits), 0 <= late < later < line.size
+  decreases later
+  claim gap_between(line, late, later, limits)
+    == time_before(links, later) + links[later].rest - time_before(links, late + 1)
+
+  if later > late + 1 { gap_is_exact(links, line, late, later - 1, limits) }
 }

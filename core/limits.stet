@@ -1,6 +1,6 @@
 // An airline's working-time limits, and what it means for a duty to keep them.
 
-import ./duties { Duty, Minutes, YearMinutes }
+import ./duties { Duty, Minutes, YearMinutes, four_weeks, minutes_per_day }
 import ./tables { Table }
 
 must only panic explicitly
@@ -78,6 +78,84 @@ pub spec fn keeps(rule: Rule, duty: Duty, limits: Limits, delay: Int) -> Bool {
     :flying_28_days => fits(duty.recent.flying_28_days + flown, limits.flying_28_days.most())
     :flying_365_days => fits(duty.recent.flying_365_days + flown, limits.flying_365_days.most())
   }
+}
+
+// Whether a delay of the duty at `late` in a line leaves every acceptable one after it legal.
+pub spec fn spares_later(line: [Duty], late: Int, limits: Limits, delay: Int) -> Bool {
+  require late >= 0
+
+  every later in late + 1..line.size {
+    every rule: Rule { not breaks_later(rule, line, late, later, limits, delay) }
+  }
+}
+
+// Whether a delay of the duty at `late` in a line makes an acceptable one at `later` break a rule.
+pub spec fn breaks_later(
+  rule: Rule,
+  line: [Duty],
+  late: Int,
+  later: Int,
+  limits: Limits,
+  delay: Int,
+) -> Bool {
+  require 0 <= late < later < line.size
+
+  gap = gap_between(line, late, later, limits)
+  passes(line[later], limits, 0)
+    and not keeps_after(rule, line[later], limits, delay, gap, later == late + 1)
+}
+
+pub spec fn gap_between(line: [Duty], late: Int, later: Int, limits: Limits) -> Int {
+  opaque
+
+  require 0 <= late < later < line.size
+
+  line[late + 1..later + 1].sum(duty => counted_rest(duty))
+    + line[late + 1..later].sum(duty => duty.period + limits.after_landing)
+}
+
+pub spec fn counted_rest(duty: Duty) -> Int { min(duty.rest else 0, four_weeks) }
+
+// Whether a duty that runs as planned keeps a rule, if one that's `gap` minutes before it is late.
+pub spec fn keeps_after(
+  rule: Rule,
+  duty: Duty,
+  limits: Limits,
+  delay: Int,
+  gap: Int,
+  is_next: Bool,
+) -> Bool {
+  recent = duty.recent
+  rest = counted_rest(duty) - if is_next { delay } else { 0 }
+  worked = duty.period + limits.after_landing
+  held = if limits.delay_spent is :in_the_air { delay } else { 0 }
+
+  match rule {
+    :minimum_rest => rest >= limits.minimum_rest
+    :duty_period =>
+      fits_table(duty.period + max(limits.full_rest - rest, 0), limits.duty_period, duty)
+    :flight_time => keeps(rule, duty, limits, 0)
+    :duty_7_days =>
+      fits(recent.duty_7_days + growth(7, delay, gap) + worked, limits.duty_7_days.most())
+    :duty_14_days =>
+      fits(recent.duty_14_days + growth(14, delay, gap) + worked, limits.duty_14_days.most())
+    :duty_28_days =>
+      fits(recent.duty_28_days + growth(28, delay, gap) + worked, limits.duty_28_days.most())
+    :flying_28_days => fits(
+      recent.flying_28_days + growth(28, held, gap) + duty.flying,
+      limits.flying_28_days.most(),
+    )
+    :flying_365_days => fits(
+      recent.flying_365_days + growth(365, held, gap) + duty.flying,
+      limits.flying_365_days.most(),
+    )
+  }
+}
+
+// How many late minutes are still in a window of that many days, after the gap.
+spec fn growth(days: Int, late: Int, gap: Int) -> Int {
+  window = days * minutes_per_day
+  if gap > window { max(late - (gap - window), 0) } else { late }
 }
 
 // Whether either table forbids the duty's number of flights, at its time of day.

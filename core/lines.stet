@@ -141,6 +141,10 @@ pub fn Lines.dissolve(edit self, position: Size) {
     }
   }
 
+  claim every size: Size {
+    if (old self).fit(size) { @fit(size) }
+  }
+
   line = copy (@by_position.get(position) else return)
   for at, member in line.value {
     invariant every other: Size {

@@ -1,9 +1,10 @@
 // What a line needs to know of each of its duties.
 
-import ./blocks { Figure, Packed }
-import ./duties { Minutes, YearMinutes, four_weeks }
+import ./blocks { Packed }
+import ./duties { Duty, Minutes, YearMinutes, four_weeks, leap_year }
 import ./kernel { Rulebook }
-import ./limits { Limits, Rule }
+import ./limits { Limits, Rule, counted_rest, keeps_after, passes }
+import ./verdicts { Verdict }
 
 must only panic explicitly
 
@@ -24,20 +25,42 @@ pub data Link {
 
 pub fn Link.room(self, rule: Rule) -> YearMinutes? { @rooms[Int(rule)] }
 
-// `margin` is none if the duty isn't acceptable.
+// A rule's room is the longest delay that the duty can take from one that ends just as it starts.
+pub spec fn Link.describes(self, duty: Duty, limits: Limits) -> Bool {
+  opaque
+
+  @rest == counted_rest(duty)
+    and @worked == duty.period + limits.after_landing
+    and @margin == (if Verdict.of(duty, limits) is :spare(minutes, _) { minutes } else { 0 })
+    and every rule: Rule {
+      if @room(rule) is some(room) {
+        passes(duty, limits, 0)
+          and keeps_after(rule, duty, limits, room, 0, true)
+          and not keeps_after(rule, duty, limits, room + 1, 0, true)
+      } else {
+        not passes(duty, limits, 0) or keeps_after(rule, duty, limits, leap_year + 1, 0, true)
+      }
+    }
+}
+
 internal inline fn Link.of(
   packed: Packed,
-  margin: Margin?,
+  duty: ProofOnly<Duty>,
+  alone: Verdict,
   book: Rulebook,
   limits: Limits,
 ) -> Link {
+  proved require packed.holds(duty) and alone == Verdict.of(duty, limits) and book.limits == limits
+  claim result.describes(duty, limits)
+
   rest = max(packed.get(:rest_plus_one) - 1, 0)
   flown = packed.get(:flying)
   period = flown + packed.get(:on_the_ground)
   worked = period + limits.after_landing
   var link = Link { rest, worked }
-  link.margin = margin else return link
+  :spare(margin, _) = alone else return link
 
+  link.margin = margin
   longest = book.longest_period(packed.get(:start), packed.get(:flight_count))
   link.allow(:minimum_rest, rest, limits.minimum_rest)
   link.allow(:duty_period, longest + rest - limits.full_rest, period)

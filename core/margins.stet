@@ -59,9 +59,19 @@ internal fn Margins.of(pages: [Page], count: Size, book: Rulebook) -> Margins {
 // The duty at `position` has only these minutes to spare, because of a rule of the one at `later`.
 pub data KnockOn { position: Size, minutes: Margin, rule: Rule, later: Size }
 
+pub spec fn KnockOn.verdict(self) -> Verdict { :knock_on(@minutes, @rule, @later) }
+
 // Puts these in the place of their duties' own verdicts, and ranks the duties again.
 internal fn Margins.with_knock_ons(take self, knock_ons: [KnockOn]) -> Margins {
   proved require every knock_on in knock_ons { knock_on.position < @size() }
+  claim result.size() == (old self).size()
+  claim every at in 0..result.size() {
+    if knock_ons.find_last_where(knock_on => knock_on.position == at) is some(found) {
+      result.verdict(at) == knock_ons[found].verdict()
+    } else {
+      result.verdict(at) == (old self).verdict(at)
+    }
+  }
 
   count = @count
   var sheets = take @sheets, deciders = take @deciders

@@ -1,11 +1,10 @@
 // Many duties, kept in the form that the vector code reads.
 
-import parallel
 import ./duties { Duty }
 import ./kernel { Rulebook }
-import ./knock_ons { Bound, tightest_bounds }
+import ./knock_ons { Bound, bound_is_right, tightest_bounds }
 import ./limits { Limits }
-import ./lines { BadLine, Lines }
+import ./lines { BadLine, Lines, are_distinct }
 import ./links { Link }
 import ./margins { KnockOn, Margins }
 import ./pages { Page, fill_of, page_fills, page_size }
@@ -15,6 +14,7 @@ import ./verdicts { Verdict }
 pub type Roster { pages: List<Page>, pub readonly size: Size, lines: Lines }
   where pages.size == size.ceil_div(page_size)
   claim every number, page in @pages { page.duties.size == fill_of(number, @size) }
+  claim @lines.fit(@size)
 
 // The duty that's stored at a position.
 pub spec fn Roster.duty(self, position: Int) -> Duty {
@@ -24,10 +24,31 @@ pub spec fn Roster.duty(self, position: Int) -> Duty {
 }
 
 // The positions of the duties in that one's line, in the order flown. It's empty if it's in none.
-pub spec fn Roster.line(self, position: Int) -> [Size] { @lines.line(position) }
+pub spec fn Roster.line(self, position: Size) -> [Size] {
+  claim result.is_empty() or result.has(position)
+  claim are_distinct(result) and every other in result { other < @size }
+
+  @lines.line(position)
+}
+
+// The duties of that line.
+pub spec fn Roster.flown(self, position: Size) -> [Duty] { @line(position).map(at => @duty(at)) }
+
+// The duty's index in its line.
+pub spec fn Roster.place(self, position: Size) -> Int { @line(position).find(position) else 0 }
+
+// Whether it's the verdict that the limits call for, of the duty at that position.
+pub spec fn Roster.calls_for(self, verdict: Verdict, at: Size, limits: Limits) -> Bool {
+  opaque
+
+  require at < @size
+
+  alone = Verdict.of(@duty(at), limits)
+  verdict.is_right_in_line(alone, @line(at), @flown(at), @place(at), limits)
+}
 
 pub fn Roster.new() -> Roster {
-  claim result.size == 0
+  claim result.size == 0 and every at: Size { result.line(at).is_empty() }
 
   Roster { pages: [], size: 0, lines: Lines() }
 }
@@ -37,6 +58,7 @@ pub fn Roster.of(duties: [Duty]) -> Roster {
   claim never panics
   claim result.size == duties.size
   claim every at, duty in duties { result.duty(at) == duty }
+  claim every at: Size { result.line(at).is_empty() }
 
   var pages = page_fills(duties.size).map(fill => Page(room: fill))
   pages.parallel_each((number, edit page) => {
@@ -64,6 +86,7 @@ pub inline fn Roster.add(edit self, duty: Duty) {
   claim never panics except [roster_is_full]
   claim @size == old @size + 1 and @duty(old @size) == duty
   claim every at in 0..old @size { @duty(at) == (old self).duty(at) }
+  claim every at: Size { @line(at) == (old self).line(at) }
 
   // The first page grows as it's filled, so that a small roster stays small.
   if @size % page_size == 0 { @pages.push(Page(room: min(@size, page_size))) }
@@ -80,17 +103,44 @@ pub inline fn Roster.replace(edit self, position: Size, duty: Duty) {
   claim never panics
   claim @size == old @size and @duty(position) == duty
   claim every at in 0..@size { at == position or @duty(at) == (old self).duty(at) }
+  claim every at: Size { @line(at) == (old self).line(at) }
 
   @pages[position / page_size].put(position % page_size, duty)
 }
 
 // Says that one crew flies the duties at these positions, in this order. A refusal names the first
 // position that's at fault, and changes nothing.
-pub fn Roster.add_line(edit self, positions: [Size]) fails BadLine { @lines.add(positions, @size) }
+pub fn Roster.add_line(edit self, positions: [Size]) fails BadLine {
+  claim terminates
+  claim never panics
+  claim succeeds == (old @lines).can_add(positions, @size)
+  claim if fails BadLine(fault) {
+    identical(self, old self) and @lines.is_first_fault(fault, positions, @size)
+  }
+
+  claim @size == old @size and every at in 0..@size { @duty(at) == (old self).duty(at) }
+  claim if succeeds {
+    every at: Size {
+      @line(at) == if positions.has(at) { positions } else { (old self).line(at) }
+    }
+  }
+
+  @lines.add(positions, @size)
+}
 
 // Dissolves the whole line that the duty at that position is in, if it's in one.
 pub fn Roster.dissolve_line(edit self, position: Size) {
   require position < @size
+  claim terminates
+  claim never panics
+  claim @size == old @size and every at in 0..@size { @duty(at) == (old self).duty(at) }
+  claim every at: Size {
+    if (old self).line(position).has(at) {
+      @line(at).is_empty()
+    } else {
+      @line(at) == (old self).line(at)
+    }
+  }
 
   @lines.dissolve(position)
 }
@@ -101,38 +151,124 @@ pub fn Roster.check(self, limits: Limits) -> Margins {
   claim terminates
   claim never panics
   claim result.size() == @size
+  claim every at in 0..@size { @calls_for(result.verdict(at), at, limits) }
   claim every at in 0..@size {
     if @line(at).is_empty() { result.verdict(at) == Verdict.of(@duty(at), limits) }
   }
 
   book = Rulebook.of(limits)
   alone = Margins.of(@pages, @size, book)
-  if @lines.is_empty() { return alone }
+  margins = if @lines.is_empty() {
+    alone
+  } else {
+    knock_ons = @knock_ons(alone, book, limits)
+    alone.with_knock_ons(knock_ons)
+  }
 
-  found = parallel.map(@lines.all(), line => @knock_ons(line.value, alone, book, limits))
-  alone.with_knock_ons(found.flat_map(knock_ons => knock_ons))
+  prove every at in 0..@size { @calls_for(margins.verdict(at), at, limits) } by {
+    no_line_no_change(self, margins.verdict(at), at, limits)
+  }
+
+  prove every at in 0..@size {
+    if @line(at).is_empty() { margins.verdict(at) == Verdict.of(@duty(at), limits) }
+  } by {
+    no_line_no_change(self, margins.verdict(at), at, limits)
+  }
+
+  margins
 }
 
-// Finds the duties of one line whose margins a later duty decides.
-fn Roster.knock_ons(
+proof fn no_line_no_change(roster: Roster, verdict: Verdict, at: Size, limits: Limits) {
+  require at < roster.size
+  claim if roster.line(at).is_empty() {
+    roster.calls_for(verdict, at, limits) == (verdict == Verdict.of(roster.duty(at), limits))
+  }
+}
+
+spec fn Roster.are_right(self, knock_ons: [KnockOn], limits: Limits) -> Bool {
+  every found in knock_ons {
+    found.position < @size and @calls_for(found.verdict(), found.position, limits)
+  }
+}
+
+// Whether the duty at a position has one of these, unless it should keep its own verdict.
+spec fn Roster.is_covered(self, at: Size, knock_ons: [KnockOn], limits: Limits) -> Bool {
+  at >= @size
+    or @calls_for(Verdict.of(@duty(at), limits), at, limits)
+    or any found in knock_ons { found.position == at }
+}
+
+// Finds the duties whose margins a later duty decides. The lines are shared out among the cores.
+fn Roster.knock_ons(self, alone: Margins, book: Rulebook, limits: Limits) -> List<KnockOn> {
+  proved require book.limits == limits and alone.size() == @size
+  proved require every at in 0..@size { alone.verdict(at) == Verdict.of(@duty(at), limits) }
+  claim @are_right(result, limits)
+  claim every at in 0..@size { @line(at).is_empty() or @is_covered(at, result, limits) }
+
+  all = @lines.all()
+  var by_line = List.filled(all.size, List<KnockOn>())
+  by_line.parallel_each((number, edit found) => {
+    invariant every done in 0..number {
+      @are_right(by_line[done], limits)
+        and every at in all[done].value { @is_covered(at, by_line[done], limits) }
+    }
+
+    found = @follow(all[number].value, alone, book, limits)
+  })
+
+  var knock_ons = List<KnockOn>()
+  for number, found in by_line {
+    invariant @are_right(knock_ons, limits) and every done in 0..number {
+      every at in all[done].value { @is_covered(at, knock_ons, limits) }
+    }
+
+    knock_ons.extend(found)
+  }
+
+  knock_ons
+}
+
+// Does that for one line.
+fn Roster.follow(
   self,
   line: [Size],
   alone: Margins,
   book: Rulebook,
   limits: Limits,
 ) -> List<KnockOn> {
-  links = line.map(position => {
-    packed = @pages[position / page_size].packed(position % page_size)
-    margin: Size? = if alone.verdict(position) is :spare(minutes, _) { minutes } else { none }
-    Link.of(packed, margin, book, limits)
-  })
+  proved require every position in line { @line(position) == line }
+  proved require book.limits == limits and alone.size() == @size
+  proved require every at in 0..@size { alone.verdict(at) == Verdict.of(@duty(at), limits) }
+  claim @are_right(result, limits) and every at in line { @is_covered(at, result, limits) }
+
+  links = line.map(position => @link(position, alone.verdict(position), book, limits))
 
   var knock_ons = List<KnockOn>()
   for late, bound in tightest_bounds(links) {
+    invariant @are_right(knock_ons, limits)
+      and every at in line[..late] { @is_covered(at, knock_ons, limits) }
+
+    prove @place(line[late]) == late
+    proof bound_is_right(bound, links, line, @flown(line[late]), late, limits)
     if bound is some(Bound { minutes, later, rule }) {
       knock_ons.push(KnockOn { position: line[late], minutes, rule, later: line[later] })
     }
   }
 
   knock_ons
+}
+
+inline fn Roster.link(
+  self,
+  position: Size,
+  alone: Verdict,
+  book: Rulebook,
+  limits: Limits,
+) -> Link {
+  proved require position < @size and alone == Verdict.of(@duty(position), limits)
+  proved require book.limits == limits
+  claim result.describes(@duty(position), limits)
+
+  packed = @pages[position / page_size].packed(position % page_size)
+  Link.of(packed, proof_only(@duty(position)), alone, book, limits)
 }

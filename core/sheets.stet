@@ -57,6 +57,8 @@ pub fn Sheet.key(self, offset: Size) -> Key {
 
 internal fn Sheet.put(edit self, offset: Size, key: Key) {
   require offset < @codes.size
+  claim @codes.size == old @codes.size and @key(offset) == key
+  claim every other in 0..@codes.size { other == offset or @key(other) == (old self).key(other) }
 
   code = u16(encode(key))
   if decode(code) is none {

@@ -1,7 +1,7 @@
 // The margin of one duty, worked out a rule at a time.
 
 import ./duties { Duty }
-import ./limits { Limits, Rule, breach, is_forbidden, keeps, passes }
+import ./limits { Limits, Rule, breach, breaks_later, is_forbidden, keeps, passes, spares_later }
 
 must only panic explicitly
 
@@ -35,6 +35,49 @@ Verdict is Shown {
 // the acceptable ones after it in its line.
 pub fn Verdict.absorbs(self, delay: Size) -> Bool {
   self is :spare(minutes, _) | :knock_on(minutes, _, _) and delay <= minutes
+}
+
+// Whether it's the verdict of the duty at `late` in a line, which has the verdict `alone` by
+// itself. `positions` says where the line's duties are in the roster.
+pub spec fn Verdict.is_right_in_line(
+  self,
+  alone: Verdict,
+  positions: [Size],
+  line: [Duty],
+  late: Int,
+  limits: Limits,
+) -> Bool {
+  require late >= 0, positions.size == line.size
+
+  match self {
+    :knock_on(minutes, rule, position) => (alone is :spare(own, _) and minutes < own)
+      and spares_later(line, late, limits, minutes)
+      and any later in late + 1..line.size {
+        positions[later] == position and breaks_first(rule, line, late, later, limits, minutes + 1)
+      }
+    :spare(minutes, _) => self == alone and spares_later(line, late, limits, minutes)
+    else => self == alone
+  }
+}
+
+// Whether the delay breaks this rule of that duty, but no earlier rule of it and no earlier duty.
+pub spec fn breaks_first(
+  rule: Rule,
+  line: [Duty],
+  late: Int,
+  later: Int,
+  limits: Limits,
+  delay: Int,
+) -> Bool {
+  require 0 <= late < later < line.size
+
+  breaks_later(rule, line, late, later, limits, delay) and every earlier in late + 1..=later {
+    every other: Rule {
+      if (earlier, Int(other)) < (later, Int(rule)) {
+        not breaks_later(other, line, late, earlier, limits, delay)
+      }
+    }
+  }
 }
 
 // Judges a single duty.

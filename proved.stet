@@ -2,7 +2,7 @@
 // work and compare it with each limit, so no rule here rests on a key, a code or a rank.
 
 import ./core/duties { Duty, Recent }
-import ./core/limits { Limits, Rule, breaks_later, keeps, passes, spares_later }
+import ./core/limits { Limits, Rule, breaks_later, gap_between, keeps, passes, spares_later }
 import ./core/rosters { Roster }
 import ./core/verdicts { Verdict }
 
@@ -132,7 +132,49 @@ pub proof fn standby_has_the_duties_that_would_fail(roster: Roster, limits: Limi
   a_margin_covers_the_line(roster, limits, delay)
 }
 
-// The rest don't use `passes`, so they'd catch a mistake that it shared with the code.
+// Rule 9.
+pub proof fn a_line_gains_nothing(
+  roster: Roster,
+  positions: [Size],
+  limits: Limits,
+  at: Size,
+  delay: Size,
+) {
+  require at < roster.size
+  claim if with_line(roster, positions) returns lined
+      and roster.check(limits) returns before
+      and lined.check(limits) returns after {
+    (if after.verdict(at).absorbs(delay) { before.verdict(at).absorbs(delay) })
+      and if before.standby(delay) returns shorter and after.standby(delay) returns longer {
+        if shorter.has(at) { longer.has(at) }
+      }
+  }
+
+  if with_line(roster, positions) returns lined {
+    a_margin_covers_the_line(roster, limits, delay)
+    a_margin_covers_the_line(lined, limits, delay)
+    prove roster.line(at).is_empty()
+      or (lined.line(at) == roster.line(at) and lined.flown(at) == roster.flown(at))
+    prove if survives(lined, at, limits, delay) { survives(roster, at, limits, delay) }
+  }
+}
+
+fn with_line(take roster: Roster, positions: [Size]) -> Roster {
+  roster.add_line(positions)
+  roster
+}
+
+// Rule 10. Each duty of a line has that line and no other.
+pub proof fn lines_never_overlap(roster: Roster, at: Size) {
+  spec line = roster.line(at)
+  claim every position in line { position < roster.size and roster.line(position) == line }
+  claim every j in 0..line.size {
+    every i in 0..j { line[i] != line[j] }
+  }
+}
+
+// The rest don't use `passes` or `breaks_later`, so they'd catch a mistake that those shared with
+// the code.
 
 // Rule 7. A crew that's left off a standby list stays within every limit that the planner gave.
 pub proof fn no_given_limit_is_ignored(roster: Roster, limits: Limits, at: Size, delay: Size) {
@@ -156,6 +198,77 @@ spec fn is_within_given_limits(duty: Duty, limits: Limits, delay: Int) -> Bool {
     and if limits.flight_time is :at_most(hours) {
       hours.limit(duty.start, duty.flight_count) is some(most) and flown <= most
     }
+}
+
+// A crew that's left off a standby list still gets its minimum rest before an acceptable next duty.
+pub proof fn the_next_rest_is_kept(roster: Roster, limits: Limits, at: Size, delay: Size) {
+  spec line = roster.flown(at)
+  spec next = roster.place(at) + 1
+
+  require at < roster.size, next < line.size, Verdict.of(line[next], limits).absorbs(0)
+
+  claim if roster.check(limits) returns margins and margins.standby(delay) returns list {
+    list.has(at) or (line[next].rest is some(rest) and rest - delay >= limits.minimum_rest)
+  }
+
+  a_margin_covers_the_line(roster, limits, delay)
+  prove if survives(roster, at, limits, delay) {
+    not breaks_later(:minimum_rest, line, next - 1, next, limits, delay)
+  }
+}
+
+// If the delay happens, and the planner supplies a later duty of the same week again with the rest
+// and the hours that it then has, that duty is still acceptable.
+pub proof fn a_later_duty_stays_acceptable(
+  roster: Roster,
+  limits: Limits,
+  at: Size,
+  delay: Size,
+  later: Size,
+  again: Duty,
+) {
+  spec line = roster.flown(at)
+  spec late = roster.place(at)
+
+  require at < roster.size, late < later < line.size, Verdict.of(line[later], limits).absorbs(0)
+  require gap_between(line, late, later, limits) <= 7 * 24 * 60
+  require is_after_delay(again, line[later], limits, delay, later == late + 1)
+
+  claim if roster.check(limits) returns margins and margins.verdict(at).absorbs(delay) {
+    Verdict.of(again, limits).absorbs(0)
+  }
+
+  a_margin_covers_the_line(roster, limits, delay)
+  prove if survives(roster, at, limits, delay) {
+    every rule: Rule { keeps(rule, again, limits, 0) }
+  } by {
+    prove every rule: Rule { not breaks_later(rule, line, late, later, limits, delay) }
+    prove every rule: Rule { keeps(rule, again, limits, 0) } by {
+      prove not breaks_later(rule, line, late, later, limits, delay)
+      cases rule
+    }
+  }
+}
+
+spec fn is_after_delay(
+  again: Duty,
+  planned: Duty,
+  limits: Limits,
+  delay: Int,
+  is_next: Bool,
+) -> Bool {
+  held = if limits.delay_spent is :in_the_air { delay } else { 0 }
+
+  (again.start, again.flight_count, again.period, again.flying)
+      == (planned.start, planned.flight_count, planned.period, planned.flying)
+    and (again.rest is some(left)
+      and planned.rest is some(rest)
+      and left == rest - if is_next { delay } else { 0 })
+    and again.recent.duty_7_days == planned.recent.duty_7_days + delay
+    and again.recent.duty_14_days == planned.recent.duty_14_days + delay
+    and again.recent.duty_28_days == planned.recent.duty_28_days + delay
+    and again.recent.flying_28_days == planned.recent.flying_28_days + held
+    and again.recent.flying_365_days == planned.recent.flying_365_days + held
 }
 
 // A crew is never allowed more delay for having rested less or worked more.

@@ -13,10 +13,12 @@ stet add "$package" airline/crew_margins > log 2>&1
 cat > src/main.stet <<'END'
 import airline/crew_margins { Duty, Limits, Roster }
 
-pub fn plan(duties: [Duty], extra: [Duty], limits: Limits) -> List<Size> {
+pub fn plan(duties: [Duty], extra: [Duty], line: [Size], limits: Limits) -> List<Size> {
   var roster = Roster.of(duties)
   for duty in extra { roster.add(duty) }
   for at, duty in extra { roster.replace(at, duty) }
+  if roster.size > 0 { roster.dissolve_line(0) }
+  roster.add_line(line)
   margins = roster.check(limits)
   margins.standby(45).filter(at => not margins.verdict(at).absorbs(0))
 }

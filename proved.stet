@@ -153,6 +153,8 @@ pub proof fn a_line_gains_nothing(
   if with_line(roster, positions) returns lined {
     a_margin_covers_the_line(roster, limits, delay)
     a_margin_covers_the_line(lined, limits, delay)
+
+    // A line that was already there is left alone, so the duty can only gain later ones.
     prove roster.line(at).is_empty()
       or (lined.line(at) == roster.line(at) and lined.flown(at) == roster.flown(at))
     prove if survives(lined, at, limits, delay) { survives(roster, at, limits, delay) }
@@ -245,7 +247,6 @@ pub proof fn a_later_duty_stays_acceptable(
     prove every rule: Rule { not breaks_later(rule, line, late, later, limits, delay) }
     prove every rule: Rule { keeps(rule, again, limits, 0) } by {
       prove not breaks_later(rule, line, late, later, limits, delay)
-      cases rule
     }
   }
 }

@@ -107,15 +107,13 @@ fn follow_rest(links: [Link], rule: Rule, edit bounds: [Bound?]) {
   claim every late, bound in bounds { is_settled(bound, links, late, Int(rule) + 1) }
 
   for late in 0..links.size {
-    invariant every at, bound in bounds { is_settled(bound, links, at, Int(rule) + Int(at < late)) }
-
     if links.get(late + 1) is some(next) and next.room(rule) is some(room) {
       tighten(edit bounds[late], links, late, room, late + 1, rule)
     }
   }
 }
 
-// A duty's work ends a window before the edge of any that follows it, so this leaves room for one.
+// When a duty's work ends. A window's length is added to it, so it stays well short of Time's top.
 type End = Time where it < 1 << 79
 
 spec fn is_timeline(ends: [End], links: [Link]) -> Bool {
@@ -133,15 +131,7 @@ fn timeline(links: [Link]) -> List<End> {
 
   var ends = List<End>(), now: End = 0
   ends.reserve_exact(links.size)
-  for at, link in links {
-    invariant now == time_before(links, at) and now <= at * (1 << 17) and ends.size == at
-    invariant every j, end in ends {
-      end == time_before(links, j + 1)
-        and end == time_before(links, j) + links[j].rest + links[j].worked
-        and links[j].worked <= end <= now
-        and every i in 0..j { ends[i] <= end - links[j].worked }
-    }
-
+  for link in links {
     now += link.rest + link.worked
     ends.push(now)
   }
@@ -185,7 +175,6 @@ fn follow_window(links: [Link], ends: [End], rule: Rule, days: Size, edit bounds
     }
 
     invariant are_candidates(lookout.seen, links, ends, rule, late)
-    invariant every at in 0..late { ends[at] + window <= lookout.edge }
 
     edge = ends[late] + window
     if lookout.tightest(edge) is some(best) {

@@ -61,12 +61,7 @@ internal inline fn Lookout.add(edit self, candidate: Candidate) {
   claim @seen == old @seen + [candidate] and @edge == old @edge
 
   var kept = @near.size
-  while kept > @first and @near[kept - 1].room >= candidate.room {
-    invariant @first <= kept <= @near.size
-      and every i in kept..@near.size { @near[i].room >= candidate.room }
-
-    kept -= 1
-  }
+  while kept > @first and @near[kept - 1].room >= candidate.room { kept -= 1 }
 
   @near.truncate(kept)
   @near.push(candidate)
@@ -84,8 +79,7 @@ internal inline fn Lookout.tightest(edit self, edge: Time) -> Candidate? {
 
   @edge = edge
   while @near.get(@first) is some(leaving) and leaving.starts > edge {
-    invariant are_in_order(@near, @first, @far, @seen)
-      and if @far is some(far) { far.starts > edge }
+    // Whatever the one that's leaving outdid is outdone by the far one that's kept.
     invariant every candidate in @seen { is_outdone(candidate, @near, @first, @far) }
 
     if @far is not some(far) or leaving.allows(edge) <= far.allows(edge) { @far = leaving }

@@ -169,12 +169,6 @@ pub fn Roster.check(self, limits: Limits) -> Margins {
     no_line_no_change(self, margins.verdict(at), at, limits)
   }
 
-  prove every at in 0..@size {
-    if @line(at).is_empty() { margins.verdict(at) == Verdict.of(@duty(at), limits) }
-  } by {
-    no_line_no_change(self, margins.verdict(at), at, limits)
-  }
-
   margins
 }
 

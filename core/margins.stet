@@ -3,7 +3,7 @@
 import parallel
 import ./codes { Counts, bucket_count }
 import ./kernel { Rulebook, judge }
-import ./keys { fewest_minutes, pack }
+import ./keys { fewest_minutes, pack, unpack }
 import ./limits { Rule }
 import ./links { Margin }
 import ./orders { Order }
@@ -93,12 +93,16 @@ pub fn Margins.verdict(self, position: Size) -> Verdict {
   claim terminates
   claim never panics
 
-  verdict = @sheets[position / page_size].verdict(position % page_size)
-  if @deciders.get(position) is some(some(later)) and verdict is :spare(minutes, rule) {
-    return :knock_on(minutes, rule, later)
-  }
+  if @deciders.get(position) is some(some(later)) { return @decided_by(later, position) }
+  @sheets[position / page_size].verdict(position % page_size)
+}
 
-  verdict
+// This reads the sheet by itself. Sharing `verdict`'s read would slow down every other duty's.
+fn Margins.decided_by(self, later: Size, position: Size) -> Verdict {
+  require position < @size()
+
+  verdict = unpack(@sheets[position / page_size].key(position % page_size))
+  if verdict is :spare(minutes, rule) { :knock_on(minutes, rule, later) } else { verdict }
 }
 
 // Returns the positions of the duties that can't absorb the delay, worst first. That's those with

@@ -1,7 +1,8 @@
 # crew_margins
 A package that works out how much delay each planned airline duty can absorb before it breaks a
 working-time limit, and which limit breaks first. It checks a whole roster with SIMD, and ranks the
-duties that would need a standby crew under a given delay.
+duties that would need a standby crew under a given delay. Given a crew's line of duties, it also
+follows a delay into their later ones.
 
 You supply the limits, since it has no regulator's rules built in. NOTES.md says what a delay is
 taken to move, and which kinds of rule aren't modeled.
@@ -71,14 +72,17 @@ none shorter.
 | `Duty(start, flights, rest, recent)` | Makes a duty. It fails with `BadDuty` if there are no flights, or one takes no time or overlaps the one before, or else if its recent hours contradict each other. |
 | `Table(bands, more_flights)` | Makes a table. It fails with `BadTable` if there are no bands, one is empty or two begin together. |
 | `Roster.of(duties)`, `add(duty)` | Stores duties. Keep the roster between checks. |
-| `roster.replace(position, duty)` | Changes one duty when the schedule changes. |
+| `roster.replace(position, duty)` | Changes one duty when the schedule changes. It keeps its place in its line. |
+| `roster.add_line(positions)` | Says that one crew flies those duties, in that order. It fails with `BadLine` (below). |
+| `roster.dissolve_line(position)` | Dissolves the line that the duty is in, if it's in one. |
 | `roster.check(limits)` | Judges every duty, on all cores, and returns `Margins`. It also ranks them for delays of up to four hours. |
 | `margins.verdict(position)` | Returns one duty's `Verdict`. |
 | `margins.standby(delay)` | Returns the positions of the duties that can't absorb the delay, worst first. A delay of over four hours takes longer, as it's ranked in the call. |
 | `Verdict.of(duty, limits)` | Judges a single duty, with no roster. |
-| `verdict.absorbs(delay)` | Says whether the duty is still legal with that delay. |
+| `verdict.absorbs(delay)` | Says whether the duty is still legal with that delay, and so are the acceptable ones after it in its line. |
 
-These are the verdicts, in the order that the standby list has them. Only the last is acceptable.
+These are the verdicts, in the order that the standby list has them. The last two are acceptable,
+and rank together.
 
 | Verdict | Meaning |
 |-|-|
@@ -86,6 +90,7 @@ These are the verdicts, in the order that the standby list has them. Only the la
 | `:too_many_flights` | A table forbids that many flights at that time of day. |
 | `:over(minutes, rule)` | It's illegal as planned. This is its worst breach, and larger ones rank first. |
 | `:spare(minutes, rule)` | It can land this many minutes late, and one more breaks the rule. Fewer rank first. |
+| `:knock_on(minutes, rule, position)` | It can land this many minutes late, and one more makes the later duty at that position break the rule. |
 
 Duties that tie stay in the roster's order. Of rules that tie, the first in `Rule` decides.
 
@@ -110,6 +115,39 @@ Equal figures are fine, and flying may exceed duty, since it can include flying 
 operator. A blank that comes in as 0 isn't caught unless a shorter window has more, so it never is
 in `duty_7_days` or `flying_28_days`.
 
+### Following a delay into later duties
+A late landing shortens the crew's next rest, and adds to their rolling hours. To have a check count
+that, give the roster a *line*: the positions of one crew's duties, in the order flown. This goes on
+from the example above.
+
+```stet
+  roster.add(Duty(start: 8 * 60, flights, rest: 11 * 60 + 30, recent))
+  roster.add_line([0, 3])
+
+  in_line = roster.check(limits)
+  Console.print("duty 0: {in_line.verdict(0)}")
+  Console.print("duty 3: {in_line.verdict(3)}")
+```
+```text
+duty 0: 90 min spare (minimum rest of duty 3)
+duty 3: 130 min spare (duty period)
+```
+
+Supply each duty's rest and hours as before, counting the earlier duties as planned. A duty's margin
+is then the longest delay that it and the later duties all survive, and a standby list has the duty
+that would be late. In a tie the duty's own limits decide, then the earliest duty in the line, and
+then the first rule. A duty that isn't acceptable alone keeps its verdict, and sets no limit on the
+ones before it. NOTES.md says how far along a line the late minutes reach.
+
+A line may have any length. One that's refused changes nothing, and the refusal has the first
+position that's at fault.
+
+| `BadLine` | The refusal's text |
+|-|-|
+| `:past_the_end(position)` | position 4 is past the roster's end |
+| `:given_twice(position)` | position 2 is given twice |
+| `:already_in_a_line(position)` | position 1 is already in a line |
+
 ## The demo and the benchmarks
     stet build demo/main.stet -o tmp/demo && tmp/demo
     stet build demo/benchmark.stet -o tmp/benchmark && tmp/benchmark
@@ -129,20 +167,37 @@ For 500,000 duties, on a shared four-core x86-64 virtual machine with AVX-512:
 At each slip, demo/disruption.stet replaces 2,000 duties, checks the roster, draws up three standby
 lists and reads the verdicts on the shortest.
 
+Lines were timed on a faster four-core machine, where `roster.check` takes 0.3 ms without them. Their
+duties are scattered through the roster, which is the slow case.
+
+| Job, for 500,000 duties | Time |
+|-|-|
+| `roster.check`, in lines of 20 | 25 ms, or 90 ms on one core |
+| `roster.check`, in one line of daily duties | 100 ms |
+| `roster.add_line`, for all the lines of 20 | 23 ms |
+
+The time is in proportion to the number of duties in lines, however short their rests are. Each line
+is followed by one core.
+
 A roster takes 16 bytes for each duty, and its margins take 4. A roster takes up to 4 more if some
 duty has a figure beyond what people work, such as 16 flights or 274 hours in a fortnight. Margins
 take more, and a check is slower, if some duties have over 34 hours to spare or break a limit by
 over 102 hours. At worst, when they all do and by different amounts, a check of 500,000 takes 45 ms
 and about 45 bytes for each duty.
 
+A duty in a line of 20 takes about 35 bytes more, and margins that have any knock-on take up to 20
+more for each duty. While a check follows a line, it needs about 140 bytes for each of its duties.
+
 Each check also spreads the tables into a grid. That takes up to 6 KB for each column, if a band
 begins on an odd minute such as 05:01, and so 230 MB for a table of 40,320 columns.
 
 ## What's proved, and what's tested
 These are proved for every duty, all limits and a roster of any size. `passes`, in core/limits.stet,
-says what it means for a duty to pass, and proved.stet states the rules of NOTES.md in its terms.
+says what it means for a duty to pass, and `breaks_later` what it means for a delay to break a later
+one. proved.stet states the rules of NOTES.md in their terms.
 
-**A verdict,** whether it comes from `Verdict.of` or from `roster.check`. The two always agree.
+**A verdict,** whether it comes from `Verdict.of` or from `roster.check`. The two always agree for a
+duty in no line.
 - A duty passes with any delay up to its margin, and fails with any longer one. The extra minute
   breaks the rule that's reported.
 - A duty that's illegal as planned gets no margin, and every duty that's legal gets one.
@@ -154,12 +209,25 @@ says what it means for a duty to pass, and proved.stet states the rules of NOTES
 - With the same start and number of flights, less rest or more work never gives a larger margin. Nor
   does spending the delay in the air.
 
-**A roster** holds the duties that it was given, in order. `add` and `replace` store their duty, and
-leave every other one alone.
+**A verdict in a line** is that same verdict, unless it's a knock-on, which has fewer minutes.
+- With any delay up to its margin, the duty and every acceptable one after it pass. With any longer
+  one, they don't. The extra minute breaks the reported rule of the reported duty.
+- In a tie the duty's own limits decide, then the earliest duty, and then the first rule.
+- Adding a line never gives a duty a larger margin, or takes one off a standby list.
+- A crew that's left off a standby list still has its minimum rest before an acceptable next duty.
+- After a delay within the margin, an acceptable duty that's up to 7 days later is still acceptable
+  when it's supplied again with the rest and hours that it then has.
 
-**A standby list** has every duty that fails with the delay, once, and no other. It's in the order
-of the table of verdicts above, and ties are in the roster's order. A crew that's left off it stays
-within every limit that was given as `:at_most`.
+**A roster** holds the duties that it was given, in order. `add` and `replace` store their duty, and
+leave every other one alone, and every line.
+
+**A line** is refused exactly when a position is past the end, given twice or already in a line. The
+refusal names the first such position and its fault, and nothing changes. Adding or dissolving a line
+changes just that line, and no duty is ever in two.
+
+**A standby list** has every duty that fails with the delay or breaks an acceptable later one in its
+line, once, and no other. It's in the order of the table of verdicts above, and ties are in the
+roster's order. A duty that's left off it stays within every limit that was given as `:at_most`.
 
 **A duty's** totals are those of its flights. It's refused exactly when one crew couldn't fly them,
 or its recent hours contradict each other in one of the three ways above, so no duty has such hours.
@@ -171,23 +239,27 @@ and from the column for the number of flights.
 
 **Each of those calls ends, and none panics,** apart from what's checked at run time (below). The
 loops that judge a page's blocks don't allocate. A check does allocate for each page, outside those
-loops, and so does ranking.
+loops, and so do ranking and following a line.
 
 ### Where the proofs stop
-- They take `passes` as the meaning of the limits, so they can't show that it's your regulator's.
+- They take `passes` and `breaks_later` as the meaning of the limits, so they can't show that it's
+  your regulator's.
 - Running out of memory isn't covered. Nor is speed.
 - They're about the source, and trust the compiler for the vector instructions and the threads.
 
 ### Checked at run time
-A number outside its type's range panics, and so does a position past a roster's end. So would
-adding to a roster of 2^56 duties, though no machine could hold one.
+A number outside its type's range panics, and so does a position past a roster's end, unless it's
+given to `add_line`. So would adding to a roster of 2^56 duties, though no machine could hold one.
 
 ### Only tested
 - Verdicts and standby lists are compared with a plain version (tests/plain.tests), which shares no
-  function with the package and delays a duty a minute at a time. That also checks `passes`.
+  function with the package and delays a duty a minute at a time. That also checks `passes` and
+  `breaks_later`.
 - A built program, with real vectors and threads, is compared with `Verdict.of` on 900,001 duties,
   on figures from the whole of their ranges, and on a table of 40,320 columns (test/full_size.stet).
   That's done with the machine's widest vectors, and again without AVX-512.
+- A built program's lines of 500,000 duties are compared with a scan of the later duties, for every
+  duty in lines of 20 and for a sample in one line (test/long_lines.stet).
 - A program that imports the package gets no warning from it, and has none of its claims to prove
   (test/importer.sh).
 - A program doesn't compile if it gives none for a limit, or a value that may be none

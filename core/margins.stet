@@ -75,7 +75,21 @@ internal fn Margins.with_knock_ons(take self, knock_ons: [KnockOn]) -> Margins {
 
   count = @count
   var sheets = take @sheets, deciders = take @deciders
-  for KnockOn { position, minutes, rule, later } in knock_ons {
+  for done, KnockOn { position, minutes, rule, later } in knock_ons {
+    // The prover can find this by itself, but takes much longer.
+    invariant every at in 0..count {
+      if knock_ons[..done].find_last_where(knock_on => knock_on.position == at) is some(found) {
+        unpack(sheets[at / page_size].key(at % page_size))
+            == :spare(knock_ons[found].minutes, knock_ons[found].rule)
+          and deciders.get(at) is some(some(decider))
+          and decider == knock_ons[found].later
+      } else {
+        sheets[at / page_size].key(at % page_size)
+            == (old @sheets)[at / page_size].key(at % page_size)
+          and (deciders.get(at) else none) == ((old @deciders).get(at) else none)
+      }
+    }
+
     sheets[position / page_size].put(position % page_size, pack(i32(minutes), rule))
     deciders.grow_to(position + 1, none)
     deciders[position] = later

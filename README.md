@@ -167,8 +167,8 @@ For 500,000 duties, on a shared four-core x86-64 virtual machine with AVX-512:
 At each slip, demo/disruption.stet replaces 2,000 duties, checks the roster, draws up three standby
 lists and reads the verdicts on the shortest.
 
-Lines were timed on a faster four-core machine, where `roster.check` takes 0.3 ms without them. Their
-duties are scattered through the roster, which is the slow case.
+Lines were timed on a faster four-core machine, where `roster.check` takes 0.3 ms without them.
+Their duties are scattered through the roster, which is the slow case.
 
 | Job, for 500,000 duties | Time |
 |-|-|
@@ -222,8 +222,8 @@ duty in no line.
 leave every other one alone, and every line.
 
 **A line** is refused exactly when a position is past the end, given twice or already in a line. The
-refusal names the first such position and its fault, and nothing changes. Adding or dissolving a line
-changes just that line, and no duty is ever in two.
+refusal names the first such position and its fault, and nothing changes. Adding or dissolving a
+line changes just that line, and no duty is ever in two.
 
 **A standby list** has every duty that fails with the delay or breaks an acceptable later one in its
 line, once, and no other. It's in the order of the table of verdicts above, and ties are in the

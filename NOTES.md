@@ -1,7 +1,9 @@
 # Notes
 
 ## Open questions
-None.
+- Should a discretion rescue a duty that's over its duty period as planned? Adding it to a negative
+  figure would give that duty a margin, against rule 4. So it doesn't: a duty that's planned 30
+  minutes too long is "illegal by 30 min" with any discretion, and stays on every standby list.
 
 ## Rules that must always hold
 1. A duty delayed by exactly its reported margin breaks no limit of its own, or of any acceptable
@@ -17,6 +19,9 @@ None.
    28 days than in 365.
 9. Putting duties in a line never gives one a larger margin, or takes one off a standby list.
 10. A duty is in at most one line, once. A line that's refused changes nothing.
+11. With a discretion of 0, every answer is the one that the other limits alone give.
+12. A discretion never makes a margin smaller, and never adds more than its own minutes to one.
+13. A discretion stretches no limit but the late duty's own duty period.
 
 ## Other rules
 - With a delay, the crew reports as planned, and the last flight lands that many minutes late. So
@@ -24,11 +29,13 @@ None.
   duty, which has to be supplied again.
 - Holding is flight time, and waiting at the gate isn't. The planner has to say which to assume.
 - The limits are a minimum rest, a duty period and a flight time (both from tables), duty in 7, 14
-  and 28 days, and flight time in 28 and 365 days. Extensions for split duties, in-flight rest or a
-  commander's discretion aren't modeled. Nor is a minimum rest that depends on the duty before.
+  and 28 days, and flight time in 28 and 365 days. Extensions for split duties or in-flight rest
+  aren't modeled. Nor is a minimum rest that depends on the duty before.
 - A rest that's short of a full one takes the shortfall off the duty period, minute for minute.
   Recent hours come off the rolling limits, and the work after the last landing comes off the
   rolling duty limits.
+- A commander's discretion covers a delay, and never the plan. It's added to what a duty has left of
+  its duty period after any shortfall, if that's 0 or more. A breach keeps its size and its rank.
 - A duty in no line is judged alone, by the rest and the recent hours that were supplied for it.
 - In a line, one duty is late and the rest run as planned. Their supplied rest and hours are taken
   to count the earlier duties as planned, and times of day aren't compared.

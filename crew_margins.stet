@@ -27,6 +27,7 @@ pub type MoreFlights = tables.MoreFlights
 pub type Table = tables.Table
 pub type BadTable = tables.BadTable
 pub type DelaySpent = limits.DelaySpent
+pub type Discretion = limits.Discretion
 pub type Limit<T> = limits.Limit<T>
 pub type Limits = limits.Limits
 

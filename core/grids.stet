@@ -2,7 +2,7 @@
 // flights. One gather then looks up both limits for a whole vector of duties.
 
 import ./duties { TimeOfDay, four_weeks, minutes_per_day }
-import ./limits { Limits }
+import ./limits { Limits, longest_extended_period }
 import ./tables { Table }
 
 must only panic explicitly
@@ -11,9 +11,9 @@ must only panic explicitly
 // Either may be this, where its table forbids that many flights.
 pub const forbidden = 0xffff
 
-// Stands in for a missing flight time table. It's longer than any duty period's limit, and a duty
+// Stands in for a missing flight time table. It's longer than any extended duty period, and a duty
 // can't fly for longer than its period, so it never decides.
-const unlimited = four_weeks + 1
+const unlimited = longest_extended_period + 1
 
 // Vectors can't divide, so a time of day is multiplied by a fraction with this many bits instead.
 // That's exact while the time multiplied by the slot's length fits in them.

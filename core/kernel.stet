@@ -8,7 +8,7 @@ import ./codes { Code, Counts, are_counts_of, count_codes, encode, far_above, fa
 import ./duties { Duty, TimeOfDay, four_weeks, leap_year }
 import ./grids { Grid, Layout, forbidden, is_cell_for }
 import ./keys { Key, LaneKey, key_for, one_minute, pack }
-import ./limits { Limits }
+import ./limits { Limits, most_discretion }
 import ./pages { Page, PageFill, packed_at }
 import ./sheets { Sheet }
 
@@ -29,6 +29,7 @@ type Allowance = i32 where -four_weeks * one_minute <= it < (never_decides + 1) 
 type Caps {
   minimum_rest: Rest,
   full_rest: Rest,
+  discretion: i32 where 0 <= it <= most_discretion,
   // These three are net of the work after landing.
   duty_7_days: Allowance,
   duty_14_days: Allowance,
@@ -43,6 +44,7 @@ fn Caps.of(limits: Limits) -> Caps {
   Caps {
     minimum_rest: i32(limits.minimum_rest),
     full_rest: i32(limits.full_rest),
+    discretion: i32(limits.discretion),
     duty_7_days: pack(
       i32((limits.duty_7_days.most() else never_decides) - limits.after_landing),
       :duty_7_days,
@@ -266,8 +268,12 @@ inline fn tightest(rows: Rows, k: Size, cell: u32, caps: Caps) -> i32 {
   longest = i32(cell & 0xffff)
   most_flying = i32(cell >> 16)
 
+  // A period that's too long as planned gets no discretion.
+  allowed = longest - max(caps.full_rest - rest, 0)
+  extended = if period <= allowed { allowed + caps.discretion } else { allowed }
+
   // The duty's own minutes come off all of a group's limits, so they're taken off just the least.
-  var worked = pack(longest - max(caps.full_rest - rest, 0), :duty_period)
+  var worked = pack(extended, :duty_period)
   worked = min(worked, caps.duty_7_days - rows.get(:duty_7_days, k) * one_minute)
   worked = min(worked, caps.duty_14_days - rows.get(:duty_14_days, k) * one_minute)
   worked = min(worked, caps.duty_28_days - rows.get(:duty_28_days, k) * one_minute)

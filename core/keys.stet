@@ -3,7 +3,7 @@
 // rule's, and of rules that tie, the first one's.
 
 import ./duties { Duty, four_weeks, leap_year }
-import ./limits { Limits, Rule }
+import ./limits { Limits, Rule, longest_extended_period, most_discretion }
 import ./verdicts { Verdict }
 
 must only panic explicitly
@@ -19,14 +19,14 @@ pub const too_many_flights = (fewest_minutes - 1) * one_minute
 pub const rest_unknown = (fewest_minutes - 2) * one_minute
 
 // What a lane can come to, whatever its bits are, so the vector code needs no test of its range.
-pub type LaneKey = i32 where rest_unknown <= it < (1 << 16) * one_minute
+pub type LaneKey = i32 where rest_unknown <= it < ((1 << 16) + most_discretion) * one_minute
 
 const worst_breach = leap_year + four_weeks
 
-// What a real duty can come to. It takes at least a minute, so no margin is as long as four weeks.
+// What a real duty can come to. It takes at least a minute, so no margin is a whole period.
 pub type Key = i32
   where rest_unknown <= it < fewest_minutes * one_minute
-    or -worst_breach * one_minute <= it < four_weeks * one_minute
+    or -worst_breach * one_minute <= it < longest_extended_period * one_minute
 
 // The key that the vector code has to give a duty.
 pub spec fn key_for(duty: Duty, limits: Limits) -> Key {

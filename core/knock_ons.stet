@@ -1,7 +1,7 @@
 // Follows a delay along one line, to find the later duty that it would break first.
 
-import ./duties { Duty, four_weeks, minutes_per_day }
-import ./limits { Limits, Rule, breaks_later, gap_between }
+import ./duties { Duty, minutes_per_day }
+import ./limits { Limits, Rule, breaks_later, gap_between, longest_extended_period }
 import ./links { Link, Margin }
 import ./lookouts { Candidate, Lookout, Time }
 import ./verdicts { Verdict }
@@ -258,7 +258,8 @@ proof fn allowed_is_exact(
   limits: Limits,
   delay: Int,
 ) {
-  require describe(links, line, limits), 0 <= late < later < line.size, 0 <= delay <= four_weeks
+  require describe(links, line, limits), 0 <= late < later < line.size
+  require 0 <= delay <= longest_extended_period
   claim breaks_later(rule, line, late, later, limits, delay)
     == (allowed(links, late, later, rule) is some(most) and delay > most)
 

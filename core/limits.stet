@@ -20,7 +20,14 @@ internal fn Limit.most<T: Plain>(self) -> T? {
   }
 }
 
-// No field has a default, so that a limit can't be left out by accident.
+pub const most_discretion = minutes_per_day
+pub type Discretion = Int where 0 <= it <= most_discretion
+
+// The longest duty period that any limits allow, with all of the discretion used.
+pub const longest_extended_period = four_weeks + most_discretion
+
+// No limit has a default, so that one can't be left out by accident. The discretion's is its
+// strictest figure.
 pub data Limits {
   // The longest time from a duty's start to its last arrival.
   duty_period: Table,
@@ -38,6 +45,8 @@ pub data Limits {
   flying_28_days: Limit<Minutes>,
   flying_365_days: Limit<YearMinutes>,
   delay_spent: DelaySpent,
+  // The minutes by which a commander may extend a late duty's period. No plan may count on them.
+  discretion: Discretion = 0,
 }
 
 // When rules tie, the one that's listed first decides.
@@ -61,12 +70,14 @@ pub spec fn passes(duty: Duty, limits: Limits, delay: Int) -> Bool {
 pub spec fn keeps(rule: Rule, duty: Duty, limits: Limits, delay: Int) -> Bool {
   rest = duty.rest else return false
   period = duty.period + delay
+  excused = min(delay, limits.discretion)
   worked = period + limits.after_landing
   flown = duty.flying + if limits.delay_spent is :in_the_air { delay } else { 0 }
 
   match rule {
     :minimum_rest => rest >= limits.minimum_rest
-    :duty_period => fits_table(period + max(limits.full_rest - rest, 0), limits.duty_period, duty)
+    :duty_period =>
+      fits_table(period - excused + max(limits.full_rest - rest, 0), limits.duty_period, duty)
     :flight_time => if limits.flight_time is :at_most(hours) {
       fits_table(flown, hours, duty)
     } else {

@@ -3,13 +3,13 @@
 import ./blocks { Packed }
 import ./duties { Duty, Minutes, YearMinutes, four_weeks, leap_year }
 import ./kernel { Rulebook }
-import ./limits { Limits, Rule, counted_rest, keeps_after, passes }
+import ./limits { Limits, Rule, counted_rest, keeps_after, longest_extended_period, passes }
 import ./verdicts { Verdict }
 
 must only panic explicitly
 
-// A duty takes at least a minute, so no margin is as long as four weeks.
-pub type Margin = Int where 0 <= it < four_weeks
+// A duty takes at least a minute, so no margin is a whole period.
+pub type Margin = Int where 0 <= it < longest_extended_period
 
 pub data Link {
   // An unknown rest counts as 0.

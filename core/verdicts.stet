@@ -109,10 +109,12 @@ pub fn Verdict.of(duty: Duty, limits: Limits) -> Verdict {
     }
   }
 
-  // Whatever the adjustments are, a margin never takes a crew past the figure in the table.
+  // Whatever the adjustments are, only the discretion takes a crew past the figure in the table,
+  // and never as planned.
   claim if result is :spare(minutes, _) {
     limits.duty_period.limit(duty.start, duty.flight_count) is some(most)
-      and duty.period + minutes <= most
+      and duty.period <= most
+      and duty.period + minutes <= most + limits.discretion
   }
 
   rest = duty.rest else return :rest_unknown
@@ -127,8 +129,10 @@ pub fn Verdict.of(duty: Duty, limits: Limits) -> Verdict {
   flown = duty.flying
   in_air = limits.delay_spent is :in_the_air
 
+  // The discretion is for a delay, so it can't mend a period that's too long as planned.
+  left = longest - max(limits.full_rest - rest, 0) - duty.period
   var least = Tightest {
-    minutes: longest - max(limits.full_rest - rest, 0) - duty.period,
+    minutes: if left >= 0 { left + limits.discretion } else { left },
     rule: :duty_period,
   }
 

@@ -3,10 +3,10 @@
 import crew_margins { BadLine, Duty, Limits, Margins, Recent, Roster, Rule }
 import ./example { example_limits, flights, hours }
 
-const steady = hours([30, 70, 140, 70, 800])
+pub const steady = hours([30, 70, 140, 70, 800])
 const busy = Recent { ..steady, duty_7_days: 2910 }  // Alone, that leaves 50 minutes.
 
-fn duty(rest: Size? = 14 * 60, recent: Recent = steady, start: Int = 8 * 60) -> Duty {
+pub fn duty(rest: Size? = 14 * 60, recent: Recent = steady, start: Int = 8 * 60) -> Duty {
   Duty(start, flights, rest, recent)
 }
 
@@ -48,13 +48,13 @@ test "any of a line's positions dissolves all of it, and no other line" {
 }
 
 // Checks the duties as one line, in the roster's order.
-fn check_line(duties: [Duty], limits: Limits = example_limits()) -> Margins {
+pub fn check_line(duties: [Duty], limits: Limits = example_limits()) -> Margins {
   var roster = Roster.of(duties)
   roster.add_line(List.filled_by(duties.size, at => at))
   roster.check(limits)
 }
 
-fn words(margins: Margins) -> List<Text> {
+pub fn words(margins: Margins) -> List<Text> {
   List.filled_by(margins.size(), at => "{margins.verdict(at)}")
 }
 

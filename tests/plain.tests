@@ -15,6 +15,7 @@ pub data Scheme {
   // Duty in 7, 14 and 28 days, and then flight time in 28 and 365 days.
   rolling: [Int?; 5],
   delay_spent: DelaySpent,
+  discretion: Int = 0,
 }
 
 // Winds the clock back until it meets the start of a band.
@@ -61,6 +62,8 @@ pub fn plain_verdict(plan: Plan, scheme: Scheme) -> Verdict {
       return if delay == 0 { :over(excess, rule) } else { :spare(delay - 1, rule) }
     }
 
+    // The plan is legal, so from here on the commander may extend it.
+    if delay == 0 { longest += scheme.discretion }
     delay += 1
     lands += 1
     if scheme.delay_spent is :in_the_air { flown += 1 }

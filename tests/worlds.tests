@@ -51,6 +51,11 @@ fn World.most_of_a_year(self) -> Int {
   if @scale is :huge { 527_040 - 40_320 } else { 0 }
 }
 
+fn World.discretion(edit self) -> Int {
+  if @rng.chance(0.4) { return 0 }
+  min(@minutes(0, 12), 1440)
+}
+
 pub fn World.scheme(edit self) -> Scheme {
   var rolling: [Int?; 5] = [none; 5]
   for at in 0..5 {
@@ -65,6 +70,7 @@ pub fn World.scheme(edit self) -> Scheme {
     after_landing: @minutes(0, 2),
     rolling,
     delay_spent: DelaySpent.all[@rng.below(2)],
+    discretion: @discretion(),
   }
 }
 
@@ -149,5 +155,6 @@ pub fn limits_of(scheme: Scheme) -> Limits {
     flying_28_days: limit_of(scheme.rolling[3]),
     flying_365_days: if scheme.rolling[4] is some(most) { :at_most(most) } else { :no_limit },
     delay_spent: scheme.delay_spent,
+    discretion: scheme.discretion,
   }
 }

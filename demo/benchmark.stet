@@ -1,6 +1,6 @@
 // Times the package on half a million duties, beside a loop that judges them one at a time.
 
-import crew_margins { Duty, Limits, Roster, Verdict }
+import crew_margins { Band, Duty, Limits, Roster, Table, Verdict }
 import extra/timing
 import ./airline
 
@@ -17,6 +17,13 @@ fn main() {
     )
   }
 
+  two_hours = Limits { ..limits, discretion: 120 }
+  whole_day = Limits { ..limits, discretion: 1440, delay_spent: :at_the_gate }
+
+  // This gives some duties over 34 hours to spare, which is more than a code holds.
+  sixteen_hours = Table([Band { from: 0, limits: [16 * 60] }], :use_last_column)
+  far = Limits { ..whole_day, duty_period: sixteen_hours }
+
   lines = airline.lines(duty_count, 20)
   in_twenties = airline.with_lines(roster, lines)
   in_one_line = airline.with_lines(roster, airline.lines(duty_count, duty_count))
@@ -27,6 +34,9 @@ fn main() {
     bench.time("one at a time", picks, at => duties.map(duty => Verdict.of(duty, limits))[at])
     bench.time("Roster.of", picks, at => Roster.of(duties[at % 2..]).size)
     bench.time("Roster.check", picks, at => roster.check(limits).verdict(at))
+    bench.time("discretion of 120", picks, at => roster.check(two_hours).verdict(at))
+    bench.time("discretion of 1,440", picks, at => roster.check(whole_day).verdict(at))
+    bench.time("and long periods", picks, at => roster.check(far).verdict(at))
     for delay in [30, 120, 600] {
       bench.time("standby({delay})", timing.inputs([delay]), minutes => margins.standby(minutes)[0])
     }

@@ -86,6 +86,7 @@ fn compare_whole_ranges(delay_spent: DelaySpent) {
   var rng = random.new(1)
   duties = List.filled_by(150_000, _ => extreme_duty(edit rng))
   compare(duties, Roster.of(duties), limits)
+  compare(duties, Roster.of(duties), Limits { ..limits, discretion: 1440 })
   for rule in Rule.all {
     if not duties.any(duty => Verdict.of(duty, limits) is :over(_, worst) and worst == rule) {
       panic("no duty's worst breach is of {rule.title}")
@@ -110,9 +111,13 @@ fn main() {
   roster = Roster.of(duties)
   for delay_spent in DelaySpent.all {
     compare(duties, roster, Limits { ..airline.limits(), delay_spent })
+    compare(duties, roster, Limits { ..airline.limits(), delay_spent, discretion: 2 * hour })
     compare(duties, roster, Limits { ..year_only, delay_spent })
     compare_whole_ranges(delay_spent)
   }
+
+  // Margins of over four weeks.
+  compare(duties, roster, Limits { ..year_only, flying_365_days: :no_limit, discretion: 1440 })
 
   // The same duties, added one at a time, and then some of them changed.
   var changed = copy duties, grown = Roster()

@@ -106,9 +106,11 @@ fn compare_crowded_line() {
 fn main() {
   duties = airline.duties(duty_count)
   for delay_spent in DelaySpent.all {
-    limits = Limits { ..airline.limits(), delay_spent }
-    compare(duties, airline.lines(duty_count, 20), limits, 1)
-    compare(duties, airline.lines(duty_count, duty_count), limits, 7)
+    for discretion in [0, 2 * hour] {
+      limits = Limits { ..airline.limits(), delay_spent, discretion }
+      compare(duties, airline.lines(duty_count, 20), limits, 1)
+      compare(duties, airline.lines(duty_count, duty_count), limits, 7)
+    }
   }
 
   compare_crowded_line()

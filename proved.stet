@@ -175,6 +175,19 @@ pub proof fn lines_never_overlap(roster: Roster, at: Size) {
   }
 }
 
+// Rule 13, along a line. A delay breaks the same rules of the same later duties either way.
+pub proof fn later_duties_get_no_discretion(line: [Duty], late: Int, limits: Limits, delay: Int) {
+  require late >= 0
+
+  spec strict = Limits { ..limits, discretion: 0 }
+  claim every later in late + 1..line.size {
+    every rule: Rule {
+      breaks_later(rule, line, late, later, limits, delay)
+        == breaks_later(rule, line, late, later, strict, delay)
+    }
+  }
+}
+
 // The rest don't use `passes` or `breaks_later`, so they'd catch a mistake that those shared with
 // the code.
 
@@ -200,6 +213,58 @@ spec fn is_within_given_limits(duty: Duty, limits: Limits, delay: Int) -> Bool {
     and if limits.flight_time is :at_most(hours) {
       hours.limit(duty.start, duty.flight_count) is some(most) and flown <= most
     }
+}
+
+// Rules 4, 11 and 13, for the two limits that the last claim leaves out. The plan has to fit with
+// no discretion, and a delay takes the period past its limit by the discretion at most.
+pub proof fn a_discretion_only_covers_a_delay(
+  roster: Roster,
+  limits: Limits,
+  at: Size,
+  delay: Size,
+) {
+  require at < roster.size
+
+  spec duty = roster.duty(at)
+  claim if roster.check(limits) returns margins and margins.verdict(at).absorbs(delay) {
+    duty.rest is some(rest)
+      and rest >= limits.minimum_rest
+      and limits.duty_period.limit(duty.start, duty.flight_count) is some(most)
+      and duty.period <= most - max(limits.full_rest - rest, 0)
+      and duty.period + delay <= most - max(limits.full_rest - rest, 0) + limits.discretion
+  }
+}
+
+// Rule 12.
+pub proof fn a_discretion_adds_at_most_itself(
+  roster: Roster,
+  limits: Limits,
+  at: Size,
+  delay: Size,
+) {
+  require at < roster.size
+
+  spec strict = Limits { ..limits, discretion: 0 }
+  claim if roster.check(strict) returns before and roster.check(limits) returns after {
+    (if before.verdict(at).absorbs(delay) { after.verdict(at).absorbs(delay) })
+      and if after.verdict(at).absorbs(delay) {
+        before.verdict(at).absorbs(max(delay - limits.discretion, 0))
+      }
+  }
+
+  spec shorter = max(delay - limits.discretion, 0)
+  a_margin_covers_the_line(roster, limits, delay)
+  a_margin_covers_the_line(roster, limits, shorter)
+  a_margin_covers_the_line(roster, strict, delay)
+  a_margin_covers_the_line(roster, strict, shorter)
+  later_duties_get_no_discretion(roster.flown(at), roster.place(at), limits, delay)
+  later_duties_get_no_discretion(roster.flown(at), roster.place(at), limits, shorter)
+}
+
+// Rule 13. Only a margin that the duty period decided can change.
+pub proof fn a_discretion_leaves_other_verdicts_alone(duty: Duty, limits: Limits) {
+  spec before = Verdict.of(duty, Limits { ..limits, discretion: 0 })
+  claim before is :spare(_, :duty_period) or Verdict.of(duty, limits) == before
 }
 
 // A crew that's left off a standby list still gets its minimum rest before an acceptable next duty.

@@ -2,7 +2,7 @@
 A package that works out how much delay each planned airline duty can absorb before it breaks a
 working-time limit, and which limit breaks first. It checks a whole roster with SIMD, and ranks the
 duties that would need a standby crew under a given delay. Given a crew's line of duties, it also
-follows a delay into their later ones.
+follows a delay into their later ones. It can count a commander's discretion too.
 
 You supply the limits, since it has no regulator's rules built in. NOTES.md says what a delay is
 taken to move, and which kinds of rule aren't modeled.
@@ -94,8 +94,9 @@ and rank together.
 
 Duties that tie stay in the roster's order. Of rules that tie, the first in `Rule` decides.
 
-`Minutes` go up to four weeks, `YearMinutes` up to 366 days, and a `TimeOfDay` up to 23:59. A number
-outside its range panics, so test each one from a file, as in `Minutes.of(n) else fail BadFigure {}`.
+`Minutes` go up to four weeks, `YearMinutes` up to 366 days, a `TimeOfDay` up to 23:59, and a
+`Discretion` up to 1,440. A number outside its range panics, so test each one from a file, as in
+`Minutes.of(n) else fail BadFigure {}`.
 
 Each rolling limit is `:at_most(minutes)` or `:no_limit`, and `flight_time` is `:at_most(table)` or
 `:no_limit`. `:at_most(0)` is a real limit. A program that gives none for one of these, or a value
@@ -148,6 +149,27 @@ position that's at fault.
 | `:given_twice(position)` | position 2 is given twice |
 | `:already_in_a_line(position)` | position 1 is already in a line |
 
+### Counting the commander's discretion
+If a commander may extend the duty period, give the limits a `discretion`, from 0 to 1,440 minutes.
+It's one figure for all duties, and it's 0 unless given. This goes on from the examples above, to
+see who would need a standby crew for a delay of three hours, even with two hours of discretion.
+
+```stet
+  extended = roster.check(Limits { ..limits, discretion: 2 * 60 })
+  Console.print("duty 3: {extended.verdict(3)}")
+  for at in extended.standby(180) { Console.print("standby for duty {at}: {extended.verdict(at)}") }
+```
+```text
+duty 3: 250 min spare (duty period)
+standby for duty 2: rest unknown
+standby for duty 0: 90 min spare (minimum rest of duty 3)
+standby for duty 1: 160 min spare (duty period)
+```
+
+The discretion is added to what a duty has left of its duty period, after any shortfall from a full
+rest, and then the tightest rule decides. It extends no other limit, and in a line only the late
+duty gets it. It's for delays alone: a duty that's illegal as planned stays so, by as many minutes.
+
 ## The demo and the benchmarks
     stet build demo/main.stet -o tmp/demo && tmp/demo
     stet build demo/benchmark.stet -o tmp/benchmark && tmp/benchmark
@@ -166,6 +188,8 @@ For 500,000 duties, on a shared four-core x86-64 virtual machine with AVX-512:
 
 At each slip, demo/disruption.stet replaces 2,000 duties, checks the roster, draws up three standby
 lists and reads the verdicts on the shortest.
+
+A check is about as fast with a discretion as without.
 
 Lines were timed on a faster four-core machine, where `roster.check` takes 0.3 ms without them.
 Their duties are scattered through the roster, which is the slow case.
@@ -205,7 +229,7 @@ duty in no line.
   exactly when a table forbids its number of flights.
 - A breach is reported at its true size, and no other rule is broken by more.
 - Of rules that tie, the first decides.
-- A margin never takes a crew past the figure in the duty period's table.
+- A margin never takes a crew past the duty period's table by more than the discretion.
 - With the same start and number of flights, less rest or more work never gives a larger margin. Nor
   does spending the delay in the air.
 
@@ -217,6 +241,12 @@ duty in no line.
 - A crew that's left off a standby list still has its minimum rest before an acceptable next duty.
 - After a delay within the margin, an acceptable duty that's up to 7 days later is still acceptable
   when it's supplied again with the rest and hours that it then has.
+
+**A discretion** never makes a margin smaller or adds more than its own minutes, in a line or not.
+- A duty has a margin only if it has its minimum rest, and its planned period fits with no
+  discretion. With a discretion of 0, the delayed period has to fit too.
+- It changes a single duty's verdict only if that was a margin that the duty period decided.
+- A delay breaks the same rules of the same later duties with it as without.
 
 **A roster** holds the duties that it was given, in order. `add` and `replace` store their duty, and
 leave every other one alone, and every line.
@@ -255,6 +285,7 @@ given to `add_line`. So would adding to a roster of 2^56 duties, though no machi
 - Verdicts and standby lists are compared with a plain version (tests/plain.tests), which shares no
   function with the package and delays a duty a minute at a time. That also checks `passes` and
   `breaks_later`.
+- Limits that give no discretion have one of 0 (tests/discretion.tests).
 - A built program, with real vectors and threads, is compared with `Verdict.of` on 900,001 duties,
   on figures from the whole of their ranges, and on a table of 40,320 columns (test/full_size.stet).
   That's done with the machine's widest vectors, and again without AVX-512.

@@ -220,8 +220,7 @@ These are proved for every duty, all limits and a roster of any size. `passes`, 
 says what it means for a duty to pass, and `breaks_later` what it means for a delay to break a later
 one. proved.stet states the rules of NOTES.md in their terms.
 
-**A verdict,** whether it comes from `Verdict.of` or from `roster.check`. The two always agree for a
-duty in no line.
+**A duty in no line** gets the same verdict from `Verdict.of` as from `roster.check`.
 - A duty passes with any delay up to its margin, and fails with any longer one. The extra minute
   breaks the rule that's reported.
 - A duty that's illegal as planned gets no margin, and every duty that's legal gets one.
@@ -233,20 +232,21 @@ duty in no line.
 - With the same start and number of flights, less rest or more work never gives a larger margin. Nor
   does spending the delay in the air.
 
-**A verdict in a line** is that same verdict, unless it's a knock-on, which has fewer minutes.
+**A duty in a line** keeps that verdict, unless a later duty leaves it fewer minutes (`:knock_on`).
 - With any delay up to its margin, the duty and every acceptable one after it pass. With any longer
-  one, they don't. The extra minute breaks the reported rule of the reported duty.
+  delay, at least one of them fails. The extra minute breaks the reported rule of the reported duty.
 - In a tie the duty's own limits decide, then the earliest duty, and then the first rule.
 - Adding a line never gives a duty a larger margin, or takes one off a standby list.
 - A crew that's left off a standby list still has its minimum rest before an acceptable next duty.
 - After a delay within the margin, an acceptable duty that's up to 7 days later is still acceptable
   when it's supplied again with the rest and hours that it then has.
 
-**A discretion** never makes a margin smaller or adds more than its own minutes, in a line or not.
+**A discretion** never makes a margin smaller than it is with none, and never adds more than its own
+minutes, in a line or not.
 - A duty has a margin only if it has its minimum rest, and its planned period fits with no
   discretion. With a discretion of 0, the delayed period has to fit too.
-- It changes a single duty's verdict only if that was a margin that the duty period decided.
-- A delay breaks the same rules of the same later duties with it as without.
+- For a duty in no line, a discretion changes nothing but a margin that the duty period decided.
+- In a line, a delay breaks the same rules of the same later duties with a discretion as without.
 
 **A roster** holds the duties that it was given, in order. `add` and `replace` store their duty, and
 leave every other one alone, and every line.
@@ -255,31 +255,40 @@ leave every other one alone, and every line.
 refusal names the first such position and its fault, and nothing changes. Adding or dissolving a
 line changes just that line, and no duty is ever in two.
 
-**A standby list** has every duty that fails with the delay or breaks an acceptable later one in its
-line, once, and no other. It's in the order of the table of verdicts above, and ties are in the
-roster's order. A duty that's left off it stays within every limit that was given as `:at_most`.
+**A standby list** has every duty that would fail, or break an acceptable later one in its line, if
+it alone had the delay. It has each once, and no other. It's in the order of the table of verdicts
+above, and ties are in the roster's order. A duty that's left off can take that delay within every
+limit that was given as `:at_most`.
 
-**A duty's** totals are those of its flights. It's refused exactly when one crew couldn't fly them,
-or its recent hours contradict each other in one of the three ways above, so no duty has such hours.
-A refusal names the first flight that's at fault, or if there's none, the first pair of windows.
+**A duty's** totals are those of its flights. It's refused exactly when it has no flights, one takes
+no time or departs before the one ahead arrives, or its recent hours contradict each other in one of
+the three ways above. A refusal names the first flight that's at fault, or if there's none, the
+first pair of windows.
 
 **A table** is refused exactly when it has no bands, an empty band or two that begin together, and
 the refusal names a band that has the fault. Its limit comes from the band that began most recently,
 and from the column for the number of flights.
 
-**Each of those calls ends, and none panics,** apart from what's checked at run time (below). The
-loops that judge a page's blocks don't allocate. A check does allocate for each page, outside those
-loops, and so do ranking and following a line.
+**The calls behind these rules all end, and none panics,** apart from what's checked at run time
+(below). The SIMD loops that judge the duties allocate no memory, though the rest of a check does.
 
 ### Where the proofs stop
 - They take `passes` and `breaks_later` as the meaning of the limits, so they can't show that it's
   your regulator's.
+- They cover one late duty at a time. If two duties of a line are both late, the crew can break a
+  limit though neither is on the standby list. Supply the new rest and hours, and check again.
+- They don't protect a later duty that isn't acceptable as planned, even if only its rest is unknown.
+  So making a later duty worse can give an earlier one a larger margin.
+- They take the rest, the recent hours and a line's order as you supply them. In following a delay,
+  an unknown rest counts as 0 and one of over four weeks as four weeks, which can make a margin
+  smaller than the crew really has.
 - Running out of memory isn't covered. Nor is speed.
 - They're about the source, and trust the compiler for the vector instructions and the threads.
 
 ### Checked at run time
-A number outside its type's range panics, and so does a position past a roster's end, unless it's
-given to `add_line`. So would adding to a roster of 2^56 duties, though no machine could hold one.
+A number outside its type's range panics, including a rest or a delay below 0. So does a position
+past a roster's end, unless it's given to `add_line`. So would adding to a roster of 2^56 duties,
+though no machine could hold one.
 
 ### Only tested
 - Verdicts and standby lists are compared with a plain version (tests/plain.tests), which shares no

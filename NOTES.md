@@ -22,6 +22,8 @@
 11. With a discretion of 0, every answer is the one that the other limits alone give.
 12. A discretion never makes a margin smaller, and never adds more than its own minutes to one.
 13. A discretion stretches no limit but the late duty's own duty period.
+14. A delay within a duty's margin, counted as below, breaks no rolling limit of a later duty whose
+    only fault is an unknown rest.
 
 ## Other rules
 - With a delay, the crew reports as planned, and the last flight lands that many minutes late. So

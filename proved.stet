@@ -337,6 +337,62 @@ spec fn is_after_delay(
     and again.recent.flying_365_days == planned.recent.flying_365_days + held
 }
 
+// Rule 14. If a later duty turns out to be legal, its hours have room for any delay within the
+// margin, whether or not its rest was on record.
+pub proof fn an_unknown_rest_hides_no_hours(
+  roster: Roster,
+  limits: Limits,
+  at: Size,
+  delay: Size,
+  later: Size,
+  real: Duty,
+) {
+  spec line = roster.flown(at)
+  spec late = roster.place(at)
+
+  require at < roster.size, late < later < line.size
+  require could_really_be(line[later], real), Verdict.of(real, limits).absorbs(0)
+
+  claim if roster.check(limits) returns margins and margins.verdict(at).absorbs(delay) {
+    has_room_for(real, limits, delay, gap_between(line, late, later, limits))
+  }
+
+  a_margin_covers_the_line(roster, limits, delay)
+  prove if survives(roster, at, limits, delay) {
+    every rule: Rule { not breaks_later(rule, line, late, later, limits, delay) }
+  }
+}
+
+// Whether the two are the same duty, but for a rest that's missing from the one that was supplied.
+spec fn could_really_be(supplied: Duty, real: Duty) -> Bool {
+  (supplied.start, supplied.flight_count, supplied.period, supplied.flying, supplied.recent)
+      == (real.start, real.flight_count, real.period, real.flying, real.recent)
+    and (supplied.rest is none or supplied.rest == real.rest)
+}
+
+// Whether a duty's rolling limits can take the late minutes of one that's `gap` minutes before it.
+spec fn has_room_for(duty: Duty, limits: Limits, delay: Int, gap: Int) -> Bool {
+  recent = duty.recent
+  worked = duty.period + limits.after_landing
+  held = if limits.delay_spent is :in_the_air { delay } else { 0 }
+  duty_7_days = recent.duty_7_days + worked + still_within(7, delay, gap)
+  duty_14_days = recent.duty_14_days + worked + still_within(14, delay, gap)
+  duty_28_days = recent.duty_28_days + worked + still_within(28, delay, gap)
+  flying_28_days = recent.flying_28_days + duty.flying + still_within(28, held, gap)
+  flying_365_days = recent.flying_365_days + duty.flying + still_within(365, held, gap)
+
+  (if limits.duty_7_days is :at_most(most) { duty_7_days <= most })
+    and (if limits.duty_14_days is :at_most(most) { duty_14_days <= most })
+    and (if limits.duty_28_days is :at_most(most) { duty_28_days <= most })
+    and (if limits.flying_28_days is :at_most(most) { flying_28_days <= most })
+    and if limits.flying_365_days is :at_most(most) { flying_365_days <= most }
+}
+
+// How many of the late minutes fall in that many days before the gap's end.
+spec fn still_within(days: Int, late: Int, gap: Int) -> Int {
+  late - min(max(gap - days * 24 * 60, 0), late)
+}
+
 // A crew is never allowed more delay for having rested less or worked more.
 pub proof fn a_tired_crew_gains_nothing(tired: Duty, fresh: Duty, limits: Limits, delay: Size) {
   require tired.start == fresh.start, tired.flight_count == fresh.flight_count

@@ -6,14 +6,14 @@
   minutes too long is "illegal by 30 min" with any discretion, and stays on every standby list.
 
 ## Rules that must always hold
-1. A duty delayed by exactly its reported margin breaks no limit of its own, or of any acceptable
-   later duty in its line. One more minute breaks one.
+1. A duty delayed by exactly its reported margin breaks no limit of its own, and none that a later
+   duty in its line sets. One more minute breaks one.
 2. The extra minute breaks the reported rule of the reported duty.
 3. A duty with missing rest data is never declared acceptable.
 4. A duty that breaks a limit as planned is never given a margin.
 5. The minutes and deciding rules of a whole roster match a plain version exactly.
-6. The standby list has every duty whose delay would break it or an acceptable later duty in its
-   line, once, and no other, worst first.
+6. The standby list has every duty whose delay would break it or a limit that a later duty in its
+   line sets, once, and no other, worst first.
 7. A limit is off only where the caller said `:no_limit`.
 8. No duty can be made with more duty in 7 days than in 14, more in 14 than in 28, or more flying in
    28 days than in 365.
@@ -49,7 +49,10 @@
 - The gap to a later duty is all the rests after the late duty up to that one, plus the period and
   the work after landing of each duty between, acceptable or not.
 - In following a delay, an unknown rest counts as 0, and one of over four weeks as four weeks.
-- A later duty that isn't acceptable as planned sets no limit, but those after it still do.
+- An acceptable later duty sets all of its limits on the duties before it.
+- One whose rest is unknown sets its five rolling limits, if it would be acceptable after four weeks'
+  rest. Its minimum rest and duty period set none, and its own verdict is still "rest unknown".
+- Any other later duty sets no limit, but those after it still do.
 - A line of no duties is accepted and does nothing. A line of one keeps its duty out of other lines.
 - A limit may be reached exactly. It's broken a minute later.
 - Each rolling window has one figure, so old hours don't drop out of it while its duty runs late.

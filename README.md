@@ -79,7 +79,7 @@ none shorter.
 | `margins.verdict(position)` | Returns one duty's `Verdict`. |
 | `margins.standby(delay)` | Returns the positions of the duties that can't absorb the delay, worst first. A delay of over four hours takes longer, as it's ranked in the call. |
 | `Verdict.of(duty, limits)` | Judges a single duty, with no roster. |
-| `verdict.absorbs(delay)` | Says whether the duty is still legal with that delay, and so are the acceptable ones after it in its line. |
+| `verdict.absorbs(delay)` | Says whether the duty is still legal with that delay, and breaks no limit that a later duty in its line sets. |
 
 These are the verdicts, in the order that the standby list has them. The last two are acceptable,
 and rank together.
@@ -137,8 +137,11 @@ duty 3: 130 min spare (duty period)
 Supply each duty's rest and hours as before, counting the earlier duties as planned. A duty's margin
 is then the longest delay that it and the later duties all survive, and a standby list has the duty
 that would be late. In a tie the duty's own limits decide, then the earliest duty in the line, and
-then the first rule. A duty that isn't acceptable alone keeps its verdict, and sets no limit on the
-ones before it. NOTES.md says how far along a line the late minutes reach.
+then the first rule. NOTES.md says how far along a line the late minutes reach.
+
+A duty that isn't acceptable alone keeps its verdict. If its rest is unknown, and it would be
+acceptable after four weeks' rest, it still sets its five rolling limits on the duties before it.
+Any other such duty sets no limit on them.
 
 A line may have any length. One that's refused changes nothing, and the refusal has the first
 position that's at fault.
@@ -233,13 +236,15 @@ one. proved.stet states the rules of NOTES.md in their terms.
   does spending the delay in the air.
 
 **A duty in a line** keeps that verdict, unless a later duty leaves it fewer minutes (`:knock_on`).
-- With any delay up to its margin, the duty and every acceptable one after it pass. With any longer
-  delay, at least one of them fails. The extra minute breaks the reported rule of the reported duty.
+- With any delay up to its margin, the duty passes, and breaks no limit that a later duty sets. Any
+  longer delay breaks a limit. The extra minute breaks the reported rule of the reported duty.
 - In a tie the duty's own limits decide, then the earliest duty, and then the first rule.
 - Adding a line never gives a duty a larger margin, or takes one off a standby list.
 - A crew that's left off a standby list still has its minimum rest before an acceptable next duty.
 - After a delay within the margin, an acceptable duty that's up to 7 days later is still acceptable
   when it's supplied again with the rest and hours that it then has.
+- If a later duty's rest is unknown, and some rest would make it acceptable, a delay within the
+  margin breaks none of its rolling limits.
 
 **A discretion** never makes a margin smaller than it is with none, and never adds more than its own
 minutes, in a line or not.
@@ -255,8 +260,8 @@ leave every other one alone, and every line.
 refusal names the first such position and its fault, and nothing changes. Adding or dissolving a
 line changes just that line, and no duty is ever in two.
 
-**A standby list** has every duty that would fail, or break an acceptable later one in its line, if
-it alone had the delay. It has each once, and no other. It's in the order of the table of verdicts
+**A standby list** has every duty that would fail, or break a limit that a later one sets, if it
+alone had the delay. It has each once, and no other. It's in the order of the table of verdicts
 above, and ties are in the roster's order. A duty that's left off can take that delay within every
 limit that was given as `:at_most`.
 
@@ -277,8 +282,9 @@ and from the column for the number of flights.
   your regulator's.
 - They cover one late duty at a time. If two duties of a line are both late, the crew can break a
   limit though neither is on the standby list. Supply the new rest and hours, and check again.
-- They don't protect a later duty that isn't acceptable as planned, even if only its rest is unknown.
-  So making a later duty worse can give an earlier one a larger margin.
+- If a later duty's rest is unknown, they don't protect that rest or its duty period. If it has any
+  other fault, they don't protect it at all. So making a later duty worse can give an earlier one a
+  larger margin.
 - They take the rest, the recent hours and a line's order as you supply them. In following a delay,
   an unknown rest counts as 0 and one of over four weeks as four weeks, which can make a margin
   smaller than the crew really has.

@@ -6,7 +6,7 @@ import ./core/limits { Limits, Rule, breaks_later, gap_between, keeps, passes, s
 import ./core/rosters { Roster }
 import ./core/verdicts { Verdict }
 
-// Whether a delay leaves the duty legal, and every acceptable one after it in its line.
+// Whether a delay leaves the duty legal, and breaks no limit that a later one in its line sets.
 spec fn survives(roster: Roster, at: Size, limits: Limits, delay: Int) -> Bool {
   require at < roster.size
   claim if roster.line(at).is_empty() { result == passes(roster.duty(at), limits, delay) }

@@ -81,7 +81,32 @@ internal inline fn Rulebook.longest_period(self, start: TimeOfDay, flight_count:
   proved require 1 <= flight_count <= four_weeks
   claim if @limits.duty_period.limit(start, flight_count) is some(most) { result == most }
 
-  Int(@grid.cells[Int(@grid.layout.index(u32(start), u32(flight_count)))] & 0xffff)
+  Int(@cell(start, flight_count) & 0xffff)
+}
+
+// Whether both tables allow a duty as planned, if nothing comes off its period for a short rest.
+internal inline fn Rulebook.tables_allow(
+  self,
+  start: TimeOfDay,
+  flight_count: Size,
+  period: Int,
+  flying: Int,
+) -> Bool {
+  proved require 1 <= flight_count <= four_weeks and flying <= four_weeks
+  claim result
+    == ((@limits.duty_period.limit(start, flight_count) is some(most) and period <= most)
+      and if @limits.flight_time is :at_most(hours) {
+        hours.limit(start, flight_count) is some(most_flying) and flying <= most_flying
+      })
+
+  cell = @cell(start, flight_count)
+  period <= Int(cell & 0xffff) < forbidden and flying <= Int(cell >> 16) < forbidden
+}
+
+inline fn Rulebook.cell(self, start: TimeOfDay, flight_count: Size) -> u32 {
+  proved require 1 <= flight_count <= four_weeks
+
+  @grid.cells[Int(@grid.layout.index(u32(start), u32(flight_count)))]
 }
 
 // The key that a lane has to come to. A spare one is blank, so its rest is unknown.

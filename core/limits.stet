@@ -68,7 +68,10 @@ pub spec fn passes(duty: Duty, limits: Limits, delay: Int) -> Bool {
 }
 
 pub spec fn keeps(rule: Rule, duty: Duty, limits: Limits, delay: Int) -> Bool {
-  rest = duty.rest else return false
+  duty.rest is some(rest) and keeps_with_rest(rule, duty, rest, limits, delay)
+}
+
+spec fn keeps_with_rest(rule: Rule, duty: Duty, rest: Int, limits: Limits, delay: Int) -> Bool {
   period = duty.period + delay
   excused = min(delay, limits.discretion)
   worked = period + limits.after_landing
@@ -91,7 +94,7 @@ pub spec fn keeps(rule: Rule, duty: Duty, limits: Limits, delay: Int) -> Bool {
   }
 }
 
-// Whether a delay of the duty at `late` in a line leaves every acceptable one after it legal.
+// Whether a delay of the duty at `late` in a line is within every limit that the later ones set.
 pub spec fn spares_later(line: [Duty], late: Int, limits: Limits, delay: Int) -> Bool {
   require late >= 0
 
@@ -100,7 +103,8 @@ pub spec fn spares_later(line: [Duty], late: Int, limits: Limits, delay: Int) ->
   }
 }
 
-// Whether a delay of the duty at `late` in a line makes an acceptable one at `later` break a rule.
+// Whether a delay of the duty at `late` in a line makes the one at `later` break a rule that it
+// sets a limit by.
 pub spec fn breaks_later(
   rule: Rule,
   line: [Duty],
@@ -112,8 +116,16 @@ pub spec fn breaks_later(
   require 0 <= late < later < line.size
 
   gap = gap_between(line, late, later, limits)
-  passes(line[later], limits, 0)
+  sets_limit(rule, line[later], limits)
     and not keeps_after(rule, line[later], limits, delay, gap, later == late + 1)
+}
+
+// Whether a duty's rule limits the delays of those before it in its line. All of an acceptable
+// duty's rules do. If its only fault is an unknown rest, its rolling limits still do.
+pub spec fn sets_limit(rule: Rule, duty: Duty, limits: Limits) -> Bool {
+  if duty.rest is not none { return passes(duty, limits, 0) }
+  if rule is :minimum_rest | :duty_period | :flight_time { return false }
+  every other: Rule { keeps_with_rest(other, duty, four_weeks, limits, 0) }
 }
 
 pub spec fn gap_between(line: [Duty], late: Int, later: Int, limits: Limits) -> Int {

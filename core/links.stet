@@ -3,7 +3,7 @@
 import ./blocks { Packed }
 import ./duties { Duty, Minutes, YearMinutes, four_weeks, leap_year }
 import ./kernel { Rulebook }
-import ./limits { Limits, Rule, counted_rest, keeps_after, longest_extended_period, passes }
+import ./limits { Limits, Rule, counted_rest, keeps_after, longest_extended_period, sets_limit }
 import ./verdicts { Verdict }
 
 must only panic explicitly
@@ -19,7 +19,7 @@ pub data Link {
   // What it has to spare alone. It's 0 if it isn't acceptable, so that no later duty can lower it.
   margin: Margin = 0,
   // For each rule, how many of an earlier duty's late minutes it can take before it breaks. It's
-  // none if they can't break it, or if the duty isn't acceptable as planned.
+  // none if they can't break it, or if the duty sets no limit by that rule.
   rooms: [YearMinutes?; Rule.all.size] = [none; Rule.all.size],
 }
 
@@ -34,11 +34,12 @@ pub spec fn Link.describes(self, duty: Duty, limits: Limits) -> Bool {
     and @margin == (if Verdict.of(duty, limits) is :spare(minutes, _) { minutes } else { 0 })
     and every rule: Rule {
       if @room(rule) is some(room) {
-        passes(duty, limits, 0)
+        sets_limit(rule, duty, limits)
           and keeps_after(rule, duty, limits, room, 0, true)
           and not keeps_after(rule, duty, limits, room + 1, 0, true)
       } else {
-        not passes(duty, limits, 0) or keeps_after(rule, duty, limits, leap_year + 1, 0, true)
+        not sets_limit(rule, duty, limits)
+          or keeps_after(rule, duty, limits, leap_year + 1, 0, true)
       }
     }
 }
@@ -58,27 +59,45 @@ internal inline fn Link.of(
   period = flown + packed.get(:on_the_ground)
   worked = period + limits.after_landing
   var link = Link { rest, worked }
-  :spare(margin, _) = alone else return link
+  (start, flight_count) = (packed.get(:start), packed.get(:flight_count))
+  match alone {
+    :spare(margin, _) => {
+      link.margin = margin
+      longest = book.longest_period(start, flight_count)
+      link.rooms[Int(Rule.minimum_rest)] = rest - limits.minimum_rest
+      link.rooms[Int(Rule.duty_period)] = longest + rest - limits.full_rest - period
+    }
+    :rest_unknown if book.tables_allow(start, flight_count, period, flown) => {}
+    else => return link
+  }
 
-  link.margin = margin
-  longest = book.longest_period(packed.get(:start), packed.get(:flight_count))
-  link.allow(:minimum_rest, rest, limits.minimum_rest)
-  link.allow(:duty_period, longest + rest - limits.full_rest, period)
-  link.allow(:duty_7_days, limits.duty_7_days.most(), packed.get(:duty_7_days) + worked)
-  link.allow(:duty_14_days, limits.duty_14_days.most(), packed.get(:duty_14_days) + worked)
-  link.allow(:duty_28_days, limits.duty_28_days.most(), packed.get(:duty_28_days) + worked)
-  if limits.delay_spent is :in_the_air {
-    link.allow(:flying_28_days, limits.flying_28_days.most(), packed.get(:flying_28_days) + flown)
-    link.allow(
-      :flying_365_days,
-      limits.flying_365_days.most(),
-      packed.get(:flying_365_days) + flown,
-    )
+  // An unknown rest is reported whatever else is wrong, so its duty's hours may be over a limit.
+  if not link.allow_hours(packed, limits) { return Link { rest, worked } }
+  if limits.delay_spent is :at_the_gate {
+    link.rooms[Int(Rule.flying_28_days)] = none
+    link.rooms[Int(Rule.flying_365_days)] = none
   }
 
   link
 }
 
-inline fn Link.allow(edit self, rule: Rule, allowed: Int?, used: Int) {
-  if allowed is some(most) { @rooms[Int(rule)] = most - used }
+// Records the room that each rolling limit leaves. Returns false if one is broken already.
+inline fn Link.allow_hours(edit self, packed: Packed, limits: Limits) -> Bool {
+  flown = packed.get(:flying)
+  @allow(:duty_7_days, limits.duty_7_days.most(), packed.get(:duty_7_days) + @worked)
+    and @allow(:duty_14_days, limits.duty_14_days.most(), packed.get(:duty_14_days) + @worked)
+    and @allow(:duty_28_days, limits.duty_28_days.most(), packed.get(:duty_28_days) + @worked)
+    and @allow(:flying_28_days, limits.flying_28_days.most(), packed.get(:flying_28_days) + flown)
+    and @allow(
+      :flying_365_days,
+      limits.flying_365_days.most(),
+      packed.get(:flying_365_days) + flown,
+    )
+}
+
+inline fn Link.allow(edit self, rule: Rule, allowed: Int?, used: Int) -> Bool {
+  most = allowed else return true
+  if used > most { return false }
+  @rooms[Int(rule)] = most - used
+  true
 }

@@ -236,6 +236,7 @@ fn Roster.follow(
   claim @are_right(result, limits) and every at in line { @is_covered(at, result, limits) }
 
   links = line.map(position => @link(position, alone.verdict(position), book, limits))
+  prove every at, link in links { link.describes(@duty(line[at]), limits) }
 
   var knock_ons = List<KnockOn>()
   for late, bound in tightest_bounds(links) {

@@ -31,8 +31,8 @@ Verdict is Shown {
   }
 }
 
-// Returns whether the duty is still legal if its last flight lands `delay` minutes late, and so are
-// the acceptable ones after it in its line.
+// Returns whether the duty is still legal if its last flight lands `delay` minutes late, and that
+// breaks no limit that a later duty in its line sets.
 pub fn Verdict.absorbs(self, delay: Size) -> Bool {
   self is :spare(minutes, _) | :knock_on(minutes, _, _) and delay <= minutes
 }

@@ -7,9 +7,17 @@ import ../demo/airline { hour }
 const duty_count = 500_000
 const day = 24 * hour
 
-fn scan(duties: [Duty], alone: [Verdict], line: [Size], late: Size, limits: Limits) -> Verdict {
-  :spare(own, _) = alone[line[late]] else return alone[line[late]]
-  var verdict = alone[line[late]], least = own, gap = 0
+// Returns a duty with the same totals, and four weeks' rest if its own is unknown.
+fn with_rest(duty: Duty) -> Duty {
+  var flights = List.filled_by(duty.flight_count - 1, at => Flight { departs: at, arrives: at + 1 })
+  flights.push(Flight { departs: duty.period - duty.flying + flights.size, arrives: duty.period })
+  Duty(duty.start, flights, duty.rest else (28 * day), duty.recent)
+}
+
+fn scan(duties: [Duty], sets_limits: [Bool], line: [Size], late: Size, limits: Limits) -> Verdict {
+  alone = Verdict.of(duties[line[late]], limits)
+  :spare(own, _) = alone else return alone
+  var verdict = alone, least = own, gap = 0
   for later in late + 1..line.size {
     duty = duties[line[later]]
     rest = min(duty.rest else 0, 28 * day)
@@ -17,7 +25,7 @@ fn scan(duties: [Duty], alone: [Verdict], line: [Size], late: Size, limits: Limi
     gap += rest
     if gap > 365 * day + own { break }
 
-    if alone[line[later]].absorbs(0) {
+    if sets_limits[line[later]] {
       for rule in Rule.all {
         minutes = allowed(rule, duty, limits, rest, gap, later == late + 1) else continue
         if minutes < least {
@@ -37,9 +45,10 @@ fn allowed(rule: Rule, duty: Duty, limits: Limits, rest: Int, gap: Int, is_next:
   recent = duty.recent
   worked = duty.period + limits.after_landing
   in_air = limits.delay_spent is :in_the_air
+  loses_rest = is_next and duty.rest is not none
   (days, room) = match rule {
-    :minimum_rest if is_next => return rest - limits.minimum_rest
-    :duty_period if is_next => {
+    :minimum_rest if loses_rest => return rest - limits.minimum_rest
+    :duty_period if loses_rest => {
       longest = try limits.duty_period.limit(duty.start, duty.flight_count)
       return longest - duty.period + rest - limits.full_rest
     }
@@ -61,10 +70,11 @@ fn allowed(rule: Rule, duty: Duty, limits: Limits, rest: Int, gap: Int, is_next:
 // Scans from every `step`th duty of each line.
 fn compare(duties: [Duty], lines: [List<Size>], limits: Limits, step: Size) {
   margins = airline.with_lines(Roster.of(duties), lines).check(limits)
-  alone = duties.map(duty => Verdict.of(duty, limits))
+  sets_limits = duties.map(duty => Verdict.of(with_rest(duty), limits).absorbs(0))
   for line in lines {
     for late in 0..line.size by step {
-      (found, verdict) = (margins.verdict(line[late]), scan(duties, alone, line, late, limits))
+      found = margins.verdict(line[late])
+      verdict = scan(duties, sets_limits, line, late, limits)
       if found != verdict { panic("duty {line[late]} is {found}, not {verdict}") }
     }
   }

@@ -110,7 +110,7 @@ test "a knock-on can be longer than four weeks" {
   limits = Limits { ..loosest_limits(), flying_365_days: :at_most(89_500) }
   fresh = duty(recent: Recent { ..steady, flying_365_days: 70 * 60 })
   expect words(check_line([fresh, duty(rest: none), duty()], limits)) == [
-    "41000 min spare (flight time in 365 days of duty 2)",
+    "41000 min spare (flight time in 365 days of duty 1)",
     "rest unknown",
     "41000 min spare (flight time in 365 days)",
   ]

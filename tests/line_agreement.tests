@@ -56,12 +56,14 @@ test "the drawn lines reach every rule that a later duty can decide by, and each
       }
 
       seen.add("{rule} {plain_gap(flown[late + 1..later + 1], crews.scheme) > days * 1440}")
+      if flown[later].rest is none { seen.add("{rule} with no rest") }
     }
   }
 
   // An earlier duty's delay never adds to the flight time within a later one.
   for rule in Rule.all {
     expect seen.has("{rule} false") == (rule is not :flight_time)
+    expect seen.has("{rule} with no rest") == Rule.all[3..].has(rule)
   }
 
   for rule in Rule.all[3..] { expect seen.has("{rule} true") }

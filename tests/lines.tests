@@ -99,7 +99,7 @@ test "a rest of over four weeks counts as four weeks" {
   expect check_line([rested, rested], strict).verdict(0) == :knock_on(5, :minimum_rest, 1)
 }
 
-test "only the next duty's rest shrinks, even if that duty sets no limit" {
+test "only the next duty's rest shrinks, even if that rest sets no limit" {
   margins = check_line([duty(), duty(rest: each(none, some(590), some(840))), duty(rest: 690)])
   expect margins.verdict(0) == :spare(160, :duty_period)
 }
@@ -168,7 +168,7 @@ test "only a delay in the air adds to a later duty's flying" {
     == ["160 min spare (duty period)", "160 min spare (duty period)"]
 }
 
-test "a duty that isn't acceptable sets no limit, but those after it do" {
+test "a duty that isn't acceptable keeps its verdict, and those after it still set limits" {
   (rest, verdict) = each((none, "rest unknown"), (some(590), "illegal by 10 min (minimum rest)"))
   margins = check_line([duty(), duty(rest), duty(recent: busy)])
   expect words(margins)

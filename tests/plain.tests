@@ -82,7 +82,7 @@ pub fn plain_gap(following: [Plan], scheme: Scheme) -> Int {
     + following[..following.size - 1].sum(plan => lands(plan) + scheme.after_landing)
 }
 
-// An acceptable duty, as it lies after a late one.
+// A duty that sets limits, as it lies after a late one.
 data Follower { position: Int, plan: Plan, longest: Int, gap: Int, is_next: Bool }
 
 fn grown(hours: Int, days: Int, gap: Int, delay: Int) -> Int {
@@ -92,10 +92,12 @@ fn grown(hours: Int, days: Int, gap: Int, delay: Int) -> Int {
 // Returns the first rule that the late duty's delay makes this one break.
 fn first_broken(follower: Follower, scheme: Scheme, delay: Int) -> Rule? {
   (recent, gap) = (follower.plan.recent, follower.gap)
-  rest = plain_rest(follower.plan) - if follower.is_next { delay } else { 0 }
-  if rest < scheme.minimum_rest { return :minimum_rest }
-  if lands(follower.plan) > follower.longest - max(scheme.full_rest - rest, 0) {
-    return :duty_period
+  if follower.plan.rest is not none {
+    rest = plain_rest(follower.plan) - if follower.is_next { delay } else { 0 }
+    if rest < scheme.minimum_rest { return :minimum_rest }
+    if lands(follower.plan) > follower.longest - max(scheme.full_rest - rest, 0) {
+      return :duty_period
+    }
   }
 
   ends = lands(follower.plan) + scheme.after_landing
@@ -116,21 +118,27 @@ fn first_broken(follower: Follower, scheme: Scheme, delay: Int) -> Rule? {
   none
 }
 
-// Tries each delay that a duty survives alone, on each acceptable duty after it in its line.
+// Whether a duty is acceptable, or would be if its unknown rest were four weeks.
+fn sets_limits(plan: Plan, scheme: Scheme) -> Bool {
+  plain_verdict(Plan { ..plan, rest: plan.rest else (28 * day) }, scheme) is :spare(_, _)
+}
+
+// Tries each delay that a duty survives alone, on each later duty of its line that sets limits.
 pub fn plain_verdicts(plans: [Plan], lines: [List<Size>], scheme: Scheme) -> List<Verdict> {
   alone = plans.map(plan => plain_verdict(plan, scheme))
   var verdicts = copy alone
   for line in lines {
     flown = line.map(position => plans[position])
+    is_follower = flown.map(plan => sets_limits(plan, scheme))
     for late, position in line {
       :spare(own, _) = alone[position] else continue
       var followers = List<Follower>()
       for later in late + 1..line.size {
-        if alone[line[later]] is not :spare(_, _) { continue }
+        if not is_follower[later] { continue }
         followers.push(Follower {
           position: line[later],
           plan: flown[later],
-          longest: look_up(scheme.duty_period, flown[later]) else panic("it's acceptable"),
+          longest: look_up(scheme.duty_period, flown[later]) else panic("it sets limits"),
           gap: plain_gap(flown[late + 1..later + 1], scheme),
           is_next: later == late + 1,
         })

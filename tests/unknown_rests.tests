@@ -50,7 +50,8 @@ test "too much flying is such a fault, even if delays are spent at the gate" {
     delay_spent: each(:at_the_gate, :in_the_air),
   }
 
-  expect check_line([duty(), flying([(120, 620)])], limits).verdict(0)
+  late = Duty(8 * 60, [Flight { departs: 500, arrives: 620 }], 14 * 60, steady)
+  expect check_line([late, flying([(120, 620)])], limits).verdict(0)
     == :knock_on(10, :duty_7_days, 1)
 
   faulty = each(
@@ -59,7 +60,7 @@ test "too much flying is such a fault, even if delays are spent at the gate" {
     duty(none, Recent { ..nearly_full, flying_28_days: 5501 }),
   )
 
-  expect check_line([duty(), faulty], limits).verdict(0) == :spare(160, :duty_period)
+  expect check_line([late, faulty], limits).verdict(0) == :spare(160, :duty_period)
 }
 
 test "its own rest counts as 0 in the gap to it" {

@@ -125,6 +125,7 @@ pub fn World.line(edit self, size: Size, scheme: Scheme) -> List<Plan> {
     }
 
     if @rng.chance(0.3) and @rng.choice(fitting) is some(rest) { plan.rest = rest + @minutes(0, 3) }
+    if @rng.chance(0.05) { plan.rest = none }
     plans[at] = plan
   }
 

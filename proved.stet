@@ -393,6 +393,48 @@ spec fn still_within(days: Int, late: Int, gap: Int) -> Int {
   late - min(max(gap - days * 24 * 60, 0), late)
 }
 
+// However a duty's flights lie, and whichever of them wait, a wait within the margin doesn't move
+// enough flying into a later duty's window to break it. That window may end at any minute of the
+// later duty, so this covers both ways of counting recent hours.
+pub proof fn a_wait_moves_no_flying_past_a_limit(
+  roster: Roster,
+  limits: Limits,
+  at: Size,
+  wait: Size,
+  later: Size,
+  real: Duty,
+  minute: Size,
+) {
+  spec line = roster.flown(at)
+  spec late = roster.place(at)
+
+  require at < roster.size, late < later < line.size
+  require could_really_be(line[later], real), Verdict.of(real, limits).absorbs(0)
+  require minute <= real.period + limits.after_landing
+
+  spec period = line[late].period
+  spec ends = period + limits.after_landing + gap_between(line, late, later, limits) + minute
+  spec in_28_days = real.recent.flying_28_days + real.flying + moved_into(28, ends, period, wait)
+  spec in_365_days = real.recent.flying_365_days + real.flying + moved_into(365, ends, period, wait)
+  claim if roster.check(limits) returns margins and margins.verdict(at).absorbs(wait) {
+    (if limits.flying_28_days is :at_most(most) { in_28_days <= most })
+      and if limits.flying_365_days is :at_most(most) { in_365_days <= most }
+  }
+
+  a_margin_covers_the_line(roster, limits, wait)
+  prove if survives(roster, at, limits, wait) {
+    not breaks_later(:flying_28_days, line, late, later, limits, wait)
+      and not breaks_later(:flying_365_days, line, late, later, limits, wait)
+  }
+}
+
+// How many minutes of a period lie before a window of that many days, but would be in it after the
+// wait. The window's end is timed from the period's start.
+spec fn moved_into(days: Int, ends: Int, period: Int, wait: Int) -> Int {
+  begins = ends - days * 24 * 60
+  max(min(begins, period) - max(begins - wait, 0), 0)
+}
+
 // A crew is never allowed more delay for having rested less or worked more.
 pub proof fn a_tired_crew_gains_nothing(tired: Duty, fresh: Duty, limits: Limits, delay: Size) {
   require tired.start == fresh.start, tired.flight_count == fresh.flight_count

@@ -46,8 +46,11 @@
 - Every later duty's recent duty hours grow by the delay, and so do its flying hours if the delay is
   spent in the air. If the gap to it is longer than a window, that window grows by the delay less
   the difference, and never by less than 0.
+- A wait at the gate grows a later duty's flying window in the same way if the span is longer than
+  that window, and otherwise not at all. It never adds to the late duty's own flying.
 - The gap to a later duty is all the rests after the late duty up to that one, plus the period and
-  the work after landing of each duty between, acceptable or not.
+  the work after landing of each duty between, acceptable or not. The span is the gap, plus the
+  period and the work after landing of both duties.
 - In following a delay, an unknown rest counts as 0, and one of over four weeks as four weeks.
 - An acceptable later duty sets all of its limits on the duties before it.
 - One whose rest is unknown sets its five rolling limits, if it would be acceptable after four weeks'

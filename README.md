@@ -143,6 +143,15 @@ A duty that isn't acceptable alone keeps its verdict. If its rest is unknown, an
 acceptable after four weeks' rest, it still sets its five rolling limits on the duties before it.
 Any other such duty sets no limit on them.
 
+**A wait at the gate** never adds to the late duty's own flying, but it can move a flight into a
+later duty's 28 or 365 days. The input doesn't say which flights would move, so the package goes by
+the *span*: the gap to the later duty, plus the period and the work after landing of both duties. If
+the span is longer than a flying window, a wait grows that window exactly as a delay in the air
+would. Otherwise it adds nothing. This rule can be wrong both ways.
+- It can list a duty whose flights would have stayed outside the window.
+- It can miss one, where a rest in the gap is unknown or over four weeks. Those count as 0 and as
+  four weeks, so the real span may be longer.
+
 A line may have any length. One that's refused changes nothing, and the refusal has the first
 position that's at fault.
 
@@ -245,6 +254,9 @@ one. proved.stet states the rules of NOTES.md in their terms.
   when it's supplied again with the rest and hours that it then has.
 - If a later duty's rest is unknown, and some rest would make it acceptable, a delay within the
   margin breaks none of its rolling limits.
+- A wait at the gate that's within the margin moves too little flying into the windows of such a
+  duty, or an acceptable one, to break them, whichever flights wait. That goes by the gap as it's
+  counted (below).
 
 **A discretion** never makes a margin smaller than it is with none, and never adds more than its own
 minutes, in a line or not.
@@ -287,7 +299,7 @@ and from the column for the number of flights.
   larger margin.
 - They take the rest, the recent hours and a line's order as you supply them. In following a delay,
   an unknown rest counts as 0 and one of over four weeks as four weeks, which can make a margin
-  smaller than the crew really has.
+  smaller than the crew really has. At the gate, it can also make one larger.
 - Running out of memory isn't covered. Nor is speed.
 - They're about the source, and trust the compiler for the vector instructions and the threads.
 

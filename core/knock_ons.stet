@@ -1,7 +1,7 @@
 // Follows a delay along one line, to find the later duty that it would break first.
 
-import ./duties { Duty, minutes_per_day }
-import ./limits { Limits, Rule, breaks_later, gap_between, longest_extended_period }
+import ./duties { Duty, YearMinutes, minutes_per_day }
+import ./limits { DelaySpent, Limits, Rule, breaks_later, gap_between, longest_extended_period }
 import ./links { Link, Margin }
 import ./lookouts { Candidate, Lookout, Time }
 import ./verdicts { Verdict }
@@ -20,15 +20,26 @@ table window_days(rule: Rule) -> Size? {
   :flying_365_days                              => 365
 }
 
+// The shortest span, from a late duty's start to the end of a later one's work, at which the delay
+// counts toward a rule's window. A wait at the gate can only move flying in from before the window.
+fn least_span(rule: Rule, spent: DelaySpent, window: YearMinutes) -> Size {
+  if spent is :at_the_gate and rule is :flying_28_days | :flying_365_days { window + 1 } else { 0 }
+}
+
 // The longest delay of the duty at `late` that leaves the one at `later` within a rule, or none if
 // no delay could break it.
-pub spec fn allowed(links: [Link], late: Int, later: Int, rule: Rule) -> Int? {
+pub spec fn allowed(links: [Link], spent: DelaySpent, late: Int, later: Int, rule: Rule) -> Int? {
   require 0 <= late < later < links.size
 
   room = try links[later].room(rule)
   days = window_days(rule) else return if later == late + 1 { room } else { none }
+  window = days * minutes_per_day
   gap = time_before(links, later) + links[later].rest - time_before(links, late + 1)
-  room + max(gap - days * minutes_per_day, 0)
+  if links[late].worked + gap + links[later].worked < least_span(rule, spent, window) {
+    return none
+  }
+
+  room + max(gap - window, 0)
 }
 
 // The minutes that the first `count` duties and their rests take.
@@ -41,22 +52,28 @@ pub spec fn time_before(links: [Link], count: Int) -> Int {
 }
 
 // Whether a later duty does set the bound, and it leaves less than the duty's own margin.
-pub spec fn is_real(bound: Bound?, links: [Link], late: Int) -> Bool {
+pub spec fn is_real(bound: Bound?, links: [Link], spent: DelaySpent, late: Int) -> Bool {
   require 0 <= late < links.size
 
   if bound is some(Bound { minutes, later, rule }) {
     late < later < links.size
-      and allowed(links, late, later, rule) == minutes
+      and allowed(links, spent, late, later, rule) == minutes
       and minutes < links[late].margin
   }
 }
 
 // Whether no later duty sets a tighter bound by that rule.
-pub spec fn is_tightest(bound: Bound?, links: [Link], late: Int, rule: Rule) -> Bool {
+pub spec fn is_tightest(
+  bound: Bound?,
+  links: [Link],
+  spent: DelaySpent,
+  late: Int,
+  rule: Rule,
+) -> Bool {
   require 0 <= late < links.size
 
   every later in late + 1..links.size {
-    if allowed(links, late, later, rule) is some(minutes) {
+    if allowed(links, spent, late, later, rule) is some(minutes) {
       minutes >= links[late].margin or comes_first(bound, minutes, later, rule)
     }
   }
@@ -68,47 +85,48 @@ spec fn comes_first(bound: Bound?, minutes: Int, later: Int, rule: Rule) -> Bool
 }
 
 // Whether a duty's bound is right for the first `count` rules.
-spec fn is_settled(bound: Bound?, links: [Link], late: Int, count: Int) -> Bool {
+spec fn is_settled(bound: Bound?, links: [Link], spent: DelaySpent, late: Int, count: Int) -> Bool {
   require 0 <= late < links.size
 
-  is_real(bound, links, late)
+  is_real(bound, links, spent, late)
     and (if bound is some(known) { Int(known.rule) < count })
     and every rule: Rule {
-      if Int(rule) < count { is_tightest(bound, links, late, rule) }
+      if Int(rule) < count { is_tightest(bound, links, spent, late, rule) }
     }
 }
 
 // Returns the tightest bound on each duty's delay, or none where its own limits decide.
-pub fn tightest_bounds(links: [Link]) -> List<Bound?> {
+pub fn tightest_bounds(links: [Link], spent: DelaySpent) -> List<Bound?> {
   claim result.size == links.size
   claim every late, bound in result {
-    is_real(bound, links, late) and every rule: Rule { is_tightest(bound, links, late, rule) }
+    is_real(bound, links, spent, late)
+      and every rule: Rule { is_tightest(bound, links, spent, late, rule) }
   }
 
   var bounds: List<Bound?> = List.filled(links.size, none)
   ends = timeline(links)
   for at, rule in Rule.all {
     invariant bounds.size == links.size
-      and every late, bound in bounds { is_settled(bound, links, late, at) }
+      and every late, bound in bounds { is_settled(bound, links, spent, late, at) }
 
     if window_days(rule) is some(days) {
-      follow_window(links, ends, rule, days, edit bounds)
+      follow_window(links, spent, ends, rule, days, edit bounds)
     } else {
-      follow_rest(links, rule, edit bounds)
+      follow_rest(links, spent, rule, edit bounds)
     }
   }
 
   bounds
 }
 
-fn follow_rest(links: [Link], rule: Rule, edit bounds: [Bound?]) {
+fn follow_rest(links: [Link], spent: DelaySpent, rule: Rule, edit bounds: [Bound?]) {
   proved require bounds.size == links.size and window_days(rule) is none
-  proved require every late, bound in bounds { is_settled(bound, links, late, Int(rule)) }
-  claim every late, bound in bounds { is_settled(bound, links, late, Int(rule) + 1) }
+  proved require every late, bound in bounds { is_settled(bound, links, spent, late, Int(rule)) }
+  claim every late, bound in bounds { is_settled(bound, links, spent, late, Int(rule) + 1) }
 
   for late in 0..links.size {
     if links.get(late + 1) is some(next) and next.room(rule) is some(room) {
-      tighten(edit bounds[late], links, late, room, late + 1, rule)
+      tighten(edit bounds[late], links, spent, late, room, late + 1, rule)
     }
   }
 }
@@ -159,30 +177,52 @@ spec fn are_candidates(
     }
 }
 
-// Walks the line backward, so that the lookout has seen the duties after each one.
-fn follow_window(links: [Link], ends: [End], rule: Rule, days: Size, edit bounds: [Bound?]) {
+// Walks the line backward, so that the lookout has seen just the duties that each one's delay
+// reaches. Spans only grow on the way, so a duty that's been reached stays so.
+fn follow_window(
+  links: [Link],
+  spent: DelaySpent,
+  ends: [End],
+  rule: Rule,
+  days: Size,
+  edit bounds: [Bound?],
+) {
   proved require bounds.size == links.size
     and window_days(rule) == days
     and is_timeline(ends, links)
-  proved require every late, bound in bounds { is_settled(bound, links, late, Int(rule)) }
-  claim every late, bound in bounds { is_settled(bound, links, late, Int(rule) + 1) }
+  proved require every late, bound in bounds { is_settled(bound, links, spent, late, Int(rule)) }
+  claim every late, bound in bounds { is_settled(bound, links, spent, late, Int(rule) + 1) }
 
   window = days * minutes_per_day
-  var lookout = Lookout()
+  var lookout = Lookout(), reached = links.size
   for late, link in reverse links {
     invariant every at, bound in bounds {
-      is_settled(bound, links, at, Int(rule) + Int(at >= late))
+      is_settled(bound, links, spent, at, Int(rule) + Int(at >= late))
     }
 
-    invariant are_candidates(lookout.seen, links, ends, rule, late)
+    invariant late <= reached <= links.size
+      and are_candidates(lookout.seen, links, ends, rule, reached)
+    invariant every later in reached..links.size {
+      late < later
+        and ends[later] >= ends[late] - links[late].worked + least_span(rule, spent, window)
+    }
+
+    earliest_end = ends[late] - link.worked + least_span(rule, spent, window)
+    while reached > late + 1 and ends[reached - 1] >= earliest_end {
+      invariant late < reached <= links.size
+        and are_candidates(lookout.seen, links, ends, rule, reached)
+      invariant every later in reached..links.size { ends[later] >= earliest_end }
+
+      reached -= 1
+      if links[reached].room(rule) is some(room) {
+        starts = ends[reached] - links[reached].worked
+        lookout.add(Candidate { later: reached, room, starts })
+      }
+    }
 
     edge = ends[late] + window
     if lookout.tightest(edge) is some(best) {
-      tighten(edit bounds[late], links, late, best.allows(edge), best.later, rule)
-    }
-
-    if link.room(rule) is some(room) {
-      lookout.add(Candidate { later: late, room, starts: ends[late] - link.worked })
+      tighten(edit bounds[late], links, spent, late, best.allows(edge), best.later, rule)
     }
   }
 }
@@ -192,20 +232,21 @@ fn follow_window(links: [Link], ends: [End], rule: Rule, days: Size, edit bounds
 inline fn tighten(
   edit bound: Bound?,
   links: [Link],
+  spent: DelaySpent,
   late: Size,
   minutes: i128,
   later: Size,
   rule: Rule,
 ) {
   proved require late < later < links.size
-    and allowed(links, late, later, rule) is some(least)
+    and allowed(links, spent, late, later, rule) is some(least)
     and least == minutes
   proved require every other in late + 1..links.size {
-    if allowed(links, late, other, rule) is some(more) { (minutes, later) <= (more, other) }
+    if allowed(links, spent, late, other, rule) is some(more) { (minutes, later) <= (more, other) }
   }
 
-  proved require is_settled(bound, links, late, Int(rule))
-  claim is_settled(bound, links, late, Int(rule) + 1)
+  proved require is_settled(bound, links, spent, late, Int(rule))
+  claim is_settled(bound, links, spent, late, Int(rule) + 1)
 
   if minutes >= links[late].margin { return }
   if bound is some(known) and (known.minutes, known.later) <= (Int(minutes), later) { return }
@@ -226,7 +267,8 @@ pub proof fn bound_is_right(
   limits: Limits,
 ) {
   require describe(links, line, limits), positions.size == line.size, late < line.size
-  require is_real(bound, links, late), every rule: Rule { is_tightest(bound, links, late, rule) }
+  require is_real(bound, links, limits.delay_spent, late),
+    every rule: Rule { is_tightest(bound, links, limits.delay_spent, late, rule) }
 
   spec alone = Verdict.of(line[late], limits)
   claim if bound is some(Bound { minutes, later, rule }) {
@@ -241,7 +283,7 @@ pub proof fn bound_is_right(
     every rule: Rule {
       every delay in margin..=margin + 1 {
         breaks_later(rule, line, late, later, limits, delay)
-          == (allowed(links, late, later, rule) is some(most) and delay > most)
+          == (allowed(links, limits.delay_spent, late, later, rule) is some(most) and delay > most)
       }
     }
   } by {
@@ -261,7 +303,7 @@ proof fn allowed_is_exact(
   require describe(links, line, limits), 0 <= late < later < line.size
   require 0 <= delay <= longest_extended_period
   claim breaks_later(rule, line, late, later, limits, delay)
-    == (allowed(links, late, later, rule) is some(most) and delay > most)
+    == (allowed(links, limits.delay_spent, late, later, rule) is some(most) and delay > most)
 
   gap_is_exact(links, line, late, later, limits)
   prove links[later].describes(line[later], limits)

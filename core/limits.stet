@@ -6,7 +6,8 @@ import ./tables { Table }
 must only panic explicitly
 
 // Where a delay is taken to be spent. Both lengthen the duty, but only `in_the_air` adds to the
-// flight time, which makes it the safer one to assume.
+// flight time, which makes it the safer one to assume. A wait at the gate just moves flying later,
+// though that can take it into a later duty's window.
 pub type DelaySpent = at_the_gate | in_the_air
 
 // A limit that an airline may not have. It isn't an optional, since none is also what a failed
@@ -116,8 +117,9 @@ pub spec fn breaks_later(
   require 0 <= late < later < line.size
 
   gap = gap_between(line, late, later, limits)
+  span = gap + line[late].period + line[later].period + 2 * limits.after_landing
   sets_limit(rule, line[later], limits)
-    and not keeps_after(rule, line[later], limits, delay, gap, later == late + 1)
+    and not keeps_after(rule, line[later], limits, delay, gap, span, later == late + 1)
 }
 
 // Whether a duty's rule limits the delays of those before it in its line. All of an acceptable
@@ -140,18 +142,19 @@ pub spec fn gap_between(line: [Duty], late: Int, later: Int, limits: Limits) -> 
 pub spec fn counted_rest(duty: Duty) -> Int { min(duty.rest else 0, four_weeks) }
 
 // Whether a duty that runs as planned keeps a rule, if one that's `gap` minutes before it is late.
+// The span is from that one's start to the end of this one's work.
 pub spec fn keeps_after(
   rule: Rule,
   duty: Duty,
   limits: Limits,
   delay: Int,
   gap: Int,
+  span: Int,
   is_next: Bool,
 ) -> Bool {
   recent = duty.recent
   rest = counted_rest(duty) - if is_next { delay } else { 0 }
   worked = duty.period + limits.after_landing
-  held = if limits.delay_spent is :in_the_air { delay } else { 0 }
 
   match rule {
     :minimum_rest => rest >= limits.minimum_rest
@@ -165,11 +168,11 @@ pub spec fn keeps_after(
     :duty_28_days =>
       fits(recent.duty_28_days + growth(28, delay, gap) + worked, limits.duty_28_days.most())
     :flying_28_days => fits(
-      recent.flying_28_days + growth(28, held, gap) + duty.flying,
+      recent.flying_28_days + flying_growth(28, limits, delay, gap, span) + duty.flying,
       limits.flying_28_days.most(),
     )
     :flying_365_days => fits(
-      recent.flying_365_days + growth(365, held, gap) + duty.flying,
+      recent.flying_365_days + flying_growth(365, limits, delay, gap, span) + duty.flying,
       limits.flying_365_days.most(),
     )
   }
@@ -179,6 +182,12 @@ pub spec fn keeps_after(
 spec fn growth(days: Int, late: Int, gap: Int) -> Int {
   window = days * minutes_per_day
   if gap > window { max(late - (gap - window), 0) } else { late }
+}
+
+// The same for flying. A wait can't move a flight into a window that has the whole span already.
+spec fn flying_growth(days: Int, limits: Limits, late: Int, gap: Int, span: Int) -> Int {
+  if limits.delay_spent is :at_the_gate and span <= days * minutes_per_day { return 0 }
+  growth(days, late, gap)
 }
 
 // Whether either table forbids the duty's number of flights, at its time of day.

@@ -25,7 +25,8 @@ pub data Link {
 
 pub fn Link.room(self, rule: Rule) -> YearMinutes? { @rooms[Int(rule)] }
 
-// A rule's room is the longest delay that the duty can take from one that ends just as it starts.
+// A rule's room is the longest delay that the duty can take from one that ends just as it starts,
+// if their span is longer than every window.
 pub spec fn Link.describes(self, duty: Duty, limits: Limits) -> Bool {
   opaque
 
@@ -35,11 +36,11 @@ pub spec fn Link.describes(self, duty: Duty, limits: Limits) -> Bool {
     and every rule: Rule {
       if @room(rule) is some(room) {
         sets_limit(rule, duty, limits)
-          and keeps_after(rule, duty, limits, room, 0, true)
-          and not keeps_after(rule, duty, limits, room + 1, 0, true)
+          and keeps_after(rule, duty, limits, room, 0, leap_year, true)
+          and not keeps_after(rule, duty, limits, room + 1, 0, leap_year, true)
       } else {
         not sets_limit(rule, duty, limits)
-          or keeps_after(rule, duty, limits, leap_year + 1, 0, true)
+          or keeps_after(rule, duty, limits, leap_year + 1, 0, leap_year, true)
       }
     }
 }
@@ -72,13 +73,7 @@ internal inline fn Link.of(
   }
 
   // An unknown rest is reported whatever else is wrong, so its duty's hours may be over a limit.
-  if not link.allow_hours(packed, limits) { return Link { rest, worked } }
-  if limits.delay_spent is :at_the_gate {
-    link.rooms[Int(Rule.flying_28_days)] = none
-    link.rooms[Int(Rule.flying_365_days)] = none
-  }
-
-  link
+  if link.allow_hours(packed, limits) { link } else { Link { rest, worked } }
 }
 
 // Records the room that each rolling limit leaves. Returns false if one is broken already.

@@ -239,7 +239,7 @@ fn Roster.follow(
   prove every at, link in links { link.describes(@duty(line[at]), limits) }
 
   var knock_ons = List<KnockOn>()
-  for late, bound in tightest_bounds(links) {
+  for late, bound in tightest_bounds(links, limits.delay_spent) {
     invariant @are_right(knock_ons, limits)
       and every at in line[..late] { @is_covered(at, knock_ons, limits) }
 

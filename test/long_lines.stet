@@ -26,8 +26,9 @@ fn scan(duties: [Duty], sets_limits: [Bool], line: [Size], late: Size, limits: L
     if gap > 365 * day + own { break }
 
     if sets_limits[line[later]] {
+      span = duties[line[late]].period + limits.after_landing + gap + worked
       for rule in Rule.all {
-        minutes = allowed(rule, duty, limits, rest, gap, later == late + 1) else continue
+        minutes = allowed(rule, duty, limits, rest, gap, span, later == late + 1) else continue
         if minutes < least {
           (verdict, least) = (:knock_on(minutes, rule, line[later]), minutes)
         }
@@ -41,10 +42,19 @@ fn scan(duties: [Duty], sets_limits: [Bool], line: [Size], late: Size, limits: L
 }
 
 // The longest delay of an earlier duty that leaves this one within the rule.
-fn allowed(rule: Rule, duty: Duty, limits: Limits, rest: Int, gap: Int, is_next: Bool) -> Int? {
+fn allowed(
+  rule: Rule,
+  duty: Duty,
+  limits: Limits,
+  rest: Int,
+  gap: Int,
+  span: Int,
+  is_next: Bool,
+) -> Int? {
   recent = duty.recent
   worked = duty.period + limits.after_landing
   in_air = limits.delay_spent is :in_the_air
+  (in_month, in_year) = (in_air or span > 28 * day, in_air or span > 365 * day)
   loses_rest = is_next and duty.rest is not none
   (days, room) = match rule {
     :minimum_rest if loses_rest => return rest - limits.minimum_rest
@@ -57,9 +67,9 @@ fn allowed(rule: Rule, duty: Duty, limits: Limits, rest: Int, gap: Int, is_next:
       (14, most - recent.duty_14_days - worked)
     :duty_28_days if limits.duty_28_days is :at_most(most) =>
       (28, most - recent.duty_28_days - worked)
-    :flying_28_days if in_air and limits.flying_28_days is :at_most(most) =>
+    :flying_28_days if in_month and limits.flying_28_days is :at_most(most) =>
       (28, most - recent.flying_28_days - duty.flying)
-    :flying_365_days if in_air and limits.flying_365_days is :at_most(most) =>
+    :flying_365_days if in_year and limits.flying_365_days is :at_most(most) =>
       (365, most - recent.flying_365_days - duty.flying)
     else => return none
   }

@@ -1,6 +1,6 @@
 import crew_margins { BadLine, Roster, Rule, Verdict }
 import random
-import ./plain { Plan, Scheme, plain_gap, plain_standby, plain_verdicts }
+import ./plain { Plan, Scheme, plain_gap, plain_span, plain_standby, plain_verdicts }
 import ./worlds { Scale, World, duty_of, limits_of }
 
 // Two lines and some duties in none, shuffled through a roster.
@@ -57,6 +57,10 @@ test "the drawn lines reach every rule that a later duty can decide by, and each
 
       seen.add("{rule} {plain_gap(flown[late + 1..later + 1], crews.scheme) > days * 1440}")
       if flown[later].rest is none { seen.add("{rule} with no rest") }
+      if crews.scheme.delay_spent is :at_the_gate
+          and plain_span(flown[late..later + 1], crews.scheme) == days * 1440 + 1 {
+        seen.add("{rule} just reached by a wait")
+      }
     }
   }
 
@@ -67,6 +71,7 @@ test "the drawn lines reach every rule that a later duty can decide by, and each
   }
 
   for rule in Rule.all[3..] { expect seen.has("{rule} true") }
+  for rule in Rule.all[6..] { expect seen.has("{rule} just reached by a wait") }
 }
 
 // The roster begins with four duties, so that steps often name the same one, or one past the end.

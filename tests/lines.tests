@@ -161,7 +161,7 @@ test "each window has its own length" {
   expect margins.verdict(2) == :knock_on(25, rule, days + 1)
 }
 
-test "only a delay in the air adds to a later duty's flying" {
+test "only a delay in the air adds to the next day's flying" {
   duties = [duty(), duty(recent: Recent { ..steady, flying_28_days: 5475 })]
   expect words(check_line(duties))[0] == "25 min spare (flight time in 28 days of duty 1)"
   expect words(check_line(duties, Limits { ..example_limits(), delay_spent: :at_the_gate }))

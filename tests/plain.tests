@@ -82,8 +82,13 @@ pub fn plain_gap(following: [Plan], scheme: Scheme) -> Int {
     + following[..following.size - 1].sum(plan => lands(plan) + scheme.after_landing)
 }
 
+// From the start of the first of these duties to the end of the last one's work.
+pub fn plain_span(flown: [Plan], scheme: Scheme) -> Int {
+  flown[1..].sum(plan => plain_rest(plan)) + flown.sum(plan => lands(plan) + scheme.after_landing)
+}
+
 // A duty that sets limits, as it lies after a late one.
-data Follower { position: Int, plan: Plan, longest: Int, gap: Int, is_next: Bool }
+data Follower { position: Int, plan: Plan, longest: Int, gap: Int, span: Int, is_next: Bool }
 
 fn grown(hours: Int, days: Int, gap: Int, delay: Int) -> Int {
   if gap > days * day { hours + max(delay - (gap - days * day), 0) } else { hours + delay }
@@ -102,13 +107,15 @@ fn first_broken(follower: Follower, scheme: Scheme, delay: Int) -> Rule? {
 
   ends = lands(follower.plan) + scheme.after_landing
   flown = follower.plan.flights.sum(flight => flight.arrives - flight.departs)
-  held = if scheme.delay_spent is :in_the_air { delay } else { 0 }
+  in_air = scheme.delay_spent is :in_the_air
+  in_month = if in_air or follower.span > 28 * day { delay } else { 0 }
+  in_year = if in_air or follower.span > 365 * day { delay } else { 0 }
   totals: [(Rule, Int); 5] = [
     (:duty_7_days, grown(recent.duty_7_days, 7, gap, delay) + ends),
     (:duty_14_days, grown(recent.duty_14_days, 14, gap, delay) + ends),
     (:duty_28_days, grown(recent.duty_28_days, 28, gap, delay) + ends),
-    (:flying_28_days, grown(recent.flying_28_days, 28, gap, held) + flown),
-    (:flying_365_days, grown(recent.flying_365_days, 365, gap, held) + flown),
+    (:flying_28_days, grown(recent.flying_28_days, 28, gap, in_month) + flown),
+    (:flying_365_days, grown(recent.flying_365_days, 365, gap, in_year) + flown),
   ]
 
   for at, (rule, total) in totals {
@@ -140,6 +147,7 @@ pub fn plain_verdicts(plans: [Plan], lines: [List<Size>], scheme: Scheme) -> Lis
           plan: flown[later],
           longest: look_up(scheme.duty_period, flown[later]) else panic("it sets limits"),
           gap: plain_gap(flown[late + 1..later + 1], scheme),
+          span: plain_span(flown[late..later + 1], scheme),
           is_next: later == late + 1,
         })
       }

@@ -5,7 +5,7 @@ import crew_margins {
 }
 import random
 import ../demo/windows
-import ./plain { Plan, Scheme, Sheet, plain_gap, plain_verdict }
+import ./plain { Plan, Scheme, Sheet, plain_gap, plain_span, plain_verdict }
 
 // Every figure is drawn from a few multiples of the unit, give or take a minute. So any rule can
 // decide, and ties and near misses are common. With `huge`, figures reach the tops of their types.
@@ -97,7 +97,7 @@ pub fn World.plan(edit self) -> Plan {
 }
 
 // Draws one crew's duties, in the order flown. Most are acceptable, and many rests are chosen so
-// that the gap from an earlier duty is about as long as a window.
+// that the gap or the span from an earlier duty is about as long as a window.
 pub fn World.line(edit self, size: Size, scheme: Scheme) -> List<Plan> {
   is_on_leave = @rng.chance(0.3)
   var plans = List<Plan>()
@@ -113,6 +113,11 @@ pub fn World.line(edit self, size: Size, scheme: Scheme) -> List<Plan> {
       gap = plain_gap(plans[late + 1..], scheme)
       for days in [7, 14, 28, 365] {
         if 0 <= days * 1440 - gap <= 28 * 1440 { fitting.push(days * 1440 - gap) }
+      }
+
+      span = plain_span(plans[late..], scheme)
+      for days in [28, 365] {
+        if 0 <= days * 1440 - span <= 28 * 1440 { fitting.push(days * 1440 - span) }
       }
     }
 

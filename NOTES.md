@@ -24,6 +24,9 @@
 13. A discretion stretches no limit but the late duty's own duty period.
 14. A delay within a duty's margin, counted as below, breaks no rolling limit of a later duty whose
     only fault is an unknown rest.
+15. In a line or not, waiting at the gate never leaves a smaller margin than a delay in the air.
+16. Counting a later duty whose rest is unknown, or a wait in a later duty's flying, never makes a
+    margin larger, or alters the verdict of a duty in no line.
 
 ## Other rules
 - With a delay, the crew reports as planned, and the last flight lands that many minutes late. So

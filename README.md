@@ -248,7 +248,9 @@ one. proved.stet states the rules of NOTES.md in their terms.
 - With any delay up to its margin, the duty passes, and breaks no limit that a later duty sets. Any
   longer delay breaks a limit. The extra minute breaks the reported rule of the reported duty.
 - In a tie the duty's own limits decide, then the earliest duty, and then the first rule.
-- Adding a line never gives a duty a larger margin, or takes one off a standby list.
+- Adding a line never gives a duty a larger margin, or takes one off a standby list. Nor does
+  counting a later duty whose rest is unknown, or counting a wait in a later duty's flying.
+- Waiting at the gate never leaves a smaller margin than a delay in the air.
 - A crew that's left off a standby list still has its minimum rest before an acceptable next duty.
 - After a delay within the margin, an acceptable duty that's up to 7 days later is still acceptable
   when it's supplied again with the rest and hours that it then has.

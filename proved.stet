@@ -2,7 +2,9 @@
 // work and compare it with each limit, so no rule here rests on a key, a code or a rank.
 
 import ./core/duties { Duty, Recent }
-import ./core/limits { Limits, Rule, breaks_later, gap_between, keeps, passes, spares_later }
+import ./core/limits {
+  Limits, Rule, breaks_later, gap_between, keeps, keeps_after, passes, spares_later,
+}
 import ./core/rosters { Roster }
 import ./core/verdicts { Verdict }
 
@@ -185,6 +187,32 @@ pub proof fn later_duties_get_no_discretion(line: [Duty], late: Int, limits: Lim
       breaks_later(rule, line, late, later, limits, delay)
         == breaks_later(rule, line, late, later, strict, delay)
     }
+  }
+}
+
+// Rule 16. A margin is never more than the acceptable later duties would allow by themselves, with
+// no wait counted as flying, as it isn't at a span of 0. `Roster.check` claims the other half.
+pub proof fn unknown_rests_and_waits_gain_nothing(
+  roster: Roster,
+  limits: Limits,
+  at: Size,
+  delay: Size,
+  later: Size,
+  rule: Rule,
+) {
+  spec line = roster.flown(at)
+  spec late = roster.place(at)
+
+  require at < roster.size, late < later < line.size, passes(line[later], limits, 0)
+
+  spec gap = gap_between(line, late, later, limits)
+  claim if roster.check(limits) returns margins and margins.verdict(at).absorbs(delay) {
+    keeps_after(rule, line[later], limits, delay, gap, 0, later == late + 1)
+  }
+
+  a_margin_covers_the_line(roster, limits, delay)
+  prove if survives(roster, at, limits, delay) {
+    not breaks_later(rule, line, late, later, limits, delay)
   }
 }
 
@@ -456,5 +484,37 @@ spec fn has_worked_as_much(tired: Recent, fresh: Recent) -> Bool {
 pub proof fn holding_is_the_safer_guess(duty: Duty, limits: Limits, delay: Size) {
   claim if Verdict.of(duty, Limits { ..limits, delay_spent: :in_the_air }).absorbs(delay) {
     Verdict.of(duty, limits).absorbs(delay)
+  }
+}
+
+// Rule 15. That's so in a line too.
+pub proof fn holding_is_the_safer_guess_in_a_line(
+  roster: Roster,
+  limits: Limits,
+  at: Size,
+  delay: Size,
+) {
+  require at < roster.size
+
+  spec holding = Limits { ..limits, delay_spent: :in_the_air }
+  claim if roster.check(holding) returns in_the_air and roster.check(limits) returns margins {
+    if in_the_air.verdict(at).absorbs(delay) { margins.verdict(at).absorbs(delay) }
+  }
+
+  a_margin_covers_the_line(roster, holding, delay)
+  a_margin_covers_the_line(roster, limits, delay)
+  holding_breaks_as_much(roster.flown(at), roster.place(at), limits, delay)
+}
+
+proof fn holding_breaks_as_much(line: [Duty], late: Int, limits: Limits, delay: Int) {
+  require late >= 0, delay >= 0
+
+  spec holding = Limits { ..limits, delay_spent: :in_the_air }
+  claim every later in late + 1..line.size {
+    every rule: Rule {
+      if breaks_later(rule, line, late, later, limits, delay) {
+        breaks_later(rule, line, late, later, holding, delay)
+      }
+    }
   }
 }

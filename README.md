@@ -213,7 +213,7 @@ Their duties are scattered through the roster, which is the slow case.
 | `roster.add_line`, for all the lines of 20 | 23 ms |
 
 The time is in proportion to the number of duties in lines, however short their rests are. Each line
-is followed by one core.
+is followed by one core. A check takes about as long at the gate as in the air.
 
 A roster takes 16 bytes for each duty, and its margins take 4. A roster takes up to 4 more if some
 duty has a figure beyond what people work, such as 16 flights or 274 hours in a fortnight. Margins

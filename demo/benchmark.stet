@@ -24,6 +24,7 @@ fn main() {
   sixteen_hours = Table([Band { from: 0, limits: [16 * 60] }], :use_last_column)
   far = Limits { ..whole_day, duty_period: sixteen_hours }
 
+  waiting = Limits { ..limits, delay_spent: :at_the_gate }
   lines = airline.lines(duty_count, 20)
   in_twenties = airline.with_lines(roster, lines)
   in_one_line = airline.with_lines(roster, airline.lines(duty_count, duty_count))
@@ -44,6 +45,8 @@ fn main() {
     bench.time("add lines of 20", picks, at => airline.with_lines(roster, lines[at % 2..]).size)
     bench.time("check lines of 20", picks, at => in_twenties.check(limits).verdict(at))
     bench.time("check one line", picks, at => in_one_line.check(limits).verdict(at))
+    bench.time("lines of 20, waiting", picks, at => in_twenties.check(waiting).verdict(at))
+    bench.time("one line, waiting", picks, at => in_one_line.check(waiting).verdict(at))
   })
 
   Console.print(report.text())

@@ -105,8 +105,15 @@ fn compare(duties: [Duty], lines: [List<Size>], limits: Limits, step: Size) {
 
 // Duties of a minute with no rest between, so that the whole line fits in a year. A check that
 // visited every pair would take many minutes.
-fn compare_crowded_line() {
-  limits = Limits { ..airline.limits(), minimum_rest: 0, full_rest: 0, after_landing: 0 }
+fn compare_crowded_line(delay_spent: DelaySpent) {
+  limits = Limits {
+    ..airline.limits(),
+    minimum_rest: 0,
+    full_rest: 0,
+    after_landing: 0,
+    delay_spent,
+  }
+
   duties = List.filled_by(duty_count, at => {
     recent = Recent {
       duty_7_days: 0,
@@ -131,7 +138,7 @@ fn main() {
       compare(duties, airline.lines(duty_count, 20), limits, 1)
       compare(duties, airline.lines(duty_count, duty_count), limits, 7)
     }
-  }
 
-  compare_crowded_line()
+    compare_crowded_line(delay_spent)
+  }
 }

@@ -61,7 +61,10 @@ standby for duty 1: 40 min spare (duty period)
 **Which hours to supply.** `Recent` has the minutes that were worked before the duty, within each
 rolling window that ends with it. Leave out the duty's own minutes, which the package adds. If a
 limit holds over any consecutive days, count the windows that end at the duty's start instead. Old
-hours that drop out during the duty could otherwise hide a breach at an earlier landing.
+hours that drop out during the duty could otherwise hide a breach at an earlier landing. That way
+errs toward caution for the duty itself, and can call a legal duty illegal. But a duty so condemned
+sets no limit on the earlier ones in its line, so their margins may be too large if it's flown
+anyway.
 
 **Recent hours must be known,** and 0 means that none were worked. Only the rest may be unknown. If
 your airline doesn't count some window, repeat the shorter window's figure, or give 0 if there's
@@ -72,7 +75,7 @@ none shorter.
 | `Duty(start, flights, rest, recent)` | Makes a duty. It fails with `BadDuty` if there are no flights, or one takes no time or overlaps the one before, or else if its recent hours contradict each other. |
 | `Table(bands, more_flights)` | Makes a table. It fails with `BadTable` if there are no bands, one is empty or two begin together. |
 | `Roster.of(duties)`, `add(duty)` | Stores duties. Keep the roster between checks. |
-| `roster.replace(position, duty)` | Changes one duty when the schedule changes. It keeps its place in its line. |
+| `roster.replace(position, duty)` | Changes one duty when the schedule changes. It keeps its place in its line. No other duty changes, so supply the later ones again. |
 | `roster.add_line(positions)` | Says that one crew flies those duties, in that order. It fails with `BadLine` (below). |
 | `roster.dissolve_line(position)` | Dissolves the line that the duty is in, if it's in one. |
 | `roster.check(limits)` | Judges every duty, on all cores, and returns `Margins`. It also ranks them for delays of up to four hours. |
@@ -143,6 +146,10 @@ A duty that isn't acceptable alone keeps its verdict. If its rest is unknown, an
 acceptable after four weeks' rest, it still sets its five rolling limits on the duties before it.
 Any other such duty sets no limit on them.
 
+**Replacing a duty changes no other,** so the later ones in its line have to be supplied again. If
+you replace duty 0 above by one that lands 100 minutes later, it has 60 to spare, and neither duty
+is on the standby list at 60. But duty 3's rest is then really 590, which is under the minimum.
+
 **A wait at the gate** never adds to the late duty's own flying, but it can move a flight into a
 later duty's 28 or 365 days. The input doesn't say which flights would move, so the package goes by
 the *span*: the gap to the later duty, plus the period and the work after landing of both duties. If
@@ -181,6 +188,10 @@ standby for duty 1: 160 min spare (duty period)
 The discretion is added to what a duty has left of its duty period, after any shortfall from a full
 rest, and then the tightest rule decides. It extends no other limit, and in a line only the late
 duty gets it. It's for delays alone: a duty that's illegal as planned stays so, by as many minutes.
+
+**Whatever you supply counts as the plan.** Alone, with a discretion of 120, duty 0 has 280 minutes
+to spare. Supply it again landing 200 later, and it's "illegal by 40 min (duty period)". To count a
+discretion, keep the planned flights and ask about the whole delay.
 
 ## The demo and the benchmarks
     stet build demo/main.stet -o tmp/demo && tmp/demo

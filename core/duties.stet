@@ -17,7 +17,8 @@ pub type YearMinutes = Int where 0 <= it <= leap_year
 pub data Flight { departs: Minutes, arrives: Minutes }
 
 // What was worked before the duty, within each rolling window that ends with it. If a limit holds
-// over any consecutive days, count the windows that end at the duty's start instead.
+// over any consecutive days, count the windows that end at the duty's start instead. That can call
+// a legal duty illegal, and it then sets no limit on the earlier ones in its line.
 //
 // Every figure has to be known, and 0 means that none were worked. For a window that the airline
 // doesn't count, repeat the shorter window's figure, or give 0 if there's none shorter.

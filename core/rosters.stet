@@ -96,7 +96,8 @@ pub inline fn Roster.add(edit self, duty: Duty) {
 
 fn roster_is_full() -> never { panic("a roster holds at most 2^56 duties") }
 
-// Puts a changed duty in the place of the one at that position, and in its place in any line.
+// Puts a changed duty in the place of the one at that position, and in its place in any line. It
+// counts as the plan. No other duty changes, so the later ones have to be supplied again.
 pub inline fn Roster.replace(edit self, position: Size, duty: Duty) {
   require position < @size
   claim terminates

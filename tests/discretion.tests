@@ -2,7 +2,7 @@
 
 import crew_margins { Band, Discretion, Duty, Flight, Limits, Recent, Roster, Table, Verdict }
 import ./example { example_limits }
-import ./lines { check_line, duty, steady, words }
+import ./lines { check_line, duty, landing_later, steady, words }
 
 fn extended(discretion: Discretion = 120) -> Limits { Limits { ..example_limits(), discretion } }
 
@@ -63,6 +63,11 @@ test "a duty that's illegal as planned stays so, by as many minutes" {
   excess = each(1, 120, 121)
   expect judge(duty(), Limits { ..extended(), duty_period: flat_table(620 - excess) })
     == "illegal by {excess} min (duty period)"
+}
+
+test "a delay that's written into the flights counts as the plan" {
+  expect Verdict.of(duty(), extended()).absorbs(200)
+  expect judge(landing_later(200)) == "illegal by 40 min (duty period)"
 }
 
 test "the extra minutes come off the next duty's rest" {

@@ -1,6 +1,6 @@
 // Lines of copies of duty 0 of README.md's example, which alone has 160 minutes to spare.
 
-import crew_margins { BadLine, Duty, Limits, Margins, Recent, Roster, Rule }
+import crew_margins { BadLine, Duty, Flight, Limits, Margins, Recent, Roster, Rule }
 import ./example { example_limits, flights, hours }
 
 pub const steady = hours([30, 70, 140, 70, 800])
@@ -8,6 +8,11 @@ const busy = Recent { ..steady, duty_7_days: 2910 }  // Alone, that leaves 50 mi
 
 pub fn duty(rest: Size? = 14 * 60, recent: Recent = steady, start: Int = 8 * 60) -> Duty {
   Duty(start, flights, rest, recent)
+}
+
+pub fn landing_later(minutes: Int) -> Duty {
+  last = Flight { departs: 360 + minutes, arrives: 620 + minutes }
+  Duty(8 * 60, [flights[0], last], 14 * 60, steady)
 }
 
 fn refusal(edit roster: Roster, positions: [Size]) -> Text {
@@ -118,6 +123,23 @@ test "a replaced duty keeps its place in its line, and an earlier check stays as
   roster.dissolve_line(1)
   expect words(roster.check(example_limits()))[0] == "160 min spare (duty period)"
   expect words(first)[0] == "90 min spare (minimum rest of duty 1)"
+}
+
+test "a later landing only shortens the next rest once that duty is supplied again" {
+  var roster = Roster.of([duty(), duty(rest: 690)])
+  roster.add_line([0, 1])
+  roster.replace(0, landing_later(100))
+  expect roster.check(example_limits()).verdict(0) == :spare(60, :duty_period)
+  expect roster.check(example_limits()).standby(60) == []
+  roster.replace(1, duty(rest: 590))
+  expect roster.check(example_limits()).standby(60) == [1]
+}
+
+test "a later duty whose hours are counted over a limit sets none" {
+  expect words(check_line([duty(), duty(recent: Recent { ..steady, flying_28_days: 5500 })]))
+    == ["0 min spare (flight time in 28 days of duty 1)", "0 min spare (flight time in 28 days)"]
+  expect words(check_line([duty(), duty(recent: Recent { ..steady, flying_28_days: 5740 })]))
+    == ["160 min spare (duty period)", "illegal by 240 min (flight time in 28 days)"]
 }
 
 test "late minutes reach a later duty's week, until the gap is longer than the week" {

@@ -1,9 +1,7 @@
 # Notes
 
 ## Open questions
-- Should a discretion rescue a duty that's over its duty period as planned? Adding it to a negative
-  figure would give that duty a margin, against rule 4. So it doesn't: a duty that's planned 30
-  minutes too long is "illegal by 30 min" with any discretion, and stays on every standby list.
+There are none.
 
 ## Rules that must always hold
 1. A duty delayed by exactly its reported margin breaks no limit of its own, and none that a later
@@ -40,7 +38,8 @@
   Recent hours come off the rolling limits, and the work after the last landing comes off the
   rolling duty limits.
 - A commander's discretion covers a delay, and never the plan. It's added to what a duty has left of
-  its duty period after any shortfall, if that's 0 or more. A breach keeps its size and its rank.
+  its duty period after any shortfall, if that's 0 or more. So it never rescues a duty that's over
+  its period as planned, and a breach keeps its size and its rank.
 - A duty in no line is judged alone, by the rest and the recent hours that were supplied for it.
 - In a line, one duty is late and the rest run as planned. Their supplied rest and hours are taken
   to count the earlier duties as planned, and times of day aren't compared.
@@ -56,8 +55,8 @@
   period and the work after landing of both duties.
 - In following a delay, an unknown rest counts as 0, and one of over four weeks as four weeks.
 - An acceptable later duty sets all of its limits on the duties before it.
-- One whose rest is unknown sets its five rolling limits, if it would be acceptable after four weeks'
-  rest. Its minimum rest and duty period set none, and its own verdict is still "rest unknown".
+- One whose rest is unknown sets its five rolling limits, if it would be acceptable after four
+  weeks' rest. Its minimum rest and duty period set none, and its own verdict stays "rest unknown".
 - Any other later duty sets no limit, but those after it still do.
 - A line of no duties is accepted and does nothing. A line of one keeps its duty out of other lines.
 - A limit may be reached exactly. It's broken a minute later.

@@ -1,4 +1,7 @@
 # Reviews
+Each review describes the commit that it names. Since then, the hidden hours in item 2 and the wait
+in item 8 have been fixed, and README.md warns of items 5, 9 and 11. The owner has decided that the
+rest stay as they are.
 
 ## 2027-01-07, at 28a6246
 **No bug found.** These were tried through built programs that import the package.

@@ -153,6 +153,7 @@ pub proof fn a_line_gains_nothing(
   }
 
   if with_line(roster, positions) returns lined {
+    // Both rosters' margins come down to what the duty survives.
     a_margin_covers_the_line(roster, limits, delay)
     a_margin_covers_the_line(lined, limits, delay)
 

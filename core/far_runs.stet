@@ -40,6 +40,7 @@ internal fn add_far(
     }
   }
 
+  // No other bucket overlaps the part that's sorted.
   prove every other in 0..bucket_count {
     other == bucket
       or start_of(sheet.codes, other) + tally(sheet.codes, other) <= start

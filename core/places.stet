@@ -106,11 +106,7 @@ inline fn place(
   claim are_placed(codes, last, places, offsets, offset + 1)
 
   spec own = bucket_of(codes[offset])
-  proof {
-    unfold are_placed(codes, last, places, offsets, offset)
-    fewer_members(codes, own, offset + 1)
-    buckets_are_apart(codes, own, last + 1)
-  }
+  proof { buckets_are_apart(codes, own, last + 1) }
 
   prove every other in 0..=last {
     other == own
@@ -118,7 +114,6 @@ inline fn place(
         <= places[own]
         < start_of(codes, other) + members(codes, other, offset).size
   } by {
-    fewer_members(codes, other, offset)
     buckets_are_apart(codes, other, own)
     buckets_are_apart(codes, own, other)
   }
@@ -127,11 +122,6 @@ inline fn place(
   offsets.prefetch(Int(next) + 4)
   offsets[Int(next)] = u16(offset)
   next += 1
-}
-
-proof fn fewer_members(codes: [Code], bucket: Int, end: Int) {
-  require 0 <= end <= codes.size <= page_size
-  claim members(codes, bucket, end).size <= tally(codes, bucket)
 }
 
 // The offset that follows the first `count` of those that were picked.

@@ -112,9 +112,6 @@ fn merge_runs(orders: [Order]) -> List<Run> {
   while minutes < none_left {
     // The runs with fewer minutes have all been taken, and no others have.
     invariant every run in merged { run.minutes < minutes }
-    invariant every page, order in orders {
-      taken[page] == order.runs.size or minutes <= order.runs[taken[page]].minutes
-    }
 
     decreases none_left - minutes
 

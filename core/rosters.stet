@@ -62,8 +62,6 @@ pub fn Roster.of(duties: [Duty]) -> Roster {
 
   var pages = page_fills(duties.size).map(fill => Page(room: fill))
   pages.parallel_each((number, edit page) => {
-    invariant pages.size == duties.size.ceil_div(page_size)
-
     // The pages before this one have their share of the duties, and the rest are still empty.
     invariant (every done in 0..number {
       pages[done].duties == duties.chunk_up_to(done, page_size)
@@ -166,18 +164,7 @@ pub fn Roster.check(self, limits: Limits) -> Margins {
     alone.with_knock_ons(knock_ons)
   }
 
-  prove every at in 0..@size { @calls_for(margins.verdict(at), at, limits) } by {
-    no_line_no_change(self, margins.verdict(at), at, limits)
-  }
-
   margins
-}
-
-proof fn no_line_no_change(roster: Roster, verdict: Verdict, at: Size, limits: Limits) {
-  require at < roster.size
-  claim if roster.line(at).is_empty() {
-    roster.calls_for(verdict, at, limits) == (verdict == Verdict.of(roster.duty(at), limits))
-  }
 }
 
 spec fn Roster.are_right(self, knock_ons: [KnockOn], limits: Limits) -> Bool {

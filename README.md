@@ -268,8 +268,8 @@ one. proved.stet states the rules of NOTES.md in their terms.
 - If a later duty's rest is unknown, and some rest would make it acceptable, a delay within the
   margin breaks none of its rolling limits.
 - A wait at the gate that's within the margin moves too little flying into the windows of such a
-  duty, or an acceptable one, to break them, whichever flights wait. That goes by the gap as it's
-  counted (below).
+  duty, or an acceptable one, to break them, whichever flights wait. This and the last point go by
+  the gap as it's counted, which may be shorter than the real one (below).
 
 **A discretion** never makes a margin smaller than it is with none, and never adds more than its own
 minutes, in a line or not.

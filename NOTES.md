@@ -4,27 +4,23 @@
 There are none.
 
 ## Rules that must always hold
-1. A duty delayed by exactly its reported margin breaks no limit of its own, and none that a later
-   duty in its line sets. One more minute breaks one.
-2. The extra minute breaks the reported rule of the reported duty.
-3. A duty with missing rest data is never declared acceptable.
-4. A duty that breaks a limit as planned is never given a margin.
-5. The minutes and deciding rules of a whole roster match a plain version exactly.
-6. The standby list has every duty whose delay would break it or a limit that a later duty in its
+1. A duty delayed by up to its reported margin breaks no limit of its own, and none that a later
+   duty in its line sets. That includes the rolling limits of a later duty whose only fault is an
+   unknown rest. One more minute breaks the reported rule of the reported duty.
+2. A duty is never declared acceptable if its rest is unknown, or if it breaks a limit as planned.
+3. The minutes and deciding rules of a whole roster match a plain version exactly.
+4. The standby list has every duty whose delay would break it or a limit that a later duty in its
    line sets, once, and no other, worst first.
-7. A limit is off only where the caller said `:no_limit`.
-8. No duty can be made with more duty in 7 days than in 14, more in 14 than in 28, or more flying in
+5. A limit is off only where the caller said `:no_limit`.
+6. No duty can be made with more duty in 7 days than in 14, more in 14 than in 28, or more flying in
    28 days than in 365.
-9. Putting duties in a line never gives one a larger margin, or takes one off a standby list.
-10. A duty is in at most one line, once. A line that's refused changes nothing.
-11. With a discretion of 0, every answer is the one that the other limits alone give.
-12. A discretion never makes a margin smaller, and never adds more than its own minutes to one.
-13. A discretion stretches no limit but the late duty's own duty period.
-14. A delay within a duty's margin, counted as below, breaks no rolling limit of a later duty whose
-    only fault is an unknown rest.
-15. In a line or not, waiting at the gate never leaves a smaller margin than a delay in the air.
-16. Counting a later duty whose rest is unknown, or a wait in a later duty's flying, never makes a
-    margin larger, or alters the verdict of a duty in no line.
+7. A later duty can only take minutes off a margin. Putting duties in a line never gives one a
+   larger margin, or takes one off a standby list. No limit that an acceptable later duty sets is
+   lifted by the hours of one whose rest is unknown, or by a wait that counts toward its flying.
+8. A duty is in at most one line, once. A line that's refused changes nothing.
+9. A discretion stretches no limit but the late duty's own duty period. It never makes a margin
+   smaller, and never adds more than its own minutes to one.
+10. In a line or not, waiting at the gate never leaves a smaller margin than a delay in the air.
 
 ## Other rules
 - With a delay, the crew reports as planned, and the last flight lands that many minutes late. So

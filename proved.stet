@@ -67,7 +67,7 @@ pub proof fn a_margin_covers_the_line(roster: Roster, limits: Limits, delay: Siz
   }
 }
 
-// Rules 1 and 2, where the duty's own limits decide.
+// Rule 1, where the duty's own limits decide.
 pub proof fn a_margin_is_exact(roster: Roster, limits: Limits, at: Size) {
   require at < roster.size
   claim if roster.check(limits) returns margins and margins.verdict(at) is :spare(minutes, rule) {
@@ -90,7 +90,7 @@ pub proof fn a_knock_on_is_exact(roster: Roster, limits: Limits, at: Size) {
   }
 }
 
-// Rule 3. Nor can any delay keep such a duty off the standby list.
+// Rule 2. Nor can any delay keep such a duty off the standby list.
 pub proof fn unknown_rest_is_never_acceptable(
   roster: Roster,
   limits: Limits,
@@ -104,7 +104,7 @@ pub proof fn unknown_rest_is_never_acceptable(
   }
 }
 
-// Rule 4, and that every other duty does get a margin.
+// Rule 2, and that every other duty does get a margin.
 pub proof fn only_a_legal_duty_has_a_margin(roster: Roster, limits: Limits, at: Size) {
   require at < roster.size
   claim if roster.check(limits) returns margins {
@@ -112,7 +112,7 @@ pub proof fn only_a_legal_duty_has_a_margin(roster: Roster, limits: Limits, at: 
   }
 }
 
-// Rule 5, from the planner's own list.
+// Rule 3, from the planner's own list.
 pub proof fn a_roster_agrees_with_single_verdicts(duties: [Duty], limits: Limits, at: Size) {
   require at < duties.size
   claim if Roster.of(duties) returns roster and roster.check(limits) returns margins {
@@ -120,7 +120,7 @@ pub proof fn a_roster_agrees_with_single_verdicts(duties: [Duty], limits: Limits
   }
 }
 
-// Rule 6. No crew is left to break a limit, and none is called out for nothing or called twice.
+// Rule 4. No crew is left to break a limit, and none is called out for nothing or called twice.
 // The order is claimed on `Margins.standby`.
 pub proof fn standby_has_the_duties_that_would_fail(roster: Roster, limits: Limits, delay: Size) {
   claim if roster.check(limits) returns margins and margins.standby(delay) returns list {
@@ -134,7 +134,7 @@ pub proof fn standby_has_the_duties_that_would_fail(roster: Roster, limits: Limi
   a_margin_covers_the_line(roster, limits, delay)
 }
 
-// Rule 9.
+// Rule 7.
 pub proof fn a_line_gains_nothing(
   roster: Roster,
   positions: [Size],
@@ -169,7 +169,7 @@ fn with_line(take roster: Roster, positions: [Size]) -> Roster {
   roster
 }
 
-// Rule 10. Each duty of a line has that line and no other.
+// Rule 8. Each duty of a line has that line and no other.
 pub proof fn lines_never_overlap(roster: Roster, at: Size) {
   spec line = roster.line(at)
   claim every position in line { position < roster.size and roster.line(position) == line }
@@ -178,7 +178,7 @@ pub proof fn lines_never_overlap(roster: Roster, at: Size) {
   }
 }
 
-// Rule 13, along a line. A delay breaks the same rules of the same later duties either way.
+// Rule 9, along a line. A delay breaks the same rules of the same later duties either way.
 pub proof fn later_duties_get_no_discretion(line: [Duty], late: Int, limits: Limits, delay: Int) {
   require late >= 0
 
@@ -191,7 +191,7 @@ pub proof fn later_duties_get_no_discretion(line: [Duty], late: Int, limits: Lim
   }
 }
 
-// Rule 16. A margin is never more than the acceptable later duties would allow by themselves, with
+// Rule 7. A margin is never more than the acceptable later duties would allow by themselves, with
 // no wait counted as flying, as it isn't at a span of 0. `Roster.check` claims the other half.
 pub proof fn unknown_rests_and_waits_gain_nothing(
   roster: Roster,
@@ -220,7 +220,7 @@ pub proof fn unknown_rests_and_waits_gain_nothing(
 // The rest don't use `passes` or `breaks_later`, so they'd catch a mistake that those shared with
 // the code.
 
-// Rule 7. A crew that's left off a standby list stays within every limit that the planner gave.
+// Rule 5. A crew that's left off a standby list stays within every limit that the planner gave.
 pub proof fn no_given_limit_is_ignored(roster: Roster, limits: Limits, at: Size, delay: Size) {
   require at < roster.size
   claim if roster.check(limits) returns margins and margins.standby(delay) returns list {
@@ -244,7 +244,7 @@ spec fn is_within_given_limits(duty: Duty, limits: Limits, delay: Int) -> Bool {
     }
 }
 
-// Rules 4, 11 and 13, for the two limits that the last claim leaves out. The plan has to fit with
+// Rules 2 and 9, for the two limits that the last claim leaves out. The plan has to fit with
 // no discretion, and a delay takes the period past its limit by the discretion at most.
 pub proof fn a_discretion_only_covers_a_delay(
   roster: Roster,
@@ -264,7 +264,7 @@ pub proof fn a_discretion_only_covers_a_delay(
   }
 }
 
-// Rule 12.
+// Rule 9.
 pub proof fn a_discretion_adds_at_most_itself(
   roster: Roster,
   limits: Limits,
@@ -290,7 +290,7 @@ pub proof fn a_discretion_adds_at_most_itself(
   later_duties_get_no_discretion(roster.flown(at), roster.place(at), limits, shorter)
 }
 
-// Rule 13. Only a margin that the duty period decided can change.
+// Rule 9. Only a margin that the duty period decided can change.
 pub proof fn a_discretion_leaves_other_verdicts_alone(duty: Duty, limits: Limits) {
   spec before = Verdict.of(duty, Limits { ..limits, discretion: 0 })
   claim before is :spare(_, :duty_period) or Verdict.of(duty, limits) == before
@@ -366,7 +366,7 @@ spec fn is_after_delay(
     and again.recent.flying_365_days == planned.recent.flying_365_days + held
 }
 
-// Rule 14. If a later duty turns out to be legal, its hours have room for any delay within the
+// Rule 1. If a later duty turns out to be legal, its hours have room for any delay within the
 // margin, whether or not its rest was on record.
 pub proof fn an_unknown_rest_hides_no_hours(
   roster: Roster,
@@ -488,7 +488,7 @@ pub proof fn holding_is_the_safer_guess(duty: Duty, limits: Limits, delay: Size)
   }
 }
 
-// Rule 15. That's so in a line too.
+// Rule 10. That's so in a line too.
 pub proof fn holding_is_the_safer_guess_in_a_line(
   roster: Roster,
   limits: Limits,

@@ -1,20 +1,12 @@
 // Copies of duty 0 of README.md's example, which has 160 minutes to spare with no discretion.
 
 import crew_margins { Band, Discretion, Duty, Flight, Limits, Recent, Roster, Table, Verdict }
-import ./example { example_limits }
-import ./lines { check_line, duty, landing_later, steady, words }
+import ./helpers { check_line, duty, example_limits, judge, landing_later, steady, words }
 
 fn extended(discretion: Discretion = 120) -> Limits { Limits { ..example_limits(), discretion } }
 
 fn flat_table(minutes: Int) -> Table {
   Table([Band { from: 0, limits: [minutes] }], :use_last_column)
-}
-
-// Returns the verdict in words, which has to be the same alone and in a roster.
-fn judge(planned: Duty, limits: Limits = extended()) -> Text {
-  verdict = Verdict.of(planned, limits)
-  expect Roster.of([planned]).check(limits).verdict(0) == verdict
-  "{verdict}"
 }
 
 test "a discretion is from 0 to a day" {
@@ -35,16 +27,16 @@ test "margins and standby lists count the discretion, which is 0 unless given" {
 }
 
 test "a short rest still comes off an extended period" {
-  expect judge(duty(rest: 690)) == "250 min spare (duty period)"
-  expect judge(duty(rest: 700, start: 18 * 60)) == "140 min spare (duty period)"
+  expect judge(duty(rest: 690), extended()) == "250 min spare (duty period)"
+  expect judge(duty(rest: 700, start: 18 * 60), extended()) == "140 min spare (duty period)"
 }
 
 fn after_week_of(duty_7_days: Int) -> Duty { duty(recent: Recent { ..steady, duty_7_days }) }
 
 test "a discretion extends no rolling limit, and the duty period wins a tie" {
-  expect judge(after_week_of(2910)) == "50 min spare (duty in 7 days)"
-  expect judge(after_week_of(2681)) == "279 min spare (duty in 7 days)"
-  expect judge(after_week_of(2680)) == "280 min spare (duty period)"
+  expect judge(after_week_of(2910), extended()) == "50 min spare (duty in 7 days)"
+  expect judge(after_week_of(2681), extended()) == "279 min spare (duty in 7 days)"
+  expect judge(after_week_of(2680), extended()) == "280 min spare (duty period)"
 }
 
 test "a discretion doesn't extend flight time" {
@@ -55,10 +47,10 @@ test "a discretion doesn't extend flight time" {
 }
 
 test "a duty that's illegal as planned stays so, by as many minutes" {
-  expect judge(duty(rest: 680, start: 18 * 60)) == "120 min spare (duty period)"
-  expect judge(duty(rest: 679, start: 18 * 60)) == "illegal by 1 min (duty period)"
-  expect judge(duty(rest: 590, start: 18 * 60)) == "illegal by 90 min (duty period)"
-  expect judge(duty(rest: 599)) == "illegal by 1 min (minimum rest)"
+  expect judge(duty(rest: 680, start: 18 * 60), extended()) == "120 min spare (duty period)"
+  expect judge(duty(rest: 679, start: 18 * 60), extended()) == "illegal by 1 min (duty period)"
+  expect judge(duty(rest: 590, start: 18 * 60), extended()) == "illegal by 90 min (duty period)"
+  expect judge(duty(rest: 599), extended()) == "illegal by 1 min (minimum rest)"
 
   excess = each(1, 120, 121)
   expect judge(duty(), Limits { ..extended(), duty_period: flat_table(620 - excess) })
@@ -67,7 +59,7 @@ test "a duty that's illegal as planned stays so, by as many minutes" {
 
 test "a delay that's written into the flights counts as the plan" {
   expect Verdict.of(duty(), extended()).absorbs(200)
-  expect judge(landing_later(200)) == "illegal by 40 min (duty period)"
+  expect judge(landing_later(200), extended()) == "illegal by 40 min (duty period)"
 }
 
 test "the extra minutes come off the next duty's rest" {

@@ -2,8 +2,7 @@
 // spare.
 
 import crew_margins { Duty, Flight, Limits, Margins, Recent }
-import ./example { example_limits }
-import ./lines { check_line, duty, steady, words }
+import ./helpers { check_line, duty, example_limits, steady, words }
 
 const own = "160 min spare (duty period)"
 const well_flown = Recent { ..steady, flying_28_days: 5475 }  // That leaves 25 minutes.

@@ -1,19 +1,9 @@
 // Lines of copies of duty 0 of README.md's example, which alone has 160 minutes to spare.
 
-import crew_margins { BadLine, Duty, Flight, Limits, Margins, Recent, Roster, Rule }
-import ./example { example_limits, flights, hours }
+import crew_margins { BadLine, Limits, Recent, Roster, Rule }
+import ./helpers { check_line, duty, example_limits, hours, landing_later, steady, words }
 
-pub const steady = hours([30, 70, 140, 70, 800])
 const busy = Recent { ..steady, duty_7_days: 2910 }  // Alone, that leaves 50 minutes.
-
-pub fn duty(rest: Size? = 14 * 60, recent: Recent = steady, start: Int = 8 * 60) -> Duty {
-  Duty(start, flights, rest, recent)
-}
-
-pub fn landing_later(minutes: Int) -> Duty {
-  last = Flight { departs: 360 + minutes, arrives: 620 + minutes }
-  Duty(8 * 60, [flights[0], last], 14 * 60, steady)
-}
 
 fn refusal(edit roster: Roster, positions: [Size]) -> Text {
   roster.add_line(positions) catch BadLine(fault) { return "{fault}" }
@@ -50,17 +40,6 @@ test "any of a line's positions dissolves all of it, and no other line" {
   roster.dissolve_line(each(0, 2, 4))
   expect roster.add_line([0, 2, 4, 5, 3]) fails :already_in_a_line(3)
   expect roster.add_line([0, 2, 4, 5]) succeeds
-}
-
-// Checks the duties as one line, in the roster's order.
-pub fn check_line(duties: [Duty], limits: Limits = example_limits()) -> Margins {
-  var roster = Roster.of(duties)
-  roster.add_line(List.filled_by(duties.size, at => at))
-  roster.check(limits)
-}
-
-pub fn words(margins: Margins) -> List<Text> {
-  List.filled_by(margins.size(), at => "{margins.verdict(at)}")
 }
 
 test "a delay can break the next duty's minimum rest" {

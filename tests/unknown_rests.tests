@@ -2,8 +2,7 @@
 // to spare.
 
 import crew_margins { Band, Duty, Flight, Limits, Recent, Table }
-import ./example { example_limits }
-import ./lines { check_line, duty, steady, words }
+import ./helpers { check_line, duty, example_limits, steady, words }
 
 const nearly_full = Recent { ..steady, duty_7_days: 2950 }  // That leaves 10 minutes.
 

@@ -2,10 +2,9 @@
 // spare.
 
 import crew_margins { Duty, Flight, Limits, Margins, Recent }
-import ./helpers { check_line, duty, example_limits, steady, words }
+import ./helpers { check_line, duty, example_limits, steady, well_flown, words }
 
 const own = "160 min spare (duty period)"
-const well_flown = Recent { ..steady, flying_28_days: 5475 }  // That leaves 25 minutes.
 
 fn check_at_the_gate(duties: [Duty]) -> Margins {
   check_line(duties, Limits { ..example_limits(), delay_spent: :at_the_gate })

@@ -35,6 +35,8 @@ pub fn hours(figures: [Int; 5]) -> Recent {
 }
 
 pub const steady = hours([30, 70, 140, 70, 800])
+pub const nearly_full = Recent { ..steady, duty_7_days: 2950 }    // That leaves 10 minutes.
+pub const well_flown = Recent { ..steady, flying_28_days: 5475 }  // That leaves 25 minutes.
 
 // By default this is duty 0, which alone has 160 minutes to spare.
 pub fn duty(rest: Size? = 14 * 60, recent: Recent = steady, start: Int = 8 * 60) -> Duty {

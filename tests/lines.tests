@@ -1,7 +1,9 @@
 // Lines of copies of duty 0 of README.md's example, which alone has 160 minutes to spare.
 
 import crew_margins { BadLine, Limits, Recent, Roster, Rule }
-import ./helpers { check_line, duty, example_limits, hours, landing_later, steady, words }
+import ./helpers {
+  check_line, duty, example_limits, hours, landing_later, steady, well_flown, words,
+}
 
 const busy = Recent { ..steady, duty_7_days: 2910 }  // Alone, that leaves 50 minutes.
 
@@ -163,7 +165,7 @@ test "each window has its own length" {
 }
 
 test "only a delay in the air adds to the next day's flying" {
-  duties = [duty(), duty(recent: Recent { ..steady, flying_28_days: 5475 })]
+  duties = [duty(), duty(recent: well_flown)]
   expect words(check_line(duties))[0] == "25 min spare (flight time in 28 days of duty 1)"
   expect words(check_line(duties, Limits { ..example_limits(), delay_spent: :at_the_gate }))
     == ["160 min spare (duty period)", "160 min spare (duty period)"]
@@ -180,7 +182,7 @@ test "a duty that isn't acceptable keeps its verdict, and those after it still s
 test "in a gap, an unknown rest counts as 0, and a longer one than four weeks as four weeks" {
   expect check_line([duty(), duty(rest: none), duty(10_080 - 640 + 7, busy)]).verdict(0)
     == :knock_on(57, :duty_7_days, 2)
-  flown = duty(1 << 56, Recent { ..steady, flying_28_days: 5475 })
+  flown = duty(1 << 56, well_flown)
   expect check_line([duty(), flown]).verdict(0) == :knock_on(25, :flying_28_days, 1)
 }
 

@@ -2,9 +2,7 @@
 // to spare.
 
 import crew_margins { Band, Duty, Flight, Limits, Recent, Table }
-import ./helpers { check_line, duty, example_limits, steady, words }
-
-const nearly_full = Recent { ..steady, duty_7_days: 2950 }  // That leaves 10 minutes.
+import ./helpers { check_line, duty, example_limits, nearly_full, steady, words }
 
 test "a later duty's hours set a limit, though its rest is unknown" {
   margins = check_line([duty(), duty(none, nearly_full)])

@@ -5,21 +5,13 @@ import crew_margins { Band, DelaySpent, Duty, Flight, Limits, Recent, Roster, Ru
 import random
 import ../demo/airline { hour }
 import ../demo/windows
+import ./standby
 
 // This leaves the last block part full.
 const duty_count = 900_001
 
 const four_weeks = 28 * 24 * hour
 const leap_year = 366 * 24 * hour
-
-fn place_in_line(verdict: Verdict) -> (Int, Int) {
-  match verdict {
-    :rest_unknown => (0, 0)
-    :too_many_flights => (1, 0)
-    :over(minutes, _) => (2, -minutes)
-    :spare(minutes, _) | :knock_on(minutes, _, _) => (3, minutes)
-  }
-}
 
 fn compare(duties: [Duty], roster: Roster, limits: Limits) {
   verdicts = duties.map(duty => Verdict.of(duty, limits))
@@ -29,12 +21,7 @@ fn compare(duties: [Duty], roster: Roster, limits: Limits) {
     if margins.verdict(at) != verdict { panic("duty {at} is {margins.verdict(at)}, not {verdict}") }
   }
 
-  ranked = List.filled_by(duties.size, at => at).sorted_by(at => place_in_line(verdicts[at]))
-  for delay in [0, 45, 240, 241, 10_000] {
-    if margins.standby(delay) != ranked.filter(at => not verdicts[at].absorbs(delay)) {
-      panic("the standby list for {delay} minutes is wrong")
-    }
-  }
+  standby.compare_lists(margins, [0, 45, 240, 241, 10_000])
 }
 
 // The widest table that a duty can reach the end of, in which each column has its own limit.

@@ -3,6 +3,7 @@
 
 import crew_margins { DelaySpent, Duty, Flight, Limits, Recent, Roster, Rule, Verdict }
 import ../demo/airline { hour }
+import ./standby
 
 const duty_count = 500_000
 const day = 24 * hour
@@ -89,18 +90,7 @@ fn compare(duties: [Duty], lines: [List<Size>], limits: Limits, step: Size) {
     }
   }
 
-  ranked = List.filled_by(duties.size, at => at).sorted_by(at => match margins.verdict(at) {
-    :rest_unknown => (0, 0)
-    :too_many_flights => (1, 0)
-    :over(minutes, _) => (2, -minutes)
-    :spare(minutes, _) | :knock_on(minutes, _, _) => (3, minutes)
-  })
-
-  for delay in [0, 90, 241] {
-    if margins.standby(delay) != ranked.filter(at => not margins.verdict(at).absorbs(delay)) {
-      panic("the standby list for {delay} minutes is wrong")
-    }
-  }
+  standby.compare_lists(margins, [0, 90, 241])
 }
 
 // Duties of a minute with no rest between, so that the whole line fits in a year. A check that

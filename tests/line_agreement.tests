@@ -38,6 +38,10 @@ test "verdicts and standby lists in lines are the plain version's" (seed: u32, s
   compare(roster_of(crews), crews)
 }
 
+const rolling_duty_rules: List<Rule> = [:duty_7_days, :duty_14_days, :duty_28_days]
+const rolling_flying_rules: List<Rule> = [:flying_28_days, :flying_365_days]
+const rolling_rules = rolling_duty_rules + rolling_flying_rules
+
 test "the drawn lines reach every rule that a later duty can decide by, and each window's edge" {
   var seen = Set<Text>()
   for seed in 0..1500 {
@@ -67,11 +71,11 @@ test "the drawn lines reach every rule that a later duty can decide by, and each
   // An earlier duty's delay never adds to the flight time within a later one.
   for rule in Rule.all {
     expect seen.has("{rule} false") == (rule is not :flight_time)
-    expect seen.has("{rule} with no rest") == Rule.all[3..].has(rule)
+    expect seen.has("{rule} with no rest") == rolling_rules.has(rule)
   }
 
-  for rule in Rule.all[3..] { expect seen.has("{rule} true") }
-  for rule in Rule.all[6..] { expect seen.has("{rule} just reached by a wait") }
+  for rule in rolling_rules { expect seen.has("{rule} true") }
+  for rule in rolling_flying_rules { expect seen.has("{rule} just reached by a wait") }
 }
 
 // The roster begins with four duties, so that steps often name the same one, or one past the end.

@@ -8,8 +8,15 @@ import ./tables { Table }
 must only panic explicitly
 
 // A cell has the duty period's limit in its low half, and the flight time's in its high half.
-// Either may be this, where its table forbids that many flights.
+pub type Cell = u32
+
+const half_bits = 16
+
+// Either half may be this, where its table forbids that many flights.
 pub const forbidden = 0xffff
+
+pub inline fn period_limit(cell: Cell) -> i32 { i32(cell & ((1 << half_bits) - 1)) }
+pub inline fn flying_limit(cell: Cell) -> i32 { i32(cell >> half_bits) }
 
 // Stands in for a missing flight time table. It's longer than any extended duty period, and a duty
 // can't fly for longer than its period, so it never decides.
@@ -30,7 +37,7 @@ pub data Layout {
   last_row: u32 where it <= four_weeks,
 }
 
-pub data Grid { cells: List<u32>, layout: Layout }
+pub data Grid { cells: List<Cell>, layout: Layout }
 
 pub inline fn Layout.index(self, start: u32, flight_count: u32) -> u32 {
   require start < 1 << 11
@@ -48,7 +55,7 @@ pub spec fn Grid.matches(self, limits: Limits) -> Bool {
   }
 }
 
-pub spec fn is_cell_for(cell: u32, limits: Limits, start: TimeOfDay, flight_count: Size) -> Bool {
+pub spec fn is_cell_for(cell: Cell, limits: Limits, start: TimeOfDay, flight_count: Size) -> Bool {
   require flight_count >= 1
 
   cell & 0xffff == half(limits.duty_period, start, flight_count)
@@ -64,6 +71,14 @@ spec fn half(hours: Table, start: TimeOfDay, flight_count: Size) -> Int {
   require flight_count >= 1
 
   hours.limit(start, flight_count) else forbidden
+}
+
+// Looks up a single duty.
+internal inline fn Grid.cell(self, start: TimeOfDay, flight_count: Size) -> Cell {
+  proved require flight_count <= four_weeks
+    and @layout.index(u32(start), u32(flight_count)) < @cells.size
+
+  @cells[Int(@layout.index(u32(start), u32(flight_count)))]
 }
 
 pub fn Grid.of(limits: Limits) -> Grid {
@@ -110,7 +125,7 @@ proof fn fraction_is_exact(start: TimeOfDay, slot: Size) {
   claim (start * (1 << fraction_bits).ceil_div(slot)) >> fraction_bits == start / slot
 }
 
-fn fill_row(limits: Limits, flight_count: Size, slot: Size, edit row: [u32]) {
+fn fill_row(limits: Limits, flight_count: Size, slot: Size, edit row: [Cell]) {
   require flight_count >= 1, slot >= 1, row.size == minutes_per_day / slot
   proved require fits_slots(limits.duty_period, slot)
   proved require if limits.flight_time is :at_most(hours) { fits_slots(hours, slot) }
@@ -119,9 +134,9 @@ fn fill_row(limits: Limits, flight_count: Size, slot: Size, edit row: [u32]) {
 
   spread(limits.duty_period, flight_count, slot, 0, edit row)
   if limits.flight_time is :at_most(hours) {
-    spread(hours, flight_count, slot, 16, edit row)
+    spread(hours, flight_count, slot, half_bits, edit row)
   } else {
-    set_bits(edit row, 0, row.size, u32(unlimited) << 16)
+    set_bits(edit row, 0, row.size, u32(unlimited) << half_bits)
   }
 }
 
@@ -146,8 +161,8 @@ fn longest_slot(hours: Table) -> Int {
 }
 
 // Writes one column of a table into the half of each cell that begins at bit `shift`.
-fn spread(hours: Table, flight_count: Size, slot: Size, shift: Size, edit row: [u32]) {
-  require flight_count >= 1, slot >= 1, shift <= 16, row.size == minutes_per_day / slot
+fn spread(hours: Table, flight_count: Size, slot: Size, shift: Size, edit row: [Cell]) {
+  require flight_count >= 1, slot >= 1, shift <= half_bits, row.size == minutes_per_day / slot
   proved require fits_slots(hours, slot)
   claim every start: TimeOfDay {
     row[start / slot] == (old row)[start / slot] | (u32(half(hours, start, flight_count)) << shift)
@@ -172,7 +187,7 @@ fn spread(hours: Table, flight_count: Size, slot: Size, shift: Size, edit row: [
   }
 }
 
-inline fn set_bits(edit row: [u32], from: Size, until: Size, bits: u32) {
+inline fn set_bits(edit row: [Cell], from: Size, until: Size, bits: u32) {
   proved require from <= until <= row.size
   claim every i, cell in row {
     cell == if from <= i < until { (old row)[i] | bits } else { (old row)[i] }

@@ -5,8 +5,8 @@ import masks
 import cpu/simd
 import ./blocks { Block, Row, Rows, lanes, unknown_rest }
 import ./codes { Code, Counts, are_counts_of, count_codes, encode, far_above, far_below, is_far }
-import ./duties { Duty, TimeOfDay, four_weeks, leap_year }
-import ./grids { Grid, Layout, forbidden, is_cell_for }
+import ./duties { Duty, four_weeks, leap_year }
+import ./grids { Cell, Grid, Layout, flying_limit, forbidden, is_cell_for, period_limit }
 import ./keys { Key, LaneKey, key_for, one_minute, pack }
 import ./limits { Limits, most_discretion }
 import ./pages { Page, PageFill, packed_at }
@@ -67,46 +67,13 @@ fn Caps.of(limits: Limits) -> Caps {
 }
 
 // An airline's limits, in the form that the vector code reads.
-pub type Rulebook { grid: Grid, caps: Caps, pub readonly limits: ProofOnly<Limits> }
+pub type Rulebook { pub readonly grid: Grid, caps: Caps, pub readonly limits: ProofOnly<Limits> }
   claim @grid.matches(@limits) and @caps == Caps.of(@limits)
 
 pub fn Rulebook.of(limits: Limits) -> Rulebook {
   claim result.limits == limits
 
   Rulebook { grid: Grid.of(limits), caps: Caps.of(limits), limits: proof_only(limits) }
-}
-
-// Looks up one duty's figure in the duty period's table, which mustn't forbid it.
-internal inline fn Rulebook.longest_period(self, start: TimeOfDay, flight_count: Size) -> Int {
-  proved require 1 <= flight_count <= four_weeks
-  claim if @limits.duty_period.limit(start, flight_count) is some(most) { result == most }
-
-  Int(@cell(start, flight_count) & 0xffff)
-}
-
-// Whether both tables allow a duty as planned, if nothing comes off its period for a short rest.
-internal inline fn Rulebook.tables_allow(
-  self,
-  start: TimeOfDay,
-  flight_count: Size,
-  period: Int,
-  flying: Int,
-) -> Bool {
-  proved require 1 <= flight_count <= four_weeks and flying <= four_weeks
-  claim result
-    == ((@limits.duty_period.limit(start, flight_count) is some(most) and period <= most)
-      and if @limits.flight_time is :at_most(hours) {
-        hours.limit(start, flight_count) is some(most_flying) and flying <= most_flying
-      })
-
-  cell = @cell(start, flight_count)
-  period <= Int(cell & 0xffff) < forbidden and flying <= Int(cell >> 16) < forbidden
-}
-
-inline fn Rulebook.cell(self, start: TimeOfDay, flight_count: Size) -> u32 {
-  proved require 1 <= flight_count <= four_weeks
-
-  @grid.cells[Int(@grid.layout.index(u32(start), u32(flight_count)))]
 }
 
 // The key that a lane has to come to. A spare one is blank, so its rest is unknown.
@@ -260,11 +227,11 @@ inline fn cell_index(rows: Rows, k: Size, layout: Layout) -> u32 {
   layout.index(u32(rows.get(:start, k)), u32(rows.get(:flight_count, k)))
 }
 
-spec fn is_found(found: Row, rows: Rows, cells: [u32], layout: Layout) -> Bool {
+spec fn is_found(found: Row, rows: Rows, cells: [Cell], layout: Layout) -> Bool {
   every k in 0..lanes { cells.get(cell_index(rows, k, layout)) == found[k] }
 }
 
-inline fn look_up(rows: Rows, cells: [u32], layout: Layout) -> Row {
+inline fn look_up(rows: Rows, cells: [Cell], layout: Layout) -> Row {
   proved require every k in 0..lanes { cell_index(rows, k, layout) < cells.size }
   claim is_found(result, rows, cells, layout)
 
@@ -283,15 +250,15 @@ inline fn judge_block(rows: Rows, found: Row, caps: Caps) -> [LaneKey; lanes] {
 }
 
 // One lane's work. Each `if` here only chooses between values, so that it becomes a blend.
-inline fn tightest(rows: Rows, k: Size, cell: u32, caps: Caps) -> i32 {
+inline fn tightest(rows: Rows, k: Size, cell: Cell, caps: Caps) -> i32 {
   require k < lanes
 
   flying = rows.get(:flying, k)
   period = flying + rows.get(:on_the_ground, k)
   rest_plus_one = rows.get(:rest_plus_one, k)
   rest = rest_plus_one - 1
-  longest = i32(cell & 0xffff)
-  most_flying = i32(cell >> 16)
+  longest = period_limit(cell)
+  most_flying = flying_limit(cell)
 
   // A period that's too long as planned gets no discretion.
   allowed = longest - max(caps.full_rest - rest, 0)
@@ -318,7 +285,7 @@ inline fn tightest(rows: Rows, k: Size, cell: u32, caps: Caps) -> i32 {
   if rest_plus_one == unknown_rest { keys.rest_unknown } else { key }
 }
 
-proof fn lane_is_right(rows: Rows, k: Size, cell: u32, duty: Duty, limits: Limits) {
+proof fn lane_is_right(rows: Rows, k: Size, cell: Cell, duty: Duty, limits: Limits) {
   require k < lanes, rows.packed(k).holds(duty)
   require is_cell_for(cell, limits, duty.start, duty.flight_count)
   claim tightest(rows, k, cell, Caps.of(limits)) == key_for(duty, limits)

@@ -2,7 +2,7 @@
 
 import ./blocks { Packed }
 import ./duties { Duty, Minutes, YearMinutes, four_weeks, leap_year }
-import ./kernel { Rulebook }
+import ./grids { Cell, Grid, flying_limit, forbidden, period_limit }
 import ./limits { Limits, Rule, counted_rest, keeps_after, longest_extended_period, sets_limit }
 import ./verdicts { Verdict }
 
@@ -49,10 +49,10 @@ internal inline fn Link.of(
   packed: Packed,
   duty: ProofOnly<Duty>,
   alone: Verdict,
-  book: Rulebook,
+  grid: Grid,
   limits: Limits,
 ) -> Link {
-  proved require packed.holds(duty) and alone == Verdict.of(duty, limits) and book.limits == limits
+  proved require packed.holds(duty) and alone == Verdict.of(duty, limits) and grid.matches(limits)
   claim result.describes(duty, limits)
 
   rest = max(packed.get(:rest_plus_one) - 1, 0)
@@ -64,16 +64,21 @@ internal inline fn Link.of(
   match alone {
     :spare(margin, _) => {
       link.margin = margin
-      longest = book.longest_period(start, flight_count)
+      longest = Int(period_limit(grid.cell(start, flight_count)))
       link.rooms[Int(Rule.minimum_rest)] = rest - limits.minimum_rest
       link.rooms[Int(Rule.duty_period)] = longest + rest - limits.full_rest - period
     }
-    :rest_unknown if book.tables_allow(start, flight_count, period, flown) => {}
+    :rest_unknown if fits_tables(period, flown, grid.cell(start, flight_count)) => {}
     else => return link
   }
 
   // An unknown rest is reported whatever else is wrong, so its duty's hours may be over a limit.
   if link.allow_hours(packed, limits) { link } else { Link { rest, worked } }
+}
+
+// Whether both tables allow a duty as planned, if nothing comes off its period for a short rest.
+inline fn fits_tables(period: Int, flown: Int, cell: Cell) -> Bool {
+  period <= period_limit(cell) < forbidden and flown <= flying_limit(cell) < forbidden
 }
 
 // Records the room that each rolling limit leaves. Returns false if one is broken already.

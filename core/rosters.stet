@@ -1,6 +1,7 @@
 // Many duties, kept in the form that the vector code reads.
 
 import ./duties { Duty }
+import ./grids { Grid }
 import ./kernel { Rulebook }
 import ./knock_ons { Bound, bound_is_right, tightest_bounds }
 import ./limits { Limits }
@@ -160,7 +161,7 @@ pub fn Roster.check(self, limits: Limits) -> Margins {
   margins = if @lines.is_empty() {
     alone
   } else {
-    knock_ons = @knock_ons(alone, book, limits)
+    knock_ons = @knock_ons(alone, book.grid, limits)
     alone.with_knock_ons(knock_ons)
   }
 
@@ -181,8 +182,8 @@ spec fn Roster.is_covered(self, at: Size, knock_ons: [KnockOn], limits: Limits) 
 }
 
 // Finds the duties whose margins a later duty decides. The lines are shared out among the cores.
-fn Roster.knock_ons(self, alone: Margins, book: Rulebook, limits: Limits) -> List<KnockOn> {
-  proved require book.limits == limits and alone.size() == @size
+fn Roster.knock_ons(self, alone: Margins, grid: Grid, limits: Limits) -> List<KnockOn> {
+  proved require grid.matches(limits) and alone.size() == @size
   proved require every at in 0..@size { alone.verdict(at) == Verdict.of(@duty(at), limits) }
   claim @are_right(result, limits)
   claim every at in 0..@size { @line(at).is_empty() or @is_covered(at, result, limits) }
@@ -195,7 +196,7 @@ fn Roster.knock_ons(self, alone: Margins, book: Rulebook, limits: Limits) -> Lis
         and every at in all[done].value { @is_covered(at, by_line[done], limits) }
     }
 
-    found = @follow(all[number].value, alone, book, limits)
+    found = @follow(all[number].value, alone, grid, limits)
   })
 
   var knock_ons = List<KnockOn>()
@@ -211,19 +212,13 @@ fn Roster.knock_ons(self, alone: Margins, book: Rulebook, limits: Limits) -> Lis
 }
 
 // Does that for one line.
-fn Roster.follow(
-  self,
-  line: [Size],
-  alone: Margins,
-  book: Rulebook,
-  limits: Limits,
-) -> List<KnockOn> {
+fn Roster.follow(self, line: [Size], alone: Margins, grid: Grid, limits: Limits) -> List<KnockOn> {
   proved require every position in line { @line(position) == line }
-  proved require book.limits == limits and alone.size() == @size
+  proved require grid.matches(limits) and alone.size() == @size
   proved require every at in 0..@size { alone.verdict(at) == Verdict.of(@duty(at), limits) }
   claim @are_right(result, limits) and every at in line { @is_covered(at, result, limits) }
 
-  links = line.map(position => @link(position, alone.verdict(position), book, limits))
+  links = line.map(position => @link(position, alone.verdict(position), grid, limits))
   prove every at, link in links { link.describes(@duty(line[at]), limits) }
 
   var knock_ons = List<KnockOn>()
@@ -241,17 +236,11 @@ fn Roster.follow(
   knock_ons
 }
 
-inline fn Roster.link(
-  self,
-  position: Size,
-  alone: Verdict,
-  book: Rulebook,
-  limits: Limits,
-) -> Link {
+inline fn Roster.link(self, position: Size, alone: Verdict, grid: Grid, limits: Limits) -> Link {
   proved require position < @size and alone == Verdict.of(@duty(position), limits)
-  proved require book.limits == limits
+  proved require grid.matches(limits)
   claim result.describes(@duty(position), limits)
 
   packed = @pages[position / page_size].packed(position % page_size)
-  Link.of(packed, proof_only(@duty(position)), alone, book, limits)
+  Link.of(packed, proof_only(@duty(position)), alone, grid, limits)
 }

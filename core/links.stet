@@ -11,6 +11,12 @@ must only panic explicitly
 // A duty takes at least a minute, so no margin is a whole period.
 pub type Margin = Int where 0 <= it < longest_extended_period
 
+// For each rule, how many of an earlier duty's late minutes a duty can take before it breaks. It's
+// none if they can't break it, or if the duty sets no limit by that rule.
+pub type Rooms = [YearMinutes?; Rule.all.size]
+
+const no_rooms: Rooms = [none; Rule.all.size]
+
 pub data Link {
   // An unknown rest counts as 0.
   rest: Minutes,
@@ -18,9 +24,7 @@ pub data Link {
   worked: Int where 0 <= it <= 2 * four_weeks,
   // What it has to spare alone. It's 0 if it isn't acceptable, so that no later duty can lower it.
   margin: Margin = 0,
-  // For each rule, how many of an earlier duty's late minutes it can take before it breaks. It's
-  // none if they can't break it, or if the duty sets no limit by that rule.
-  rooms: [YearMinutes?; Rule.all.size] = [none; Rule.all.size],
+  rooms: Rooms = no_rooms,
 }
 
 pub fn Link.room(self, rule: Rule) -> YearMinutes? { @rooms[Int(rule)] }
@@ -56,48 +60,87 @@ internal inline fn Link.of(
   claim result.describes(duty, limits)
 
   rest = max(packed.get(:rest_plus_one) - 1, 0)
-  flown = packed.get(:flying)
-  period = flown + packed.get(:on_the_ground)
-  worked = period + limits.after_landing
-  var link = Link { rest, worked }
-  (start, flight_count) = (packed.get(:start), packed.get(:flight_count))
+  worked = period_of(packed) + limits.after_landing
   match alone {
     :spare(margin, _) => {
-      link.margin = margin
-      longest = Int(period_limit(grid.cell(start, flight_count)))
-      link.rooms[Int(Rule.minimum_rest)] = rest - limits.minimum_rest
-      link.rooms[Int(Rule.duty_period)] = longest + rest - limits.full_rest - period
+      longest = Int(period_limit(cell_of(packed, grid)))
+      var rooms = Hours.of(packed, limits).rooms(limits)
+      rooms[Int(Rule.minimum_rest)] = rest - limits.minimum_rest
+      rooms[Int(Rule.duty_period)] = longest + rest - limits.full_rest - period_of(packed)
+      Link { rest, worked, margin, rooms }
     }
-    :rest_unknown if fits_tables(period, flown, grid.cell(start, flight_count)) => {}
-    else => return link
+    :rest_unknown if lacks_only_rest(packed, grid, limits) => Link {
+      rest,
+      worked,
+      rooms: Hours.of(packed, limits).rooms(limits),
+    }
+    else => Link { rest, worked }
   }
-
-  // An unknown rest is reported whatever else is wrong, so its duty's hours may be over a limit.
-  if link.allow_hours(packed, limits) { link } else { Link { rest, worked } }
 }
 
-// Whether both tables allow a duty as planned, if nothing comes off its period for a short rest.
-inline fn fits_tables(period: Int, flown: Int, cell: Cell) -> Bool {
-  period <= period_limit(cell) < forbidden and flown <= flying_limit(cell) < forbidden
+inline fn period_of(packed: Packed) -> Int { packed.get(:flying) + packed.get(:on_the_ground) }
+
+inline fn cell_of(packed: Packed, grid: Grid) -> Cell {
+  grid.cell(packed.get(:start), packed.get(:flight_count))
 }
 
-// Records the room that each rolling limit leaves. Returns false if one is broken already.
-inline fn Link.allow_hours(edit self, packed: Packed, limits: Limits) -> Bool {
+// Whether a duty would be acceptable after four weeks' rest. Its verdict doesn't say, since an
+// unknown rest is reported whatever else is wrong.
+inline fn lacks_only_rest(packed: Packed, grid: Grid, limits: Limits) -> Bool {
+  cell = cell_of(packed, grid)
+  period_of(packed) <= period_limit(cell) < forbidden
+    and packed.get(:flying) <= flying_limit(cell) < forbidden
+    and Hours.of(packed, limits).are_within(limits)
+}
+
+// The minutes in each rolling window, with those of the duty as planned.
+type Hours {
+  duty_7_days: Size,
+  duty_14_days: Size,
+  duty_28_days: Size,
+  flying_28_days: Size,
+  flying_365_days: Size,
+}
+
+inline fn Hours.of(packed: Packed, limits: Limits) -> Hours {
+  worked = period_of(packed) + limits.after_landing
   flown = packed.get(:flying)
-  @allow(:duty_7_days, limits.duty_7_days.most(), packed.get(:duty_7_days) + @worked)
-    and @allow(:duty_14_days, limits.duty_14_days.most(), packed.get(:duty_14_days) + @worked)
-    and @allow(:duty_28_days, limits.duty_28_days.most(), packed.get(:duty_28_days) + @worked)
-    and @allow(:flying_28_days, limits.flying_28_days.most(), packed.get(:flying_28_days) + flown)
-    and @allow(
-      :flying_365_days,
-      limits.flying_365_days.most(),
-      packed.get(:flying_365_days) + flown,
-    )
+  Hours {
+    duty_7_days: packed.get(:duty_7_days) + worked,
+    duty_14_days: packed.get(:duty_14_days) + worked,
+    duty_28_days: packed.get(:duty_28_days) + worked,
+    flying_28_days: packed.get(:flying_28_days) + flown,
+    flying_365_days: packed.get(:flying_365_days) + flown,
+  }
 }
 
-inline fn Link.allow(edit self, rule: Rule, allowed: Int?, used: Int) -> Bool {
-  most = allowed else return true
-  if used > most { return false }
-  @rooms[Int(rule)] = most - used
-  true
+inline fn Hours.are_within(self, limits: Limits) -> Bool {
+  is_within(@duty_7_days, limits.duty_7_days.most())
+    and is_within(@duty_14_days, limits.duty_14_days.most())
+    and is_within(@duty_28_days, limits.duty_28_days.most())
+    and is_within(@flying_28_days, limits.flying_28_days.most())
+    and is_within(@flying_365_days, limits.flying_365_days.most())
+}
+
+inline fn is_within(used: Size, limit: YearMinutes?) -> Bool {
+  limit is not some(most) or used <= most
+}
+
+// The room that each rolling limit leaves. The other rules get none.
+inline fn Hours.rooms(self, limits: Limits) -> Rooms {
+  proved require @are_within(limits)
+
+  var rooms = no_rooms
+  rooms[Int(Rule.duty_7_days)] = room_left(@duty_7_days, limits.duty_7_days.most())
+  rooms[Int(Rule.duty_14_days)] = room_left(@duty_14_days, limits.duty_14_days.most())
+  rooms[Int(Rule.duty_28_days)] = room_left(@duty_28_days, limits.duty_28_days.most())
+  rooms[Int(Rule.flying_28_days)] = room_left(@flying_28_days, limits.flying_28_days.most())
+  rooms[Int(Rule.flying_365_days)] = room_left(@flying_365_days, limits.flying_365_days.most())
+  rooms
+}
+
+inline fn room_left(used: Size, limit: YearMinutes?) -> YearMinutes? {
+  proved require is_within(used, limit)
+
+  (try limit) - used
 }

@@ -20,25 +20,25 @@ table window_days(rule: Rule) -> Size? {
   :flying_365_days                              => 365
 }
 
+// The links of one line in the order flown, and where a delay along it is taken to be spent.
+pub data Chain { links: List<Link>, spent: DelaySpent }
+
 // The shortest span, from a late duty's start to the end of a later one's work, at which the delay
 // counts toward a rule's window. A wait at the gate can only move flying in from before the window.
-fn least_span(rule: Rule, spent: DelaySpent, window: YearMinutes) -> Size {
-  if spent is :at_the_gate and rule is :flying_28_days | :flying_365_days { window + 1 } else { 0 }
+fn Chain.least_span(self, rule: Rule, window: YearMinutes) -> Size {
+  if @spent is :at_the_gate and rule is :flying_28_days | :flying_365_days { window + 1 } else { 0 }
 }
 
 // The longest delay of the duty at `late` that leaves the one at `later` within a rule, or none if
 // no delay could break it.
-pub spec fn allowed(links: [Link], spent: DelaySpent, late: Int, later: Int, rule: Rule) -> Int? {
-  require 0 <= late < later < links.size
+pub spec fn Chain.allowed(self, late: Int, later: Int, rule: Rule) -> Int? {
+  require 0 <= late < later < @links.size
 
-  room = try links[later].room(rule)
+  room = try @links[later].room(rule)
   days = window_days(rule) else return if later == late + 1 { room } else { none }
   window = days * minutes_per_day
-  gap = time_before(links, later) + links[later].rest - time_before(links, late + 1)
-  if links[late].worked + gap + links[later].worked < least_span(rule, spent, window) {
-    return none
-  }
-
+  gap = time_before(@links, later) + @links[later].rest - time_before(@links, late + 1)
+  if @links[late].worked + gap + @links[later].worked < @least_span(rule, window) { return none }
   room + max(gap - window, 0)
 }
 
@@ -52,29 +52,23 @@ pub spec fn time_before(links: [Link], count: Int) -> Int {
 }
 
 // Whether a later duty does set the bound, and it leaves less than the duty's own margin.
-pub spec fn is_real(bound: Bound?, links: [Link], spent: DelaySpent, late: Int) -> Bool {
-  require 0 <= late < links.size
+pub spec fn Chain.is_real(self, bound: Bound?, late: Int) -> Bool {
+  require 0 <= late < @links.size
 
   if bound is some(Bound { minutes, later, rule }) {
-    late < later < links.size
-      and allowed(links, spent, late, later, rule) == minutes
-      and minutes < links[late].margin
+    late < later < @links.size
+      and @allowed(late, later, rule) == minutes
+      and minutes < @links[late].margin
   }
 }
 
 // Whether no later duty sets a tighter bound by that rule.
-pub spec fn is_tightest(
-  bound: Bound?,
-  links: [Link],
-  spent: DelaySpent,
-  late: Int,
-  rule: Rule,
-) -> Bool {
-  require 0 <= late < links.size
+pub spec fn Chain.is_tightest(self, bound: Bound?, late: Int, rule: Rule) -> Bool {
+  require 0 <= late < @links.size
 
-  every later in late + 1..links.size {
-    if allowed(links, spent, late, later, rule) is some(minutes) {
-      minutes >= links[late].margin or comes_first(bound, minutes, later, rule)
+  every later in late + 1..@links.size {
+    if @allowed(late, later, rule) is some(minutes) {
+      minutes >= @links[late].margin or comes_first(bound, minutes, later, rule)
     }
   }
 }
@@ -85,48 +79,47 @@ spec fn comes_first(bound: Bound?, minutes: Int, later: Int, rule: Rule) -> Bool
 }
 
 // Whether a duty's bound is right for the first `count` rules.
-spec fn is_settled(bound: Bound?, links: [Link], spent: DelaySpent, late: Int, count: Int) -> Bool {
-  require 0 <= late < links.size
+spec fn Chain.is_settled(self, bound: Bound?, late: Int, count: Int) -> Bool {
+  require 0 <= late < @links.size
 
-  is_real(bound, links, spent, late)
+  @is_real(bound, late)
     and (if bound is some(known) { Int(known.rule) < count })
     and every rule: Rule {
-      if Int(rule) < count { is_tightest(bound, links, spent, late, rule) }
+      if Int(rule) < count { @is_tightest(bound, late, rule) }
     }
 }
 
 // Returns the tightest bound on each duty's delay, or none where its own limits decide.
-pub fn tightest_bounds(links: [Link], spent: DelaySpent) -> List<Bound?> {
-  claim result.size == links.size
+pub fn Chain.tightest_bounds(self) -> List<Bound?> {
+  claim result.size == @links.size
   claim every late, bound in result {
-    is_real(bound, links, spent, late)
-      and every rule: Rule { is_tightest(bound, links, spent, late, rule) }
+    @is_real(bound, late) and every rule: Rule { @is_tightest(bound, late, rule) }
   }
 
-  var bounds: List<Bound?> = List.filled(links.size, none)
-  ends = timeline(links)
+  var bounds: List<Bound?> = List.filled(@links.size, none)
+  ends = timeline(@links)
   for at, rule in Rule.all {
-    invariant bounds.size == links.size
-      and every late, bound in bounds { is_settled(bound, links, spent, late, at) }
+    invariant bounds.size == @links.size
+      and every late, bound in bounds { @is_settled(bound, late, at) }
 
     if window_days(rule) is some(days) {
-      follow_window(links, spent, ends, rule, days, edit bounds)
+      @follow_window(ends, rule, days, edit bounds)
     } else {
-      follow_rest(links, spent, rule, edit bounds)
+      @follow_rest(rule, edit bounds)
     }
   }
 
   bounds
 }
 
-fn follow_rest(links: [Link], spent: DelaySpent, rule: Rule, edit bounds: [Bound?]) {
-  proved require bounds.size == links.size and window_days(rule) is none
-  proved require every late, bound in bounds { is_settled(bound, links, spent, late, Int(rule)) }
-  claim every late, bound in bounds { is_settled(bound, links, spent, late, Int(rule) + 1) }
+fn Chain.follow_rest(self, rule: Rule, edit bounds: [Bound?]) {
+  proved require bounds.size == @links.size and window_days(rule) is none
+  proved require every late, bound in bounds { @is_settled(bound, late, Int(rule)) }
+  claim every late, bound in bounds { @is_settled(bound, late, Int(rule) + 1) }
 
-  for late in 0..links.size {
-    if links.get(late + 1) is some(next) and next.room(rule) is some(room) {
-      tighten(edit bounds[late], links, spent, late, room, late + 1, rule)
+  for late in 0..@links.size {
+    if @links.get(late + 1) is some(next) and next.room(rule) is some(room) {
+      @tighten(edit bounds[late], late, room, late + 1, rule)
     }
   }
 }
@@ -179,96 +172,86 @@ spec fn are_candidates(
 
 // Walks the line backward, so that the lookout has seen just the duties that each one's delay
 // reaches. Spans only grow on the way, so a duty that's been reached stays so.
-fn follow_window(
-  links: [Link],
-  spent: DelaySpent,
-  ends: [End],
-  rule: Rule,
-  days: Size,
-  edit bounds: [Bound?],
-) {
-  proved require bounds.size == links.size
+fn Chain.follow_window(self, ends: [End], rule: Rule, days: Size, edit bounds: [Bound?]) {
+  proved require bounds.size == @links.size
     and window_days(rule) == days
-    and is_timeline(ends, links)
-  proved require every late, bound in bounds { is_settled(bound, links, spent, late, Int(rule)) }
-  claim every late, bound in bounds { is_settled(bound, links, spent, late, Int(rule) + 1) }
+    and is_timeline(ends, @links)
+  proved require every late, bound in bounds { @is_settled(bound, late, Int(rule)) }
+  claim every late, bound in bounds { @is_settled(bound, late, Int(rule) + 1) }
 
   window = days * minutes_per_day
-  var lookout = Lookout(), reached = links.size
-  for late, link in reverse links {
-    invariant every at, bound in bounds {
-      is_settled(bound, links, spent, at, Int(rule) + Int(at >= late))
+  var lookout = Lookout(), reached = @links.size
+  for late, link in reverse @links {
+    invariant every at, bound in bounds { @is_settled(bound, at, Int(rule) + Int(at >= late)) }
+
+    invariant late <= reached <= @links.size
+      and are_candidates(lookout.seen, @links, ends, rule, reached)
+    invariant every later in reached..@links.size {
+      late < later and ends[later] >= ends[late] - @links[late].worked + @least_span(rule, window)
     }
 
-    invariant late <= reached <= links.size
-      and are_candidates(lookout.seen, links, ends, rule, reached)
-    invariant every later in reached..links.size {
-      late < later
-        and ends[later] >= ends[late] - links[late].worked + least_span(rule, spent, window)
-    }
-
-    earliest_end = ends[late] - link.worked + least_span(rule, spent, window)
+    earliest_end = ends[late] - link.worked + @least_span(rule, window)
     while reached > late + 1 and ends[reached - 1] >= earliest_end {
-      invariant late < reached <= links.size
-        and are_candidates(lookout.seen, links, ends, rule, reached)
-      invariant every later in reached..links.size { ends[later] >= earliest_end }
+      invariant late < reached <= @links.size
+        and are_candidates(lookout.seen, @links, ends, rule, reached)
+      invariant every later in reached..@links.size { ends[later] >= earliest_end }
 
       reached -= 1
-      if links[reached].room(rule) is some(room) {
-        starts = ends[reached] - links[reached].worked
+      if @links[reached].room(rule) is some(room) {
+        starts = ends[reached] - @links[reached].worked
         lookout.add(Candidate { later: reached, room, starts })
       }
     }
 
     edge = ends[late] + window
     if lookout.tightest(edge) is some(best) {
-      tighten(edit bounds[late], links, spent, late, best.allows(edge), best.later, rule)
+      @tighten(edit bounds[late], late, best.allows(edge), best.later, rule)
     }
   }
 }
 
 // Takes the tightest bound by one more rule. In a tie the duty's own margin decides, then the
 // earliest duty, and then the first rule.
-inline fn tighten(
+inline fn Chain.tighten(
+  self,
   edit bound: Bound?,
-  links: [Link],
-  spent: DelaySpent,
   late: Size,
   minutes: i128,
   later: Size,
   rule: Rule,
 ) {
-  proved require late < later < links.size
-    and allowed(links, spent, late, later, rule) is some(least)
+  proved require late < later < @links.size
+    and @allowed(late, later, rule) is some(least)
     and least == minutes
-  proved require every other in late + 1..links.size {
-    if allowed(links, spent, late, other, rule) is some(more) { (minutes, later) <= (more, other) }
+  proved require every other in late + 1..@links.size {
+    if @allowed(late, other, rule) is some(more) { (minutes, later) <= (more, other) }
   }
 
-  proved require is_settled(bound, links, spent, late, Int(rule))
-  claim is_settled(bound, links, spent, late, Int(rule) + 1)
+  proved require @is_settled(bound, late, Int(rule))
+  claim @is_settled(bound, late, Int(rule) + 1)
 
-  if minutes >= links[late].margin { return }
+  if minutes >= @links[late].margin { return }
   if bound is some(known) and (known.minutes, known.later) <= (Int(minutes), later) { return }
   bound = Bound { minutes: Int(minutes), later, rule }
 }
 
-pub spec fn describe(links: [Link], line: [Duty], limits: Limits) -> Bool {
-  links.size == line.size and every at, link in links { link.describes(line[at], limits) }
+pub spec fn Chain.describe(self, line: [Duty], limits: Limits) -> Bool {
+  @spent == limits.delay_spent
+    and @links.size == line.size
+    and every at, link in @links { link.describes(line[at], limits) }
 }
 
 // A duty's tightest bound is the verdict that the limits call for.
 pub proof fn bound_is_right(
   bound: Bound?,
-  links: [Link],
+  chain: Chain,
   positions: [Size],
   line: [Duty],
   late: Size,
   limits: Limits,
 ) {
-  require describe(links, line, limits), positions.size == line.size, late < line.size
-  require is_real(bound, links, limits.delay_spent, late),
-    every rule: Rule { is_tightest(bound, links, limits.delay_spent, late, rule) }
+  require chain.describe(line, limits), positions.size == line.size, late < line.size
+  require chain.is_real(bound, late), every rule: Rule { chain.is_tightest(bound, late, rule) }
 
   spec alone = Verdict.of(line[late], limits)
   claim if bound is some(Bound { minutes, later, rule }) {
@@ -278,21 +261,21 @@ pub proof fn bound_is_right(
     alone.is_right_in_line(alone, positions, line, late, limits)
   }
 
-  spec margin = bound?.minutes else links[late].margin
+  spec margin = bound?.minutes else chain.links[late].margin
   prove every later in late + 1..line.size {
     every rule: Rule {
       every delay in margin..=margin + 1 {
         breaks_later(rule, line, late, later, limits, delay)
-          == (allowed(links, limits.delay_spent, late, later, rule) is some(most) and delay > most)
+          == (chain.allowed(late, later, rule) is some(most) and delay > most)
       }
     }
   } by {
-    allowed_is_exact(links, line, late, later, rule, limits, delay)
+    allowed_is_exact(chain, line, late, later, rule, limits, delay)
   }
 }
 
 proof fn allowed_is_exact(
-  links: [Link],
+  chain: Chain,
   line: [Duty],
   late: Int,
   later: Int,
@@ -300,20 +283,22 @@ proof fn allowed_is_exact(
   limits: Limits,
   delay: Int,
 ) {
-  require describe(links, line, limits), 0 <= late < later < line.size
+  require chain.describe(line, limits), 0 <= late < later < line.size
   require 0 <= delay <= longest_extended_period
   claim breaks_later(rule, line, late, later, limits, delay)
-    == (allowed(links, limits.delay_spent, late, later, rule) is some(most) and delay > most)
+    == (chain.allowed(late, later, rule) is some(most) and delay > most)
 
-  gap_is_exact(links, line, late, later, limits)
-  prove links[later].describes(line[later], limits)
+  gap_is_exact(chain, line, late, later, limits)
+  prove chain.links[later].describes(line[later], limits)
 }
 
-proof fn gap_is_exact(links: [Link], line: [Duty], late: Int, later: Int, limits: Limits) {
-  require describe(links, line, limits), 0 <= late < later < line.size
+proof fn gap_is_exact(chain: Chain, line: [Duty], late: Int, later: Int, limits: Limits) {
+  require chain.describe(line, limits), 0 <= late < later < line.size
   decreases later
   claim gap_between(line, late, later, limits)
-    == time_before(links, later) + links[later].rest - time_before(links, late + 1)
+    == time_before(chain.links, later)
+      + chain.links[later].rest
+      - time_before(chain.links, late + 1)
 
-  if later > late + 1 { gap_is_exact(links, line, late, later - 1, limits) }
+  if later > late + 1 { gap_is_exact(chain, line, late, later - 1, limits) }
 }

@@ -3,7 +3,7 @@
 import ./duties { Duty }
 import ./grids { Grid }
 import ./kernel { Rulebook }
-import ./knock_ons { Bound, bound_is_right, tightest_bounds }
+import ./knock_ons { Bound, Chain, bound_is_right }
 import ./limits { Limits }
 import ./lines { BadLine, Lines, are_distinct }
 import ./links { Link }
@@ -220,14 +220,15 @@ fn Roster.follow(self, line: [Size], alone: Margins, grid: Grid, limits: Limits)
 
   links = line.map(position => @link(position, alone.verdict(position), grid, limits))
   prove every at, link in links { link.describes(@duty(line[at]), limits) }
+  chain = Chain { links, spent: limits.delay_spent }
 
   var knock_ons = List<KnockOn>()
-  for late, bound in tightest_bounds(links, limits.delay_spent) {
+  for late, bound in chain.tightest_bounds() {
     invariant @are_right(knock_ons, limits)
       and every at in line[..late] { @is_covered(at, knock_ons, limits) }
 
     prove @place(line[late]) == late
-    proof bound_is_right(bound, links, line, @flown(line[late]), late, limits)
+    proof bound_is_right(bound, chain, line, @flown(line[late]), late, limits)
     if bound is some(Bound { minutes, later, rule }) {
       knock_ons.push(KnockOn { position: line[late], minutes, rule, later: line[later] })
     }

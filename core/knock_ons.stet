@@ -180,6 +180,7 @@ fn Chain.follow_window(self, ends: [End], rule: Rule, days: Size, edit bounds: [
   claim every late, bound in bounds { @is_settled(bound, late, Int(rule) + 1) }
 
   window = days * minutes_per_day
+  span = @least_span(rule, window)
   var lookout = Lookout(), reached = @links.size
   for late, link in reverse @links {
     invariant every at, bound in bounds { @is_settled(bound, at, Int(rule) + Int(at >= late)) }
@@ -187,27 +188,49 @@ fn Chain.follow_window(self, ends: [End], rule: Rule, days: Size, edit bounds: [
     invariant late <= reached <= @links.size
       and are_candidates(lookout.seen, @links, ends, rule, reached)
     invariant every later in reached..@links.size {
-      late < later and ends[later] >= ends[late] - @links[late].worked + @least_span(rule, window)
+      late < later and ends[later] >= ends[late] - @links[late].worked + span
     }
 
-    earliest_end = ends[late] - link.worked + @least_span(rule, window)
-    while reached > late + 1 and ends[reached - 1] >= earliest_end {
-      invariant late < reached <= @links.size
-        and are_candidates(lookout.seen, @links, ends, rule, reached)
-      invariant every later in reached..@links.size { ends[later] >= earliest_end }
-
-      reached -= 1
-      if @links[reached].room(rule) is some(room) {
-        starts = ends[reached] - @links[reached].worked
-        lookout.add(Candidate { later: reached, room, starts })
-      }
-    }
+    earliest_end = ends[late] - link.worked + span
+    reached = reach_back(@links, ends, rule, late, earliest_end, reached, edit lookout)
 
     edge = ends[late] + window
     if lookout.tightest(edge) is some(best) {
       @tighten(edit bounds[late], late, best.allows(edge), best.later, rule)
     }
   }
+}
+
+// Shows the lookout each duty after `late` whose work ends no sooner than `earliest_end`, and
+// returns the first of them. It has already seen those from `seen_from` on.
+inline fn reach_back(
+  links: [Link],
+  ends: [End],
+  rule: Rule,
+  late: Size,
+  earliest_end: i128,
+  seen_from: Size,
+  edit lookout: Lookout,
+) -> Size {
+  proved require is_timeline(ends, links) and late < seen_from <= links.size
+  proved require are_candidates(lookout.seen, links, ends, rule, seen_from)
+  proved require every later in seen_from..links.size { ends[later] >= earliest_end }
+  claim late < result <= seen_from and are_candidates(lookout.seen, links, ends, rule, result)
+  claim every later in late + 1..links.size { (later >= result) == (ends[later] >= earliest_end) }
+  claim lookout.edge == old lookout.edge
+
+  var first = seen_from
+  while first > late + 1 and ends[first - 1] >= earliest_end {
+    invariant late < first <= seen_from and are_candidates(lookout.seen, links, ends, rule, first)
+    invariant every later in first..links.size { ends[later] >= earliest_end }
+
+    first -= 1
+    if links[first].room(rule) is some(room) {
+      lookout.add(Candidate { later: first, room, starts: ends[first] - links[first].worked })
+    }
+  }
+
+  first
 }
 
 // Takes the tightest bound by one more rule. In a tie the duty's own margin decides, then the

@@ -31,7 +31,7 @@ fn Chain.least_span(self, rule: Rule, window: YearMinutes) -> Size {
 
 // The longest delay of the duty at `late` that leaves the one at `later` within a rule, or none if
 // no delay could break it.
-pub spec fn Chain.allowed(self, late: Int, later: Int, rule: Rule) -> Int? {
+pub spec fn Chain.longest_delay(self, late: Int, later: Int, rule: Rule) -> Int? {
   require 0 <= late < later < @links.size
 
   room = try @links[later].room(rule)
@@ -57,7 +57,7 @@ pub spec fn Chain.is_real(self, bound: Bound?, late: Int) -> Bool {
 
   if bound is some(Bound { minutes, later, rule }) {
     late < later < @links.size
-      and @allowed(late, later, rule) == minutes
+      and @longest_delay(late, later, rule) == minutes
       and minutes < @links[late].margin
   }
 }
@@ -67,7 +67,7 @@ pub spec fn Chain.is_tightest(self, bound: Bound?, late: Int, rule: Rule) -> Boo
   require 0 <= late < @links.size
 
   every later in late + 1..@links.size {
-    if @allowed(late, later, rule) is some(minutes) {
+    if @longest_delay(late, later, rule) is some(minutes) {
       minutes >= @links[late].margin or comes_first(bound, minutes, later, rule)
     }
   }
@@ -196,7 +196,7 @@ fn Chain.follow_window(self, ends: [End], rule: Rule, days: Size, edit bounds: [
 
     edge = ends[late] + window
     if lookout.tightest(edge) is some(best) {
-      @tighten(edit bounds[late], late, best.allows(edge), best.later, rule)
+      @tighten(edit bounds[late], late, best.room_at(edge), best.later, rule)
     }
   }
 }
@@ -244,10 +244,10 @@ inline fn Chain.tighten(
   rule: Rule,
 ) {
   proved require late < later < @links.size
-    and @allowed(late, later, rule) is some(least)
+    and @longest_delay(late, later, rule) is some(least)
     and least == minutes
   proved require every other in late + 1..@links.size {
-    if @allowed(late, other, rule) is some(more) { (minutes, later) <= (more, other) }
+    if @longest_delay(late, other, rule) is some(more) { (minutes, later) <= (more, other) }
   }
 
   proved require @is_settled(bound, late, Int(rule))
@@ -258,7 +258,8 @@ inline fn Chain.tighten(
   bound = Bound { minutes: Int(minutes), later, rule }
 }
 
-pub spec fn Chain.describe(self, line: [Duty], limits: Limits) -> Bool {
+// Whether it's the chain of that line, under those limits.
+pub spec fn Chain.stands_for(self, line: [Duty], limits: Limits) -> Bool {
   @spent == limits.delay_spent
     and @links.size == line.size
     and every at, link in @links { link.describes(line[at], limits) }
@@ -273,7 +274,7 @@ pub proof fn bound_is_right(
   late: Size,
   limits: Limits,
 ) {
-  require chain.describe(line, limits), positions.size == line.size, late < line.size
+  require chain.stands_for(line, limits), positions.size == line.size, late < line.size
   require chain.is_real(bound, late), every rule: Rule { chain.is_tightest(bound, late, rule) }
 
   spec alone = Verdict.of(line[late], limits)
@@ -289,15 +290,15 @@ pub proof fn bound_is_right(
     every rule: Rule {
       every delay in margin..=margin + 1 {
         breaks_later(rule, line, late, later, limits, delay)
-          == (chain.allowed(late, later, rule) is some(most) and delay > most)
+          == (chain.longest_delay(late, later, rule) is some(most) and delay > most)
       }
     }
   } by {
-    allowed_is_exact(chain, line, late, later, rule, limits, delay)
+    longest_delay_is_exact(chain, line, late, later, rule, limits, delay)
   }
 }
 
-proof fn allowed_is_exact(
+proof fn longest_delay_is_exact(
   chain: Chain,
   line: [Duty],
   late: Int,
@@ -306,17 +307,17 @@ proof fn allowed_is_exact(
   limits: Limits,
   delay: Int,
 ) {
-  require chain.describe(line, limits), 0 <= late < later < line.size
+  require chain.stands_for(line, limits), 0 <= late < later < line.size
   require 0 <= delay <= longest_extended_period
   claim breaks_later(rule, line, late, later, limits, delay)
-    == (chain.allowed(late, later, rule) is some(most) and delay > most)
+    == (chain.longest_delay(late, later, rule) is some(most) and delay > most)
 
   gap_is_exact(chain, line, late, later, limits)
   prove chain.links[later].describes(line[later], limits)
 }
 
 proof fn gap_is_exact(chain: Chain, line: [Duty], late: Int, later: Int, limits: Limits) {
-  require chain.describe(line, limits), 0 <= late < later < line.size
+  require chain.stands_for(line, limits), 0 <= late < later < line.size
   decreases later
   claim gap_between(line, late, later, limits)
     == time_before(chain.links, later)

@@ -11,8 +11,8 @@ pub type Time = i128 where 0 <= it < 1 << 80
 // The duty at index `later` in the line, which can take `room` more minutes in the window.
 pub data Candidate { later: Size, room: YearMinutes, starts: Time }
 
-// The delay that it allows a duty whose late minutes begin to drop out of the window at `edge`.
-pub fn Candidate.allows(self, edge: Time) -> i128 { @room + max(@starts - edge, 0) }
+// Its room for the delay of a duty whose late minutes begin to drop out of the window at `edge`.
+pub fn Candidate.room_at(self, edge: Time) -> i128 { @room + max(@starts - edge, 0) }
 
 pub type Lookout {
   // From `first` on, these are the ones up to the edge that have less room than any before them in
@@ -68,13 +68,13 @@ internal inline fn Lookout.add(edit self, candidate: Candidate) {
   @seen = proof_only(@seen + [candidate])
 }
 
-// Moves the edge back, and returns the candidate that allows the least, or the earliest in a tie.
+// Moves the edge back, and returns the candidate with the least room there, earliest in a tie.
 internal inline fn Lookout.tightest(edit self, edge: Time) -> Candidate? {
   proved require edge <= @edge
   claim @seen == old @seen and @edge == edge
   claim if result is some(best) { @seen.has(best) }
   claim every other in @seen {
-    result is some(best) and (best.allows(edge), best.later) <= (other.allows(edge), other.later)
+    result is some(best) and (best.room_at(edge), best.later) <= (other.room_at(edge), other.later)
   }
 
   @edge = edge
@@ -82,10 +82,10 @@ internal inline fn Lookout.tightest(edit self, edge: Time) -> Candidate? {
     // Whatever the one that's leaving outdid is outdone by the far one that's kept.
     invariant every candidate in @seen { is_outdone(candidate, @near, @first, @far) }
 
-    if @far is not some(far) or leaving.allows(edge) <= far.allows(edge) { @far = leaving }
+    if @far is not some(far) or leaving.room_at(edge) <= far.room_at(edge) { @far = leaving }
     @first += 1
   }
 
   near = @near.get(@first) else return @far
-  if @far is some(far) and far.allows(edge) < near.room { far } else { near }
+  if @far is some(far) and far.room_at(edge) < near.room { far } else { near }
 }

@@ -4,7 +4,7 @@ import ./codes { bucket_at, bucket_count, bucket_of, tally }
 import ./keys { minutes_of }
 import ./pages { page_size }
 import ./places { buckets_are_apart, has_members, members, members_are_in_order, start_of }
-import ./runs { PageNumber, Run, covers, is_settled, rise, stride }
+import ./runs { PageNumber, Run, covers, is_in_place, rise, stride }
 import ./sheets { Sheet }
 
 must only panic explicitly
@@ -24,10 +24,10 @@ internal fn add_far(
     and end == start + tally(sheet.codes, bucket)
   proved require end <= offsets.size - stride and has_members(offsets, sheet.codes, bucket, size)
   proved require rise(runs) and every run in runs {
-    is_settled(run, offsets, sheet, page) and bucket_at(run.minutes) != bucket
+    is_in_place(run, offsets, sheet, page) and bucket_at(run.minutes) != bucket
   }
 
-  claim rise(runs) and every run in runs { is_settled(run, offsets, sheet, page) }
+  claim rise(runs) and every run in runs { is_in_place(run, offsets, sheet, page) }
   claim every run in runs { bucket_at(run.minutes) == bucket or (old runs).has(run) }
   claim covers(runs, sheet, bucket)
   claim every other in 0..bucket_count {

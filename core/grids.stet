@@ -136,7 +136,7 @@ fn fill_row(limits: Limits, flight_count: Size, slot: Size, edit row: [Cell]) {
   if limits.flight_time is :at_most(hours) {
     spread(hours, flight_count, slot, half_bits, edit row)
   } else {
-    set_bits(edit row, 0, row.size, u32(unlimited) << half_bits)
+    add_to_cells(edit row, 0, row.size, u32(unlimited) << half_bits)
   }
 }
 
@@ -182,12 +182,12 @@ fn spread(hours: Table, flight_count: Size, slot: Size, shift: Size, edit row: [
 
     until = (hours.bands.get(next)?.from else minutes_per_day) / slot
     limit = u32(hours.limit_in_band(at, flight_count) else forbidden)
-    set_bits(edit row, from, until, limit << shift)
+    add_to_cells(edit row, from, until, limit << shift)
     (at, from) = (next, until)
   }
 }
 
-inline fn set_bits(edit row: [Cell], from: Size, until: Size, bits: u32) {
+inline fn add_to_cells(edit row: [Cell], from: Size, until: Size, bits: u32) {
   proved require from <= until <= row.size
   claim every i, cell in row {
     cell == if from <= i < until { (old row)[i] | bits } else { (old row)[i] }

@@ -79,7 +79,7 @@ spec fn comes_first(bound: Bound?, minutes: Int, later: Int, rule: Rule) -> Bool
 }
 
 // Whether a duty's bound is right for the first `count` rules.
-spec fn Chain.is_settled(self, bound: Bound?, late: Int, count: Int) -> Bool {
+spec fn Chain.is_right_so_far(self, bound: Bound?, late: Int, count: Int) -> Bool {
   require 0 <= late < @links.size
 
   @is_real(bound, late)
@@ -100,7 +100,7 @@ pub fn Chain.tightest_bounds(self) -> List<Bound?> {
   ends = timeline(@links)
   for at, rule in Rule.all {
     invariant bounds.size == @links.size
-      and every late, bound in bounds { @is_settled(bound, late, at) }
+      and every late, bound in bounds { @is_right_so_far(bound, late, at) }
 
     if window_days(rule) is some(days) {
       @follow_window(ends, rule, days, edit bounds)
@@ -114,8 +114,8 @@ pub fn Chain.tightest_bounds(self) -> List<Bound?> {
 
 fn Chain.follow_rest(self, rule: Rule, edit bounds: [Bound?]) {
   proved require bounds.size == @links.size and window_days(rule) is none
-  proved require every late, bound in bounds { @is_settled(bound, late, Int(rule)) }
-  claim every late, bound in bounds { @is_settled(bound, late, Int(rule) + 1) }
+  proved require every late, bound in bounds { @is_right_so_far(bound, late, Int(rule)) }
+  claim every late, bound in bounds { @is_right_so_far(bound, late, Int(rule) + 1) }
 
   for late in 0..@links.size {
     if @links.get(late + 1) is some(next) and next.room(rule) is some(room) {
@@ -176,14 +176,14 @@ fn Chain.follow_window(self, ends: [End], rule: Rule, days: Size, edit bounds: [
   proved require bounds.size == @links.size
     and window_days(rule) == days
     and is_timeline(ends, @links)
-  proved require every late, bound in bounds { @is_settled(bound, late, Int(rule)) }
-  claim every late, bound in bounds { @is_settled(bound, late, Int(rule) + 1) }
+  proved require every late, bound in bounds { @is_right_so_far(bound, late, Int(rule)) }
+  claim every late, bound in bounds { @is_right_so_far(bound, late, Int(rule) + 1) }
 
   window = days * minutes_per_day
   span = @least_span(rule, window)
   var lookout = Lookout(), reached = @links.size
   for late, link in reverse @links {
-    invariant every at, bound in bounds { @is_settled(bound, at, Int(rule) + Int(at >= late)) }
+    invariant every at, bound in bounds { @is_right_so_far(bound, at, Int(rule) + Int(at >= late)) }
 
     invariant late <= reached <= @links.size
       and are_candidates(lookout.seen, @links, ends, rule, reached)
@@ -250,8 +250,8 @@ inline fn Chain.tighten(
     if @longest_delay(late, other, rule) is some(more) { (minutes, later) <= (more, other) }
   }
 
-  proved require @is_settled(bound, late, Int(rule))
-  claim @is_settled(bound, late, Int(rule) + 1)
+  proved require @is_right_so_far(bound, late, Int(rule))
+  claim @is_right_so_far(bound, late, Int(rule) + 1)
 
   if minutes >= @links[late].margin { return }
   if bound is some(known) and (known.minutes, known.later) <= (Int(minutes), later) { return }

@@ -8,7 +8,7 @@ import ./codes {
 import ./keys { one_minute }
 import ./pages { page_size }
 import ./places { has_members, members_are_in_order, start_of }
-import ./runs { PageNumber, Run, covers, is_settled, rise, stride }
+import ./runs { PageNumber, Run, covers, is_in_place, rise, stride }
 import ./sheets { Sheet }
 
 must only panic explicitly
@@ -129,7 +129,7 @@ pub proof fn near_runs_are_whole(runs: [Run], offsets: [u16], sheet: Sheet, page
   require are_near_runs(runs, sheet.codes, page, last + 1)
   require offsets.size == start_of(sheet.codes, last + 1) + stride
   require every bucket in 0..=last { has_members(offsets, sheet.codes, bucket, sheet.codes.size) }
-  claim every run in runs { is_settled(run, offsets, sheet, page) }
+  claim every run in runs { is_in_place(run, offsets, sheet, page) }
   claim every bucket in 0..=last { not is_near(bucket) or covers(runs, sheet, bucket) }
 
   prove every run in runs { run.is_whole(offsets, sheet) } by {

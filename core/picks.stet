@@ -66,7 +66,10 @@ inline fn pick_64(codes: [Code], at: Size, highest: Code, edit room: [u16]) -> S
     bits = (mask >> (8 * byte)) & 0xff
     proof table_has_low_offsets(codes, highest, at + 8 * byte, bits)
     proof low_offsets_join(codes, highest, at, at + 8 * byte, at + 8 * byte + 8)
-    for k in 0..8 { room[used + k] = u16(at + 8 * byte) + set_bits[Int(bits)][k] }
+    for k in 0..8 {
+      room[used + k] = u16(at + 8 * byte) + bit_positions[Int(bits)][k]
+    }
+
     used += bits.count_ones()
   }
 
@@ -76,7 +79,7 @@ inline fn pick_64(codes: [Code], at: Size, highest: Code, edit room: [u16]) -> S
 type Bit = u16 where it < 8
 
 // For each mask of eight bits, the positions of those that are set.
-const set_bits: List<[Bit; 8]> = List.filled_by(256, mask => {
+const bit_positions: List<[Bit; 8]> = List.filled_by(256, mask => {
   var row: [Bit; 8] = [0; 8], count = 0
   for bit in 0..8 {
     if (mask >> bit) & 1 == 1 {
@@ -89,9 +92,9 @@ const set_bits: List<[Bit; 8]> = List.filled_by(256, mask => {
 })
 
 // The build works this out, and the proof relies on the answer.
-const is_table_right: Bool = lists_set_bits(set_bits)
+const is_table_right: Bool = lists_bit_positions(bit_positions)
 
-fn lists_set_bits(rows: [[Bit; 8]]) -> Bool {
+fn lists_bit_positions(rows: [[Bit; 8]]) -> Bool {
   every mask, row in rows { lists_bits_of(u64(mask), row) }
 }
 
@@ -113,10 +116,10 @@ proof fn table_has_low_offsets(codes: [Code], highest: Code, at: Size, bits: u64
 
   spec low = low_offsets(codes, highest, at, at + 8)
   claim low.size == bits.count_ones()
-  claim every i, offset in low { offset == at + set_bits[Int(bits)][i] }
+  claim every i, offset in low { offset == at + bit_positions[Int(bits)][i] }
 
   prove is_table_right
-  prove lists_bits_of(bits, set_bits[Int(bits)])
+  prove lists_bits_of(bits, bit_positions[Int(bits)])
   prove every k in 0..8 {
     ones_below(bits, k + 1) == ones_below(bits, k) + Int(has_bit(bits, k))
   } by bits
@@ -125,7 +128,7 @@ proof fn table_has_low_offsets(codes: [Code], highest: Code, at: Size, bits: u64
   prove every k in 0..9 {
     low_offsets(codes, highest, at, at + k).size == ones_below(bits, k)
       and every i, offset in low_offsets(codes, highest, at, at + k) {
-        offset == at + set_bits[Int(bits)][i]
+        offset == at + bit_positions[Int(bits)][i]
       }
   }
 }

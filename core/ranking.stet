@@ -11,6 +11,8 @@ must only panic explicitly
 // Making a list is all waiting for memory, so it's asked for this many duties early.
 const look_ahead = 256
 
+const positions_per_cache_line = 8
+
 // More minutes than any run has.
 const none_left: Int = 1 << 31
 
@@ -232,7 +234,10 @@ inline fn copy_run(run: Run, order: [u16], edit positions: List<Size>) {
     offsets = order[at..at + stride]
     var row: [Size; stride] = [0; stride]
     for k in 0..stride { row[k] = base + offsets[k] }
-    for line in 0..stride / 8 { positions.prefetch(positions.size + look_ahead + 8 * line) }
+    for cache_line in 0..stride / positions_per_cache_line {
+      positions.prefetch(positions.size + look_ahead + cache_line * positions_per_cache_line)
+    }
+
     positions.extend(row)
   }
 

@@ -50,7 +50,7 @@ pub spec fn rise(runs: [Run]) -> Bool {
 }
 
 // Whether the run is whole, and lies in its bucket's part of the order.
-pub spec fn is_settled(run: Run, offsets: [u16], sheet: Sheet, page: Int) -> Bool {
+pub spec fn is_in_place(run: Run, offsets: [u16], sheet: Sheet, page: Int) -> Bool {
   bucket = bucket_at(run.minutes)
   start = start_of(sheet.codes, bucket)
   run.page == page

@@ -21,8 +21,7 @@ pub spec fn has_far_keys(codes: [Code], far_keys: [Key]) -> Bool {
   }
 }
 
-// This many codes fill a cache line.
-const line = 32
+const codes_per_cache_line = 32
 
 // Makes an empty sheet, with room for that many duties.
 pub fn Sheet.new(room: Size) -> Sheet {
@@ -83,9 +82,9 @@ internal inline fn Sheet.verdict(self, offset: Size) -> Verdict {
   proved require offset < @codes.size
   claim result == unpack(@key(offset))
 
-  // A caller who reads down a standby list visits most of these lines, in no useful order, and each
-  // is in another core's cache. Asking for several at a time halves the wait.
-  for ahead in 1..=3 { @codes.prefetch(offset + ahead * line) }
+  // A caller who reads down a standby list visits most of these cache lines, in no useful order,
+  // and each is in another core's cache. Asking for several at a time halves the wait.
+  for ahead in 1..=3 { @codes.prefetch(offset + ahead * codes_per_cache_line) }
 
   code = @codes[offset]
   bucket = bucket_of(code)

@@ -1,5 +1,5 @@
 import crew_margins { Band, Duty, Flight, Limits, MoreFlights, Recent, Roster, Rule, Verdict }
-import ./plain { Plan, Scheme, Sheet, plain_standby, plain_verdict }
+import ./plain { Plan, Scheme, PlainTable, plain_standby, plain_verdict }
 import ./worlds { Scale, World, duty_of, limits_of }
 
 test "a duty's verdict is the plain version's" (seed: u32, scale: Scale) {
@@ -29,10 +29,10 @@ test "a roster agrees with single verdicts on any values" (duties: List<Duty>, l
 }
 
 // With flights of a minute each, a duty's margin tells which column and band its limit came from.
-fn wide_sheet(columns: Size, more_flights: MoreFlights) -> Sheet {
+fn wide_table(columns: Size, more_flights: MoreFlights) -> PlainTable {
   day = Band { from: 360, limits: List.filled_by(columns, at => 2 * at + 4) }
   night = Band { from: 1020, limits: List.filled_by(columns - 1, at => 2 * at + 9) }
-  Sheet { bands: [day, night], more_flights }
+  PlainTable { bands: [day, night], more_flights }
 }
 
 fn hops(start: Int, flight_count: Size) -> Plan {
@@ -51,8 +51,8 @@ fn hops(start: Int, flight_count: Size) -> Plan {
 // A duty's 16th flight is the first that needs its top bits.
 test "a roster reads the right column of a wide table" {
   columns = each(14, 15, 16, 17, 32, 256)
-  wide = wide_sheet(columns, each(MoreFlights.all))
-  narrow = Sheet { bands: [Band { from: 0, limits: [1000] }], more_flights: :use_last_column }
+  wide = wide_table(columns, each(MoreFlights.all))
+  narrow = PlainTable { bands: [Band { from: 0, limits: [1000] }], more_flights: :use_last_column }
   (duty_period, flight_time) = each((wide, narrow), (narrow, wide))
   scheme = Scheme {
     duty_period,

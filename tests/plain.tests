@@ -4,11 +4,11 @@
 import crew_margins { Band, DelaySpent, Flight, MoreFlights, Recent, Rule, Verdict }
 
 pub data Plan { start: Int, flights: List<Flight>, rest: Int?, recent: Recent }
-pub data Sheet { bands: List<Band>, more_flights: MoreFlights }
+pub data PlainTable { bands: List<Band>, more_flights: MoreFlights }
 
 pub data Scheme {
-  duty_period: Sheet,
-  flight_time: Sheet?,
+  duty_period: PlainTable,
+  flight_time: PlainTable?,
   minimum_rest: Int,
   full_rest: Int,
   after_landing: Int,
@@ -19,13 +19,13 @@ pub data Scheme {
 }
 
 // Winds the clock back until it meets the start of a band.
-fn look_up(sheet: Sheet, plan: Plan) -> Int? {
+fn look_up(hours: PlainTable, plan: Plan) -> Int? {
   var time = plan.start
-  while not sheet.bands.any(band => band.from == time) { time = (time + 1439) % 1440 }
-  row = sheet.bands.first_where(band => band.from == time)?.limits else panic("it was just found")
+  while not hours.bands.any(band => band.from == time) { time = (time + 1439) % 1440 }
+  row = hours.bands.first_where(band => band.from == time)?.limits else panic("it was just found")
 
   if plan.flights.size <= row.size { return row[plan.flights.size - 1] }
-  if sheet.more_flights is :use_last_column { row[row.size - 1] } else { none }
+  if hours.more_flights is :use_last_column { row[row.size - 1] } else { none }
 }
 
 pub fn plain_verdict(plan: Plan, scheme: Scheme) -> Verdict {
@@ -33,8 +33,8 @@ pub fn plain_verdict(plan: Plan, scheme: Scheme) -> Verdict {
   var longest = look_up(scheme.duty_period, plan) else return :too_many_flights
   if rest < scheme.full_rest { longest -= scheme.full_rest - rest }
   var most_flying: Int? = none
-  if scheme.flight_time is some(sheet) {
-    most_flying = look_up(sheet, plan) else return :too_many_flights
+  if scheme.flight_time is some(hours) {
+    most_flying = look_up(hours, plan) else return :too_many_flights
   }
 
   var lands = plan.flights[plan.flights.size - 1].arrives

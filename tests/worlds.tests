@@ -5,7 +5,7 @@ import crew_margins {
 }
 import random
 import ../demo/windows
-import ./plain { Plan, Scheme, Sheet, plain_gap, plain_span, plain_verdict }
+import ./plain { Plan, Scheme, PlainTable, plain_gap, plain_span, plain_verdict }
 
 // Every figure is drawn from a few multiples of the unit, give or take a minute. So any rule can
 // decide, and ties and near misses are common. With `huge`, figures reach the tops of their types.
@@ -35,7 +35,7 @@ fn World.time(edit self) -> Int {
   (@rng.below(6) * 240 + @rng.between(-1, 1)).floor_mod(1440)
 }
 
-fn World.sheet(edit self, low: Int, high: Int) -> Sheet {
+fn World.plain_table(edit self, low: Int, high: Int) -> PlainTable {
   var bands = List<Band>()
   for _ in 0..@rng.between(1, 6) {
     from = @time()
@@ -43,7 +43,7 @@ fn World.sheet(edit self, low: Int, high: Int) -> Sheet {
     if not bands.any(band => band.from == from) { bands.push(Band { from, limits }) }
   }
 
-  Sheet { bands, more_flights: MoreFlights.all[@rng.below(2)] }
+  PlainTable { bands, more_flights: MoreFlights.all[@rng.below(2)] }
 }
 
 // The year's figures are past what 16 bits hold in a huge world, and up to a whole leap year.
@@ -63,8 +63,8 @@ pub fn World.scheme(edit self) -> Scheme {
   }
 
   Scheme {
-    duty_period: @sheet(12, longest),
-    flight_time: if @rng.chance(0.7) { @sheet(4, 30) } else { none },
+    duty_period: @plain_table(12, longest),
+    flight_time: if @rng.chance(0.7) { @plain_table(4, 30) } else { none },
     minimum_rest: @minutes(0, 8),
     full_rest: @minutes(0, 16),
     after_landing: @minutes(0, 2),
@@ -145,8 +145,8 @@ fn limit_of(minutes: Int?) -> Limit<Minutes> {
 
 pub fn limits_of(scheme: Scheme) -> Limits {
   var flight_time: Limit<Table> = :no_limit
-  if scheme.flight_time is some(sheet) {
-    flight_time = :at_most(Table(sheet.bands, sheet.more_flights))
+  if scheme.flight_time is some(hours) {
+    flight_time = :at_most(Table(hours.bands, hours.more_flights))
   }
 
   Limits {

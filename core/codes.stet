@@ -13,7 +13,11 @@ pub const bucket_count = 1 << (16 - rule_bits)
 // How many duties each bucket has.
 pub type Counts = [u32; bucket_count]
 
-// Buckets 0 and 1 are for an unknown rest and too many flights.
+// The verdicts that have no minutes come first, in the order of their keys.
+pub const rest_unknown_bucket = 0
+pub const too_many_flights_bucket = 1
+
+// The buckets of the keys that don't fit.
 pub const far_below = 2
 pub const far_above = bucket_count - 1
 

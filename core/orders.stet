@@ -1,7 +1,10 @@
 // Puts the duties of one page in order of their minutes. It's a counting sort, since many duties
 // share few values.
 
-import ./codes { Counts, are_counts_of, bucket_for, bucket_of, far_above, far_below, tally }
+import ./codes {
+  Counts, are_counts_of, bucket_for, bucket_of, far_above, far_below, rest_unknown_bucket, tally,
+  too_many_flights_bucket,
+}
 import ./far_runs { add_far }
 import ./near_runs { lay_out, near_runs_are_whole }
 import ./places { scatter }
@@ -42,7 +45,7 @@ internal simd fn Order.fill(
   claim @ranks(sheet, page, delay)
 
   last = bucket_for(max(delay, 1) - 1)
-  far_start = Int(buckets[0]) + Int(buckets[1])
+  far_start = Int(buckets[rest_unknown_bucket]) + Int(buckets[too_many_flights_bucket])
   (below, above) =
     (Int(buckets[far_below]), if last == far_above { Int(buckets[far_above]) } else { 0 })
   var runs = List<Run>()

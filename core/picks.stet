@@ -30,7 +30,7 @@ pub inline fn pick(
   edit picked: [u16],
 ) -> Size {
   require start <= end <= min(codes.size, start + batch_size), codes.size <= page_size
-  require picked.size == batch_size + 8
+  require picked.size == batch_size
   claim result <= end - start and picked[..result] == low_offsets(codes, highest, start, end)
 
   var count: Size = 0, at = start
@@ -39,7 +39,7 @@ pub inline fn pick(
     invariant picked[..count] == low_offsets(codes, highest, start, at)
 
     proof low_offsets_join(codes, highest, start, at, at + 64)
-    count += pick_64(codes, at, highest, edit picked[count..count + 72])
+    count += pick_64(codes, at, highest, edit picked[count..count + 64])
     at += 64
   }
 
@@ -54,8 +54,10 @@ pub inline fn pick(
   count
 }
 
+// Each byte of the mask writes eight offsets, however few of them it keeps. Those before it kept at
+// most eight each, so room for 64 is enough.
 inline fn pick_64(codes: [Code], at: Size, highest: Code, edit room: [u16]) -> Size {
-  require at + 64 <= codes.size <= page_size, room.size == 72
+  require at + 64 <= codes.size <= page_size, room.size == 64
   claim result <= 64 and room[..result] == low_offsets(codes, highest, at, at + 64)
 
   mask = masks.bitmask_x64(k => codes[at + k] <= highest)

@@ -71,7 +71,7 @@ internal inline fn scatter(codes: [Code], last: Size, edit places: Counts, edit 
   claim every bucket in 0..=last { has_members(offsets, codes, bucket, codes.size) }
 
   highest = Code((last + 1) * one_minute - 1)
-  var picked = [u16(0); batch_size + 8]
+  var picked = [u16(0); batch_size]
   for batch in 0..codes.size.ceil_div(batch_size) {
     invariant are_placed(codes, last, places, offsets, min(batch * batch_size, codes.size))
 

@@ -8,8 +8,9 @@ must only panic explicitly
 pub const lanes = 16
 pub const words_per_duty = 4
 
-// Zero means unknown, so a lane that was never filled in can't be found acceptable.
-pub const unknown_rest = 0
+// What `rest_plus_one` holds for an unknown rest. It's zero, so that a lane that was never filled
+// in can't be found acceptable.
+pub const not_supplied = 0
 
 // A figure has `width` bits at `shift` in one of the duty's four words, which is enough for any
 // duty that a person could work. The rest of its range is at `top_shift` in a fifth word, the
@@ -79,7 +80,7 @@ pub inline fn Packed.of(duty: Duty) -> Packed {
   packed.put(:flying_365_days, duty.recent.flying_365_days)
 
   // No limit can ask for more than four weeks' rest, so any longer one has the same verdict.
-  packed.put(:rest_plus_one, duty.rest.map(rest => min(rest, four_weeks) + 1) else unknown_rest)
+  packed.put(:rest_plus_one, duty.rest.map(rest => min(rest, four_weeks) + 1) else not_supplied)
   packed
 }
 

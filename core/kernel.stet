@@ -3,7 +3,7 @@
 
 import masks
 import cpu/simd
-import ./blocks { Block, Row, Rows, lanes, unknown_rest }
+import ./blocks { Block, Row, Rows, lanes, not_supplied }
 import ./codes { Code, Counts, are_counts_of, count_codes, encode, far_above, far_below, is_far }
 import ./duties { Duty, four_weeks, leap_year }
 import ./grids { Cell, Grid, Layout, flying_limit, forbidden, is_cell_for, period_limit }
@@ -282,7 +282,7 @@ inline fn tightest(rows: Rows, k: Size, cell: Cell, caps: Caps) -> i32 {
   key = if rested < 0 { min(key, rested) } else { key }
 
   key = if max(longest, most_flying) == forbidden { keys.too_many_flights } else { key }
-  if rest_plus_one == unknown_rest { keys.rest_unknown } else { key }
+  if rest_plus_one == not_supplied { keys.rest_unknown } else { key }
 }
 
 proof fn lane_is_right(rows: Rows, k: Size, cell: Cell, duty: Duty, limits: Limits) {

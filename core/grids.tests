@@ -1,4 +1,4 @@
-import ./duties { Minutes, TimeOfDay }
+import ./duties { TimeOfDay }
 import ./samples { usual_limits }
 import ./tables { Band }
 

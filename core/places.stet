@@ -16,10 +16,6 @@ pub spec fn start_of(codes: [Code], bucket: Int) -> Int {
   codes.count(code => bucket_of(code) < bucket)
 }
 
-pub proof fn buckets_adjoin(codes: [Code], bucket: Int) {
-  claim start_of(codes, bucket + 1) == start_of(codes, bucket) + tally(codes, bucket)
-}
-
 pub proof fn buckets_are_apart(codes: [Code], low: Int, high: Int) {
   claim if low < high {
     start_of(codes, low) + tally(codes, low) <= start_of(codes, high)

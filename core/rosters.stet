@@ -158,14 +158,10 @@ pub fn Roster.check(self, limits: Limits) -> Margins {
 
   book = Rulebook.of(limits)
   alone = Margins.of(@pages, @size, book)
-  margins = if @lines.is_empty() {
-    alone
-  } else {
-    knock_ons = @knock_ons(alone, book.grid, limits)
-    alone.with_knock_ons(knock_ons)
-  }
+  if @lines.is_empty() { return alone }
 
-  margins
+  knock_ons = @knock_ons(alone, book.grid, limits)
+  alone.with_knock_ons(knock_ons)
 }
 
 spec fn Roster.are_right(self, knock_ons: [KnockOn], limits: Limits) -> Bool {

@@ -1,6 +1,6 @@
 // Times the package on half a million duties, beside a loop that judges them one at a time.
 
-import crew_margins { Band, Duty, Limits, Roster, Table, Verdict }
+import crew_margins { Band, Limits, Roster, Table, Verdict }
 import extra/timing
 import ./airline
 

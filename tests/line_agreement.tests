@@ -1,4 +1,4 @@
-import crew_margins { BadLine, Roster, Rule, Verdict }
+import crew_margins { BadLine, Roster, Rule }
 import random
 import ./plain { Plan, Scheme, plain_gap, plain_span, plain_standby, plain_verdicts }
 import ./worlds { Scale, World, duty_of, limits_of }

@@ -61,15 +61,16 @@ internal inline fn Link.of(
 
   rest = max(packed.get(:rest_plus_one) - 1, 0)
   worked = period_of(packed) + limits.after_landing
+  cell = grid.cell(packed.get(:start), packed.get(:flight_count))
   match alone {
     :spare(margin, _) => {
-      longest = Int(period_limit(cell_of(packed, grid)))
+      longest = Int(period_limit(cell))
       var rooms = Hours.of(packed, limits).rooms(limits)
       rooms[Int(Rule.minimum_rest)] = rest - limits.minimum_rest
       rooms[Int(Rule.duty_period)] = longest + rest - limits.full_rest - period_of(packed)
       Link { rest, worked, margin, rooms }
     }
-    :rest_unknown if lacks_only_rest(packed, grid, limits) => Link {
+    :rest_unknown if lacks_only_rest(packed, cell, limits) => Link {
       rest,
       worked,
       rooms: Hours.of(packed, limits).rooms(limits),
@@ -80,14 +81,9 @@ internal inline fn Link.of(
 
 inline fn period_of(packed: Packed) -> Int { packed.get(:flying) + packed.get(:on_the_ground) }
 
-inline fn cell_of(packed: Packed, grid: Grid) -> Cell {
-  grid.cell(packed.get(:start), packed.get(:flight_count))
-}
-
 // Whether a duty would be acceptable after four weeks' rest. Its verdict doesn't say, since an
 // unknown rest is reported whatever else is wrong.
-inline fn lacks_only_rest(packed: Packed, grid: Grid, limits: Limits) -> Bool {
-  cell = cell_of(packed, grid)
+inline fn lacks_only_rest(packed: Packed, cell: Cell, limits: Limits) -> Bool {
   period_of(packed) <= period_limit(cell) < forbidden
     and packed.get(:flying) <= flying_limit(cell) < forbidden
     and Hours.of(packed, limits).are_within(limits)

@@ -191,9 +191,9 @@ pub proof fn later_duties_get_no_discretion(line: [Duty], late: Int, limits: Lim
   }
 }
 
-// Rule 7. A margin is never more than the acceptable later duties would allow by themselves, with
-// no wait counted as flying, as it isn't at a span of 0. `Roster.check` claims the other half.
-pub proof fn unknown_rests_and_waits_gain_nothing(
+// Rule 7. A delay within the margin leaves an acceptable later duty within all of its limits,
+// whatever the line's other duties are and wherever the delay is spent.
+pub proof fn an_acceptable_later_duty_keeps_its_limits(
   roster: Roster,
   limits: Limits,
   at: Size,
@@ -207,8 +207,9 @@ pub proof fn unknown_rests_and_waits_gain_nothing(
   require at < roster.size, late < later < line.size, passes(line[later], limits, 0)
 
   spec gap = gap_between(line, late, later, limits)
+  spec span = gap + line[late].period + line[later].period + 2 * limits.after_landing
   claim if roster.check(limits) returns margins and margins.verdict(at).absorbs(delay) {
-    keeps_after(rule, line[later], limits, delay, gap, 0, later == late + 1)
+    keeps_after(rule, line[later], limits, delay, gap, span, later == late + 1)
   }
 
   a_margin_covers_the_line(roster, limits, delay)

@@ -482,20 +482,8 @@ spec fn has_worked_as_much(tired: Recent, fresh: Recent) -> Bool {
     and tired.flying_365_days >= fresh.flying_365_days
 }
 
-// A planner who doesn't know where a delay will be spent can safely say `in_the_air`.
-pub proof fn holding_is_the_safer_guess(duty: Duty, limits: Limits, delay: Size) {
-  claim if Verdict.of(duty, Limits { ..limits, delay_spent: :in_the_air }).absorbs(delay) {
-    Verdict.of(duty, limits).absorbs(delay)
-  }
-}
-
-// Rule 10. That's so in a line too.
-pub proof fn holding_is_the_safer_guess_in_a_line(
-  roster: Roster,
-  limits: Limits,
-  at: Size,
-  delay: Size,
-) {
+// Rule 10. A planner who doesn't know where a delay will be spent can safely say `in_the_air`.
+pub proof fn holding_is_the_safer_guess(roster: Roster, limits: Limits, at: Size, delay: Size) {
   require at < roster.size
 
   spec holding = Limits { ..limits, delay_spent: :in_the_air }

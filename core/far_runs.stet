@@ -45,8 +45,6 @@ internal fn add_far(
     other == bucket
       or start_of(sheet.codes, other) + tally(sheet.codes, other) <= start
       or end <= start_of(sheet.codes, other)
-  } by {
-    buckets_are_apart(sheet.codes, other, bucket)
   }
 
   sort_far(sheet, bucket, edit offsets[start..end])

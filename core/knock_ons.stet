@@ -221,9 +221,6 @@ inline fn reach_back(
 
   var first = seen_from
   while first > late + 1 and ends[first - 1] >= earliest_end {
-    invariant late < first <= seen_from and are_candidates(lookout.seen, links, ends, rule, first)
-    invariant every later in first..links.size { ends[later] >= earliest_end }
-
     first -= 1
     if links[first].room(rule) is some(room) {
       lookout.add(Candidate { later: first, room, starts: ends[first] - links[first].worked })

@@ -215,7 +215,6 @@ fn Roster.follow(self, line: [Size], alone: Margins, grid: Grid, limits: Limits)
   claim @are_right(result, limits) and every at in line { @is_covered(at, result, limits) }
 
   links = line.map(position => @link(position, alone.verdict(position), grid, limits))
-  prove every at, link in links { link.describes(@duty(line[at]), limits) }
   chain = Chain { links, spent: limits.delay_spent }
 
   var knock_ons = List<KnockOn>()

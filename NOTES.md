@@ -28,8 +28,7 @@ There are none.
   duty, which has to be supplied again.
 - Holding is flight time, and waiting at the gate isn't. The planner has to say which to assume.
 - The limits are a minimum rest, a duty period and a flight time (both from tables), duty in 7, 14
-  and 28 days, and flight time in 28 and 365 days. Extensions for split duties or in-flight rest
-  aren't modeled. Nor is a minimum rest that depends on the duty before.
+  and 28 days, and flight time in 28 and 365 days.
 - A rest that's short of a full one takes the shortfall off the duty period, minute for minute.
   Recent hours come off the rolling limits, and the work after the last landing comes off the
   rolling duty limits.

@@ -4,8 +4,9 @@ working-time limit, and which limit breaks first. It checks a whole roster with 
 duties that would need a standby crew under a given delay. Given a crew's line of duties, it also
 follows a delay into their later ones. It can count a commander's discretion too.
 
-You supply the limits, since it has no regulator's rules built in. NOTES.md says what a delay is
-taken to move, and which kinds of rule aren't modeled.
+You supply the limits, since it has no regulator's rules built in. Read the
+[warnings for planners](#warnings-for-planners) before you rely on a margin. NOTES.md says exactly
+what a delay is taken to move.
 
 ## Using it
 Add it to your project with `stet add PATH/TO/THIS/FOLDER airline/crew_margins`. All times are in
@@ -58,18 +59,52 @@ standby for duty 2: rest unknown
 standby for duty 1: 40 min spare (duty period)
 ```
 
-**Which hours to supply.** `Recent` has the minutes that were worked before the duty, within each
-rolling window that ends with it. Leave out the duty's own minutes, which the package adds. If a
-limit holds over any consecutive days, count the windows that end at the duty's start instead. Old
-hours that drop out during the duty could otherwise hide a breach at an earlier landing. That way
-errs toward caution for the duty itself, and can call a legal duty illegal. But a duty so condemned
-sets no limit on the earlier ones in its line, so their margins may be too large if it's flown
-anyway.
+`Recent` has the minutes that were worked before the duty, within each rolling window that ends with
+it. Leave out the duty's own minutes, which the package adds. If your airline doesn't count some
+window, repeat the shorter window's figure, or give 0 if there's none shorter.
 
-**Recent hours must be known,** and 0 means that none were worked. Only the rest may be unknown. If
-your airline doesn't count some window, repeat the shorter window's figure, or give 0 if there's
-none shorter.
+## Warnings for planners
+Several of these are about a [line](#following-a-delay-into-later-duties), which is one crew's
+duties in the order flown. The figures come from this page's examples.
 
+### What you supply
+- **Recent hours must be known.** Only the rest may be unknown, and 0 means that no hours were
+  worked. So a blank that comes in as 0 can pass an illegal duty. It's only caught if a shorter
+  window has more, and so never in `duty_7_days` or `flying_28_days`.
+- **Neither way of counting hours is exact for a limit over any consecutive days.** If the windows
+  end with the duty, old hours that drop out during it can hide a breach at an earlier landing. So
+  for such a limit, count the windows that end at the duty's start. That errs toward caution for the
+  duty itself, and can call a legal duty illegal. But a duty so condemned sets no limit on the
+  earlier ones in its line, so their margins may be too large if it's flown anyway.
+- **A line in the wrong order is accepted,** since times of day aren't compared. Its margins can
+  then be too large.
+- **Replacing a duty changes no other,** so supply the later ones in its line again. In the line
+  [0, 3], if you replace duty 0 by one that lands 100 minutes later, it has 60 to spare, and neither
+  duty is on the standby list at 60. But duty 3's rest is then really 590, under the minimum.
+- **Whatever you supply counts as the plan,** and a discretion never covers the plan. Alone, with a
+  discretion of 120, duty 0 has 280 minutes to spare. Supply it again landing 200 later, and it's
+  "illegal by 40 min (duty period)". So keep the planned flights, and ask about the whole delay.
+- **A number outside its range panics,** which can end your program. That includes a rest below 0,
+  which you might work out when a slip makes two duties overlap. Test each number that you read or
+  work out, as in `Minutes.of(n) else fail BadFigure {}`, where the failure is a type of your own.
+
+### What a margin covers
+- **Some kinds of rule aren't modeled.** There are no extensions for split duties or in-flight rest,
+  and no minimum rest that depends on the duty before. A discretion makes that last one matter more,
+  since it lets a longer duty be followed by a shorter rest.
+- **Only one duty is late at a time.** If two duties of a line are both late, the crew can break a
+  limit though neither is on the standby list. Supply the new rest and hours, and check again.
+- **A later duty that isn't acceptable has little or no protection.** If its rest is unknown, an
+  earlier margin doesn't protect that rest or its duty period. If it has any other fault, it sets no
+  limit at all. So making a later duty worse can take an earlier one off the standby list.
+- **An unknown rest counts as 0, and one of over four weeks as four weeks,** when a delay is followed
+  along a line. That can make a margin smaller than the crew really has, so a long leave can call
+  out a standby crew for nothing.
+- **The rule for a wait at the gate can be wrong both ways.** It can list a duty whose flights would
+  have stayed outside a later duty's flying window. It can also miss one, and give too large a
+  margin, where a rest on the way to that duty is unknown or over four weeks.
+
+## The calls and their answers
 | Call | What it does |
 |-|-|
 | `Duty(start, flights, rest, recent)` | Makes a duty. It fails with `BadDuty` if there are no flights, or one takes no time or overlaps the one before, or else if its recent hours contradict each other. |
@@ -98,8 +133,7 @@ and rank together.
 Duties that tie stay in the roster's order. Of rules that tie, the first in `Rule` decides.
 
 `Minutes` go up to four weeks, `YearMinutes` up to 366 days, a `TimeOfDay` up to 23:59, and a
-`Discretion` up to 1,440. A number outside its range panics, so test each one from a file, as in
-`Minutes.of(n) else fail BadFigure {}`.
+`Discretion` up to 1,440. None of them goes below 0.
 
 Each rolling limit is `:at_most(minutes)` or `:no_limit`, and `flight_time` is `:at_most(table)` or
 `:no_limit`. `:at_most(0)` is a real limit. A program that gives none for one of these, or a value
@@ -116,8 +150,7 @@ that contains it, whether or not its rest is known. The pair is the first of the
 | `:flying_28_and_365_days` | recent.flying_28_days is more than recent.flying_365_days |
 
 Equal figures are fine, and flying may exceed duty, since it can include flying for another
-operator. A blank that comes in as 0 isn't caught unless a shorter window has more, so it never is
-in `duty_7_days` or `flying_28_days`.
+operator.
 
 ### Following a delay into later duties
 A late landing shortens the crew's next rest, and adds to their rolling hours. To have a check count
@@ -146,18 +179,11 @@ A duty that isn't acceptable alone keeps its verdict. If its rest is unknown, an
 acceptable after four weeks' rest, it still sets its five rolling limits on the duties before it.
 Any other such duty sets no limit on them.
 
-**Replacing a duty changes no other,** so the later ones in its line have to be supplied again. If
-you replace duty 0 above by one that lands 100 minutes later, it has 60 to spare, and neither duty
-is on the standby list at 60. But duty 3's rest is then really 590, which is under the minimum.
-
-**A wait at the gate** never adds to the late duty's own flying, but it can move a flight into a
+A wait at the gate never adds to the late duty's own flying, but it can move a flight into a
 later duty's 28 or 365 days. The input doesn't say which flights would move, so the package goes by
 the *span*: the gap to the later duty, plus the period and the work after landing of both duties. If
 the span is longer than a flying window, a wait grows that window exactly as a delay in the air
-would. Otherwise it adds nothing. This rule can be wrong both ways.
-- It can list a duty whose flights would have stayed outside the window.
-- It can miss one, where a rest in the gap is unknown or over four weeks. Those count as 0 and as
-  four weeks, so the real span may be longer.
+would. Otherwise it adds nothing.
 
 A line may have any length. One that's refused changes nothing, and the refusal has the first
 position that's at fault.
@@ -188,10 +214,6 @@ standby for duty 1: 160 min spare (duty period)
 The discretion is added to what a duty has left of its duty period, after any shortfall from a full
 rest, and then the tightest rule decides. It extends no other limit, and in a line only the late
 duty gets it. It's for delays alone: a duty that's illegal as planned stays so, by as many minutes.
-
-**Whatever you supply counts as the plan.** Alone, with a discretion of 120, duty 0 has 280 minutes
-to spare. Supply it again landing 200 later, and it's "illegal by 40 min (duty period)". To count a
-discretion, keep the planned flights and ask about the whole delay.
 
 ## The demo and the benchmarks
     stet build demo/main.stet -o tmp/demo && tmp/demo
@@ -269,7 +291,7 @@ one. proved.stet states the rules of NOTES.md in their terms.
   margin breaks none of its rolling limits.
 - A wait at the gate that's within the margin moves too little flying into the windows of such a
   duty, or an acceptable one, to break them, whichever flights wait. This and the last point go by
-  the gap as it's counted, which may be shorter than the real one (below).
+  the gap as it's counted, which may be shorter than the real one.
 
 **A discretion** never makes a margin smaller than it is with none, and never adds more than its own
 minutes, in a line or not.
@@ -305,14 +327,8 @@ and from the column for the number of flights.
 ### Where the proofs stop
 - They take `passes` and `breaks_later` as the meaning of the limits, so they can't show that it's
   your regulator's.
-- They cover one late duty at a time. If two duties of a line are both late, the crew can break a
-  limit though neither is on the standby list. Supply the new rest and hours, and check again.
-- If a later duty's rest is unknown, they don't protect that rest or its duty period. If it has any
-  other fault, they don't protect it at all. So making a later duty worse can give an earlier one a
-  larger margin.
-- They take the rest, the recent hours and a line's order as you supply them. In following a delay,
-  an unknown rest counts as 0 and one of over four weeks as four weeks, which can make a margin
-  smaller than the crew really has. At the gate, it can also make one larger.
+- They take the rest, the recent hours and a line's order as you supply them, and they rule out none
+  of the [warnings for planners](#warnings-for-planners).
 - Running out of memory isn't covered. Nor is speed.
 - They're about the source, and trust the compiler for the vector instructions and the threads.
 

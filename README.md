@@ -220,42 +220,53 @@ duty gets it. It's for delays alone: a duty that's illegal as planned stays so, 
     stet build demo/benchmark.stet -o tmp/benchmark && tmp/benchmark
     stet build demo/disruption.stet -o tmp/disruption && tmp/disruption
 
-For 500,000 duties, on a shared four-core x86-64 virtual machine with AVX-512:
+### Time
+These times are all for 500,000 duties, on one shared four-core x86-64 virtual machine with AVX-512.
+Each is the median of five runs. The machine's speed varies, by as much as a factor of two.
 
 | Job | Time |
 |-|-|
-| `Verdict.of` on each duty | 22 ms |
-| `Roster.of`, which is needed once | 4 ms |
-| `roster.check` | 0.9 ms, or 2.2 ms on one core |
-| `margins.standby(30)`, with 100,000 duties on the list | 0.04 ms |
-| `margins.standby(600)`, with every duty on the list | 1.4 ms |
-| A day of disruption: loading, and then 100 slips | 220 ms |
+| `Verdict.of` on each duty | 11 ms |
+| `Roster.of`, which is needed once | 1.1 ms |
+| `roster.check`, with no lines | 0.4 ms, or 1.1 ms on one core |
+| `margins.standby(30)`, with 100,000 duties on the list | 0.014 ms |
+| `margins.standby(600)`, with every duty on the list | 0.5 ms |
+| `roster.add_line`, for all the lines of 20 | 26 ms |
+| `roster.check`, in lines of 20 | 34 ms, or 100 ms on one core |
+| `roster.check`, in one line of daily duties | 115 ms |
+| A day of disruption, with no lines: loading, and then 100 slips | 100 ms |
 
 At each slip, demo/disruption.stet replaces 2,000 duties, checks the roster, draws up three standby
 lists and reads the verdicts on the shortest.
 
-A check is about as fast with a discretion as without.
+The lines' duties are scattered through the roster, which is the slow case. Their time is in
+proportion to the number of duties in lines, however short the rests are, and each line is followed
+by one core. A check takes about as long at the gate as in the air, and with a discretion as
+without.
 
-Lines were timed on a faster four-core machine, where `roster.check` takes 0.3 ms without them.
-Their duties are scattered through the roster, which is the slow case.
-
-| Job, for 500,000 duties | Time |
-|-|-|
-| `roster.check`, in lines of 20 | 25 ms, or 90 ms on one core |
-| `roster.check`, in one line of daily duties | 100 ms |
-| `roster.add_line`, for all the lines of 20 | 23 ms |
-
-The time is in proportion to the number of duties in lines, however short their rests are. Each line
-is followed by one core. A check takes about as long at the gate as in the air.
-
+### Memory
 A roster takes 16 bytes for each duty, and its margins take 4. A roster takes up to 4 more if some
 duty has a figure beyond what people work, such as 16 flights or 274 hours in a fortnight. Margins
-take more, and a check is slower, if some duties have over 34 hours to spare or break a limit by
-over 102 hours. At worst, when they all do and by different amounts, a check of 500,000 takes 45 ms
-and about 45 bytes for each duty.
+that have any knock-on take up to 20 more for each duty.
 
-A duty in a line of 20 takes about 35 bytes more, and margins that have any knock-on take up to 20
-more for each duty. While a check follows a line, it needs about 140 bytes for each of its duties.
+This table has how much each step raised the peak resident memory of a program with 500,000 duties.
+That counts working space and what the allocator holds on to. It doesn't count the caller's own
+lists, and the program had no freed memory to reuse.
+
+| Step | Bytes for each duty |
+|-|-|
+| Adding the duties | 16 |
+| Putting them in lines of 20 | 49 |
+| A first check, with no lines | 4 |
+| A first check, in lines of 20 | 35 |
+| A first check, in one line | 135 |
+
+Lines are kept in a map that grows in steps, so with 300,000 to a million duties they took from 46
+to 61 bytes for each. A check's figure includes the margins that it returns.
+
+Margins take more, and a check is slower, if some duties have over 34 hours to spare or break a
+limit by over 102 hours. At worst, when they all do and by different amounts, a check with no lines
+takes 16 ms and about 55 bytes for each duty.
 
 Each check also spreads the tables into a grid. That takes up to 6 KB for each column, if a band
 begins on an odd minute such as 05:01, and so 230 MB for a table of 40,320 columns.

@@ -1,16 +1,24 @@
 # crew_margins
-A package that works out how much delay each planned airline duty can absorb before it breaks a
-working-time limit, and which limit breaks first. It checks a whole roster with SIMD, and ranks the
-duties that would need a standby crew under a given delay. Given a crew's line of duties, it also
-follows a delay into their later ones. It can count a commander's discretion too.
+This Stet package is for an airline's crew planners. It works out how much delay each planned duty,
+or working day, can absorb before it breaks a working-time limit, and which limit breaks first. It
+checks a whole roster at once with SIMD, and ranks the duties that would need a standby crew under a
+given delay. It can also follow a delay into a crew's later duties, and count a commander's
+discretion.
 
 You supply the limits, since it has no regulator's rules built in. Read the
-[warnings for planners](#warnings-for-planners) before you rely on a margin. NOTES.md says exactly
+[warnings for planners](#warnings-for-planners) before you rely on a margin. The last section says
+[what's proved and what's only tested](#whats-proved-and-whats-tested), and NOTES.md says exactly
 what a delay is taken to move.
 
 ## Using it
-Add it to your project with `stet add PATH/TO/THIS/FOLDER airline/crew_margins`. All times are in
-minutes.
+Make a program, and add the package to it.
+
+    stet new planner tool empty
+    cd planner
+    stet add PATH/TO/THIS/FOLDER airline/crew_margins
+
+Put this in src/main.stet, and run it with `stet run src/main.stet`. It checks three duties, and
+lists those that would need a standby crew for a delay of 45 minutes. All times are in minutes.
 
 ```stet
 import airline/crew_margins { Band, Duty, Flight, Limits, Recent, Roster, Table }
@@ -110,10 +118,12 @@ duties in the order flown. The figures come from this page's examples.
 | `Duty(start, flights, rest, recent)` | Makes a duty. It fails with `BadDuty` if there are no flights, or one takes no time or overlaps the one before, or else if its recent hours contradict each other. |
 | `Table(bands, more_flights)` | Makes a table. It fails with `BadTable` if there are no bands, one is empty or two begin together. |
 | `Roster.of(duties)`, `add(duty)` | Stores duties. Keep the roster between checks. |
+| `roster.size` | Is the number of duties. Their positions count from 0, in the order that they were added. |
 | `roster.replace(position, duty)` | Changes one duty when the schedule changes. It keeps its place in its line. No other duty changes, so supply the later ones again. |
 | `roster.add_line(positions)` | Says that one crew flies those duties, in that order. It fails with `BadLine` (below). |
 | `roster.dissolve_line(position)` | Dissolves the line that the duty is in, if it's in one. |
 | `roster.check(limits)` | Judges every duty, on all cores, and returns `Margins`. It also ranks them for delays of up to four hours. |
+| `margins.size()` | Returns the number of verdicts, which is the size that the roster had when it was checked. |
 | `margins.verdict(position)` | Returns one duty's `Verdict`. |
 | `margins.standby(delay)` | Returns the positions of the duties that can't absorb the delay, worst first. A delay of over four hours takes longer, as it's ranked in the call. |
 | `Verdict.of(duty, limits)` | Judges a single duty, with no roster. |
@@ -154,8 +164,8 @@ operator.
 
 ### Following a delay into later duties
 A late landing shortens the crew's next rest, and adds to their rolling hours. To have a check count
-that, give the roster a *line*: the positions of one crew's duties, in the order flown. This goes on
-from the example above.
+that, give the roster a *line*: the positions of one crew's duties, in the order flown. A duty in no
+line is judged alone. To try a line, add this at the end of the first example's `main`.
 
 ```stet
   roster.add(Duty(start: 8 * 60, flights, rest: 11 * 60 + 30, recent))
@@ -170,10 +180,11 @@ duty 0: 90 min spare (minimum rest of duty 3)
 duty 3: 130 min spare (duty period)
 ```
 
-Supply each duty's rest and hours as before, counting the earlier duties as planned. A duty's margin
-is then the longest delay that it and the later duties all survive, and a standby list has the duty
-that would be late. In a tie the duty's own limits decide, then the earliest duty in the line, and
-then the first rule. NOTES.md says how far along a line the late minutes reach.
+Each duty's rest and hours should count the earlier duties as planned. A duty's margin is then the
+longest delay that it and the later duties all survive, and a standby list has the duty that would
+be late. In a tie the duty's own limits decide, then the earliest duty in the line, and then the
+first rule. NOTES.md says how far along a line the late minutes reach, which goes by the *gap* from
+the end of the late duty's work to the later one's start.
 
 A duty that isn't acceptable alone keeps its verdict. If its rest is unknown, and it would be
 acceptable after four weeks' rest, it still sets its five rolling limits on the duties before it.
@@ -196,8 +207,8 @@ position that's at fault.
 
 ### Counting the commander's discretion
 If a commander may extend the duty period, give the limits a `discretion`, from 0 to 1,440 minutes.
-It's one figure for all duties, and it's 0 unless given. This goes on from the examples above, to
-see who would need a standby crew for a delay of three hours, even with two hours of discretion.
+It's one figure for all duties, and it's 0 unless given. To see who would need a standby crew for a
+delay of three hours, even with two hours of discretion, add this to `main` after the last example.
 
 ```stet
   extended = roster.check(Limits { ..limits, discretion: 2 * 60 })
@@ -216,6 +227,8 @@ rest, and then the tightest rule decides. It extends no other limit, and in a li
 duty gets it. It's for delays alone: a duty that's illegal as planned stays so, by as many minutes.
 
 ## The demo and the benchmarks
+Run these in this folder. The first shows a planner's morning, and the other two time the package.
+
     stet build demo/main.stet -o tmp/demo && tmp/demo
     stet build demo/benchmark.stet -o tmp/benchmark && tmp/benchmark
     stet build demo/disruption.stet -o tmp/disruption && tmp/disruption
@@ -274,7 +287,8 @@ begins on an odd minute such as 05:01, and so 230 MB for a table of 40,320 colum
 ## What's proved, and what's tested
 These are proved for every duty, all limits and a roster of any size. `passes`, in core/limits.stet,
 says what it means for a duty to pass, and `breaks_later` what it means for a delay to break a later
-one. proved.stet states the rules of NOTES.md in their terms.
+one. The first part of proved.stet states the rules of NOTES.md in their terms. The second does
+without them, to catch a mistake that they might share with the code.
 
 **A duty in no line** gets the same verdict from `Verdict.of` as from `roster.check`.
 - A duty passes with any delay up to its margin, and fails with any longer one. The extra minute
@@ -285,15 +299,16 @@ one. proved.stet states the rules of NOTES.md in their terms.
 - A breach is reported at its true size, and no other rule is broken by more.
 - Of rules that tie, the first decides.
 - A margin never takes a crew past the duty period's table by more than the discretion.
-- With the same start and number of flights, less rest or more work never gives a larger margin. Nor
-  does spending the delay in the air.
+- With the same start and number of flights, less rest or more work never gives a larger margin.
+- Spending the delay in the air never gives a larger margin than waiting at the gate.
 
 **A duty in a line** keeps that verdict, unless a later duty leaves it fewer minutes (`:knock_on`).
 - With any delay up to its margin, the duty passes, and breaks no limit that a later duty sets. Any
   longer delay breaks a limit. The extra minute breaks the reported rule of the reported duty.
 - In a tie the duty's own limits decide, then the earliest duty, and then the first rule.
-- Adding a line never gives a duty a larger margin, or takes one off a standby list. Nor does
-  counting a later duty whose rest is unknown, or counting a wait in a later duty's flying.
+- Adding a line never gives a duty a larger margin, or takes one off a standby list.
+- An acceptable later duty keeps all of its limits after a delay within the margin, whatever the
+  line's other duties are and wherever the delay is spent.
 - Waiting at the gate never leaves a smaller margin than a delay in the air.
 - A crew that's left off a standby list still has its minimum rest before an acceptable next duty.
 - After a delay within the margin, an acceptable duty that's up to 7 days later is still acceptable
@@ -362,4 +377,5 @@ though no machine could hold one.
   (test/importer.sh).
 - A program doesn't compile if it gives none for a limit, or a value that may be none
   (test/no_limit_by_accident.sh).
-- The wording of refusals and verdicts, including the names that rules and windows are printed by.
+- This page's examples run, and print what's shown (test/readme.sh).
+- Tests check the wording of refusals and verdicts, including the names of rules and windows.

@@ -67,6 +67,9 @@ standby for duty 2: rest unknown
 standby for duty 1: 40 min spare (duty period)
 ```
 
+You have to say where a delay is spent. Holding in the air is flight time, and waiting at the gate
+isn't, so `:in_the_air` is the safer guess.
+
 `Recent` has the minutes that were worked before the duty, within each rolling window that ends with
 it. Leave out the duty's own minutes, which the package adds. If your airline doesn't count some
 window, repeat the shorter window's figure, or give 0 if there's none shorter.

@@ -108,9 +108,9 @@ duties in the order flown. The figures come from this page's examples.
 - **A later duty that isn't acceptable has little or no protection.** If its rest is unknown, an
   earlier margin doesn't protect that rest or its duty period. If it has any other fault, it sets no
   limit at all. So making a later duty worse can take an earlier one off the standby list.
-- **An unknown rest counts as 0, and one of over four weeks as four weeks,** when a delay is followed
-  along a line. That can make a margin smaller than the crew really has, so a long leave can call
-  out a standby crew for nothing.
+- **An unknown rest counts as 0, and one of over four weeks as four weeks,** when a delay is
+  followed along a line. That can make a margin smaller than the crew really has, so a long leave
+  can call out a standby crew for nothing.
 - **The rule for a wait at the gate can be wrong both ways.** It can list a duty whose flights would
   have stayed outside a later duty's flying window. It can also miss one, and give too large a
   margin, where a rest on the way to that duty is unknown or over four weeks.

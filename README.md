@@ -310,8 +310,8 @@ without them, to catch a mistake that they might share with the code.
   longer delay breaks a limit. The extra minute breaks the reported rule of the reported duty.
 - In a tie the duty's own limits decide, then the earliest duty, and then the first rule.
 - Adding a line never gives a duty a larger margin, or takes one off a standby list.
-- An acceptable later duty keeps all of its limits after a delay within the margin, whatever the
-  line's other duties are and wherever the delay is spent.
+- An acceptable later duty keeps all of its limits after a delay within the margin, wherever the
+  delay is spent. That goes by the gap and the span as they're counted, and not the real ones.
 - Waiting at the gate never leaves a smaller margin than a delay in the air.
 - A crew that's left off a standby list still has its minimum rest before an acceptable next duty.
 - After a delay within the margin, an acceptable duty that's up to 7 days later is still acceptable
